@@ -1,0 +1,89 @@
+import ./helpers { desks_of, plan_of, row_of }
+import ./roster { Agent }
+import ./seating { NoFreeDesk }
+import ./shifts { Hours, Shift, Timetable, at_hour, day_length }
+
+fn with_shift(plan: Plan, agent: Int, shift: Shift?) -> Plan {
+  var roster = copy plan.roster
+  roster.agents[agent].shift = shift
+  plan.with_roster(roster)
+}
+
+fn without_desk(plan: Plan, desk: Int) -> Plan {
+  var floor = copy plan.floor
+  floor.remove_desk(desk)
+  plan.with_floor(floor)
+}
+
+test "shifts share a desk only if they don't overlap" {
+  expect desks_of(plan_of(row_of(1), [:day, :night])) == [1, 1]
+  expect plan_of(row_of(1), [:day, :mid]) fails NoFreeDesk { agent: 2 }
+}
+
+test "removing a desk moves its users, and nobody else" {
+  expect desks_of(without_desk(plan_of(row_of(4), [:day, :day, :day]), 1)) == [4, 2, 3]
+  expect without_desk(plan_of(row_of(2), [:day, :day]), 1) fails NoFreeDesk { agent: 1 }
+}
+
+test "whoever changes shift is the one who gives up a shared desk" {
+  shared = plan_of(row_of(3), [:night, :day]).with_agent_at(1, 2)
+  expect desks_of(shared) == [2, 2]
+  expect desks_of(with_shift(shared, 1, :mid)) == [1, 2]
+}
+
+test "longer hours move the shift that now overlaps" {
+  shared = plan_of(row_of(3), [:night, :day]).with_agent_at(1, 2)
+  var roster = copy shared.roster
+  roster.timetable.night.end = at_hour(7)
+  expect desks_of(shared.with_roster(roster)) == [1, 2]
+}
+
+test "an agent on leave has no desk" {
+  expect with_shift(plan_of(row_of(2), [:day, :day]), 1, none).seats.keys() == [2]
+}
+
+test "moving to a colleague's desk swaps the two" {
+  expect desks_of(plan_of(row_of(4), [:day, :day, :mid]).with_agent_at(3, 2)) == [1, 3, 2]
+}
+
+type Few = Int where 1 <= it <= 4
+
+type Step =
+  | hire(Shift)
+  | set_shift(Few, Shift?)
+  | set_hours(Shift, Hours)
+  | move(Few, Few)
+  | remove_desk(Few)
+
+fn take_step(plan: Plan, step: Step) -> Plan {
+  var roster = copy plan.roster
+  match step {
+    :hire(shift) => roster.add(Agent { name: "New", shift })
+    :set_shift(agent, shift) => roster.agents[agent].shift = shift
+    :set_hours(shift, hours) => roster.timetable.hours(shift) = hours
+    :move(agent, desk) => if plan.seats.has(agent) { return plan.with_agent_at(agent, desk) }
+    :remove_desk(desk) => return without_desk(plan, desk)
+  }
+
+  plan.with_roster(roster)
+}
+
+test "after any changes, everyone at work has a desk to themselves" (steps: List<Step>) {
+  var plan = plan_of(row_of(4), [:day, :mid, :night, :night])
+  for step in steps {
+    plan = take_step(plan, step) catch _ { continue }
+    for time in 0..day_length {
+      working = plan.roster.agents.keys().filter(id => plan.roster.is_working(id, time))
+      sitting = plan.floor.desks.keys().filter_map(desk => plan.sitter_at(desk, time))
+      expect sitting.sorted() == working.sorted()
+    }
+
+    // A change to something else leaves everyone where they are.
+    expect plan.with_floor(plan.floor).seats == plan.seats
+  }
+}
+
+test "a desk for each agent is always enough" (timetable: Timetable, shifts: [Shift; 5]) {
+  plan = plan_of(row_of(5), shifts)
+  expect plan.with_roster(Roster { ..plan.roster, timetable }).seats.size == 5
+}
