@@ -1,0 +1,107 @@
+// What each headset picks up from the other agents at one time of day.
+import ./floor { Barrier }
+import ./geometry { Pose, Vector, bearing }
+import ./plan { Plan }
+import ./roster { Agent }
+import ./shifts { Time }
+import ./sound { Path, Power, Source }
+
+// An agent at their desk.
+pub data Talker { agent: Int, desk: Int, source: Source }
+
+pub fn source_of(agent: Agent, desk: Pose) -> Source {
+  forward = Vector.toward(bearing(desk.facing + agent.swivel))
+  Source { mouth: desk.at.vector(), forward, decibels: agent.voice.decibels }
+}
+
+pub fn talker(plan: Plan, agent: Int) -> Talker {
+  desk = plan.seats[agent]
+  Talker { agent, desk, source: source_of(plan.roster.agents[agent], plan.floor.desks[desk]) }
+}
+
+pub fn at_work(plan: Plan, time: Time) -> List<Int> {
+  claim every agent: Int { result.has(agent) == plan.roster.is_working(agent, time) }
+
+  plan.roster.agents.keys().filter(agent => plan.roster.is_working(agent, time))
+}
+
+pub fn talkers(plan: Plan, time: Time) -> List<Talker> {
+  at_work(plan, time).map(agent => talker(plan, agent))
+}
+
+pub fn path_between(from: Talker, to: Talker, barriers: [Barrier]) -> Path {
+  from.source.path_to(to.source.mouth, barriers)
+}
+
+// One neighbor's voice, as it arrives at a headset.
+pub data Heard { agent: Int, desk: Int, power: Power }
+
+// All that one agent's headset picks up.
+pub data Reading { key agent: Int, desk: Int, voices: List<Heard> }
+
+// The power of all the neighbors talking at once. It's 0 for someone who works alone.
+pub fn Reading.total(self) -> Int { @voices.sum(heard => Int(heard.power)) }
+
+pub fn Reading.worst(self) -> Heard? {
+  claim (result is none) == @voices.is_empty()
+  claim if result is some(worst) {
+    @voices.has(worst) and @voices.all(it => it.power <= worst.power)
+  }
+
+  @voices.max_by(heard => heard.power)
+}
+
+fn reading(listener: Talker, everyone: [Talker], barriers: [Barrier]) -> Reading {
+  voices = everyone.filter(other => other.agent != listener.agent).map(other => Heard {
+    agent: other.agent,
+    desk: other.desk,
+    power: path_between(other, listener, barriers).power(),
+  })
+
+  Reading { agent: listener.agent, desk: listener.desk, voices }
+}
+
+pub fn readings(plan: Plan, time: Time) -> List<Reading> {
+  // Everyone who's at work has a reading, and hears each of the others.
+  claim result.map(it => it.agent) == at_work(plan, time)
+  claim every it in result {
+    it.voices.map(heard => heard.agent) == at_work(plan, time).filter(other => other != it.agent)
+  }
+
+  // Agents whose shifts never overlap are never reported as disturbing each other.
+  claim every it in result {
+    every heard in it.voices { plan.roster.ever_meet(it.agent, heard.agent) }
+  }
+
+  // Each voice comes from a desk that someone is working at.
+  claim every it in result {
+    every heard in it.voices {
+      plan.roster.is_working(heard.agent, time) and plan.seats.get(heard.agent) == heard.desk
+    }
+  }
+
+  everyone = talkers(plan, time)
+  barriers = plan.floor.barriers()
+  everyone.map(listener => reading(listener, everyone, barriers))
+}
+
+// Empty desks add no noise: they can be added, moved or removed, and no reading changes.
+pub proof fn empty_desks_are_silent(one: Plan, other: Plan, time: Time) {
+  require identical(one.roster, other.roster) and identical(one.seats, other.seats)
+  require identical(one.floor.partitions, other.floor.partitions)
+  require identical(one.floor.screens, other.floor.screens)
+  require every agent, desk in one.seats {
+    not one.roster.is_working(agent, time)
+      or one.floor.desks.get(desk) == other.floor.desks.get(desk)
+  }
+
+  claim if readings(one, time) returns before and readings(other, time) returns after {
+    before == after
+  }
+
+  prove identical(at_work(one, time), at_work(other, time))
+  prove if talkers(one, time) returns before and talkers(other, time) returns after {
+    identical(before, after)
+  }
+
+}
