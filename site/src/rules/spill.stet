@@ -103,5 +103,4 @@ pub proof fn empty_desks_are_silent(one: Plan, other: Plan, time: Time) {
   prove if talkers(one, time) returns before and talkers(other, time) returns after {
     identical(before, after)
   }
-
 }

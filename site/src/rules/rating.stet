@@ -1,0 +1,30 @@
+// Turns readings into the figures and words that the page shows.
+import ./sound
+import ./spill { Reading }
+
+// From this level up, a caller is taken to make out other people's words.
+pub const limit = 58
+
+// A seat that's this near the limit would pass it if its neighbors' noise doubled.
+pub const margin = 3
+
+pub table Rating | label: Str {
+  quiet          | "Quiet"
+  borderline     | "Borderline"
+  overheard      | "Overheard"
+}
+
+// A power in whole decibels, or none for silence.
+pub fn level_of(power: Int) -> Int? {
+  if power == 0 { none } else { sound.decibels_of(power).round().to_int_clamped() }
+}
+
+// This goes by the level as it's shown, so a seat that reads 58 is never under a limit of 58.
+pub fn rate(reading: Reading) -> Rating {
+  level = level_of(reading.total()) else return :quiet
+  if level >= limit { :overheard } else if level >= limit - margin { :borderline } else { :quiet }
+}
+
+pub fn count_rated(readings: [Reading], rating: Rating) -> Int {
+  readings.count(reading => rate(reading) == rating)
+}
