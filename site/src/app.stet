@@ -1,6 +1,7 @@
 import icons { Icon }
 import widgets/tabs
 import ./views/floor_plan { FloorPlan }
+import ./views/legend { Legend }
 import ./views/period_tabs { PeriodTabs }
 
 view Page() {
@@ -14,7 +15,7 @@ view Page() {
     </header>
     <PeriodTabs/>
     <tabs.Panel id="periods" class="workspace">
-      <section class="board"><FloorPlan/></section>
+      <section class="board"><FloorPlan/><Legend/></section>
     </tabs.Panel>
   </main>
 }

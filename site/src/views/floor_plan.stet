@@ -4,6 +4,7 @@ import ../rules/geometry { Pose }
 import ../state/document
 import ../state/viewing
 import ./furniture { BarrierLine, DeskLabel, DeskTop, Sitter }
+import ./noise_map { NoiseMap }
 
 // The space that's drawn outside the walls.
 const border = 20
@@ -23,6 +24,7 @@ pub view FloorPlan() {
       </pattern>
     </defs>
     <rect class="carpet" width={@room.width} height={@room.depth}/>
+    <NoiseMap/>
     <rect class="walls" fill="url(#meters)" width={@room.width} height={@room.depth}/>
     for number, pose in document.plan.floor.desks key number { <Desk number={number} pose={pose}/> }
     for i, partition in document.plan.floor.partitions key i {

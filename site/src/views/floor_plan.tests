@@ -1,4 +1,4 @@
-import test_tabs { css, open_tab }
+import test_tabs { css, open_tab, wait }
 
 with test_tabs
 
@@ -12,4 +12,18 @@ test "the plan shows only those who are at work in the chosen period" {
   expect tab.count(css(".sitter")) == 7
   expect tab.texts(css("[data-desk='20'] .sitter-name")) == ["Vince"]
   expect tab.count(css("[data-desk='1'] .sitter")) == 0
+}
+
+test "the noise map follows the period, however fast that's switched" {
+  tab = open_tab("/")
+  wait(1s)
+  handover = tab.attribute(css(".band.band-64"), "d")
+  tab.click(css("[role=tab]", showing: "Night"))
+  wait(1s)
+  expect tab.attribute(css(".band.band-64"), "d") != handover
+
+  tab.click(css("[role=tab]", showing: "06:00–13:00"))
+  tab.click(css("[role=tab]", showing: "Day + Mid"))
+  wait(1s)
+  expect tab.attribute(css(".band.band-64"), "d") == handover
 }

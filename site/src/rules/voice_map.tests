@@ -1,0 +1,21 @@
+const room = Room { width: 1000, depth: 600 }
+
+test "a band reaches as far as the voice stays that loud" {
+  // 60 dB falls to 52 at 2.51 m ahead, and 53 dB falls to 52 at 1.12 m behind.
+  source = Source {
+    mouth: Vector { x: 400.0, y: 300.0 },
+    forward: Vector { x: 1.0 },
+    decibels: 60.0,
+  }
+
+  xs = Scene { room, sources: [source], barriers: [] }.sampled()
+    .outlines(52.0)
+    .flatten()
+    .map(it => it.x)
+  expect (xs.max() else 0.0).is_near(651.0, 1.0)
+  expect (xs.min() else 0.0).is_near(288.0, 1.0)
+}
+
+test "an empty room has a blank map" {
+  expect Scene { room, sources: [], barriers: [] }.bands().all(band => band.outline.is_empty())
+}

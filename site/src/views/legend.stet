@@ -1,0 +1,13 @@
+import ../rules/rating { limit, margin }
+import ./noise_map { NoiseScale }
+
+pub view Legend() {
+  <div class="legend">
+    <span><i class="dot rated-quiet"></i>"Quiet"</span>
+    <span><i class="dot rated-borderline"></i>"Borderline, {limit - margin}+ dB"</span>
+    <span><i class="dot rated-overheard"></i>"Overheard, {limit}+ dB"</span>
+    <span><i class="line partition"></i>"Partition"</span>
+    <span><i class="line screen"></i>"Screen"</span>
+    <NoiseScale/>
+  </div>
+}

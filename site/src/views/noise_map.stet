@@ -1,0 +1,41 @@
+// The shading under the furniture, which shows where the voices go.
+import worker
+import ../rules/spill
+import ../rules/voice_map { Band, Scene, band_levels }
+import ../state/document
+import ../state/viewing
+
+live scene = Scene {
+  room: document.plan.floor.room,
+  sources: spill.talkers(document.plan, viewing.time).map(talker => talker.source),
+  barriers: document.plan.floor.barriers(),
+}
+
+pub view NoiseMap() {
+  var bands = List<Band>()
+  var mapped: Scene? = none
+
+  // A map is always finished before the newest scene is begun, so it keeps moving during a drag.
+  task keep_up {
+    run while @mapped != @scene
+
+    while @mapped != @scene {
+      next = copy @scene
+      @bands = await worker.run(() => next.bands()) else next.bands()
+      @mapped = next
+    }
+  }
+
+  <g class="bands">
+    for band in @bands { <path class="band band-{band.level}" d={band.outline}/> }
+  </g>
+}
+
+pub view NoiseScale() {
+  <span class="scale">
+    "Voices, dB"
+    <span class="swatches">
+      for level in band_levels { <span class="swatch band-{level}">{level}</span> }
+    </span>
+  </span>
+}
