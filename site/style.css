@@ -5,10 +5,13 @@
 :root {
   --radius: 10px;
   --page: light-dark(#f6f3ee, #141312);
+  --background: light-dark(#ffffff, #1c1b19);
+  --card: var(--background);
   --ink: light-dark(#33383f, #cfcac2);
   --carpet: light-dark(#fffdf8, #1b1d22);
   --desk: light-dark(#ffffff, #2b2d33);
   --desk-edge: light-dark(#b3a99b, #62646c);
+  --arrow: light-dark(#6b1730, #ffd9de);
   --screen: light-dark(#0b87c2, #54c1f5);
 }
 

@@ -33,9 +33,11 @@
   padding: 0;
 }
 
-.board {
+.board, .details {
   padding: 0.5rem;
   border: 1px solid var(--border);
   border-radius: var(--radius);
   background: var(--card);
 }
+
+.details { padding: 0.75rem 1rem 1rem; }

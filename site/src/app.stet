@@ -3,6 +3,7 @@ import widgets/tabs
 import ./views/floor_plan { FloorPlan }
 import ./views/legend { Legend }
 import ./views/period_tabs { PeriodTabs }
+import ./views/seat_table { SeatTable }
 
 view Page() {
   <main class="app">
@@ -17,5 +18,6 @@ view Page() {
     <tabs.Panel id="periods" class="workspace">
       <section class="board"><FloorPlan/><Legend/></section>
     </tabs.Panel>
+    <section class="details"><SeatTable/></section>
   </main>
 }

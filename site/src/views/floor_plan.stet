@@ -3,6 +3,7 @@ import ../rules/floor { screen_barrier }
 import ../rules/geometry { Pose }
 import ../state/document
 import ../state/viewing
+import ./arrows { Arrows }
 import ./furniture { BarrierLine, DeskLabel, DeskTop, Sitter }
 import ./noise_map { NoiseMap }
 
@@ -33,6 +34,11 @@ pub view FloorPlan() {
     for i, screen in document.plan.floor.screens key i {
       <BarrierLine class="screen" barrier={screen_barrier(screen)}/>
     }
+    <Arrows/>
+    for number, pose in document.plan.floor.desks key number {
+      sitter = document.plan.sitter_at(number, viewing.time)
+      <DeskLabel number={number} pose={pose} name={sitter.map(agent => viewing.name_of(agent))}/>
+    }
   </svg>
 }
 
@@ -42,7 +48,6 @@ view Desk(number: Int, pose: Pose) {
 
   <g class="desk" data-desk="{number}">
     <DeskTop pose={pose}/>
-    <DeskLabel number={number} pose={pose} name={@agent?.name}/>
     if @reading is some(reading) and @agent is some(agent) {
       <Sitter pose={pose} agent={agent} reading={reading}/>
     }

@@ -1,4 +1,5 @@
 import test_tabs { css, open_tab, wait }
+import ./helpers { show_period }
 
 with test_tabs
 
@@ -6,11 +7,11 @@ test "the plan shows only those who are at work in the chosen period" {
   tab = open_tab("/")
   expect tab.count(css(".desk")) == 28
   expect tab.count(css(".sitter")) == 21
-  expect tab.texts(css("[data-desk='20'] .sitter-name")) == ["Rafa"]
+  expect tab.texts(css("[data-label='20'] .sitter-name")) == ["Rafa"]
 
-  tab.click(css("[role=tab]", showing: "Night"))
+  show_period(tab, "Night")
   expect tab.count(css(".sitter")) == 7
-  expect tab.texts(css("[data-desk='20'] .sitter-name")) == ["Vince"]
+  expect tab.texts(css("[data-label='20'] .sitter-name")) == ["Vince"]
   expect tab.count(css("[data-desk='1'] .sitter")) == 0
 }
 
@@ -18,12 +19,12 @@ test "the noise map follows the period, however fast that's switched" {
   tab = open_tab("/")
   wait(1s)
   handover = tab.attribute(css(".band.band-64"), "d")
-  tab.click(css("[role=tab]", showing: "Night"))
+  show_period(tab, "Night")
   wait(1s)
   expect tab.attribute(css(".band.band-64"), "d") != handover
 
-  tab.click(css("[role=tab]", showing: "06:00–13:00"))
-  tab.click(css("[role=tab]", showing: "Day + Mid"))
+  show_period(tab, "06:00–13:00")
+  show_period(tab, "Day + Mid")
   wait(1s)
   expect tab.attribute(css(".band.band-64"), "d") == handover
 }

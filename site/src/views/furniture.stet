@@ -28,9 +28,13 @@ pub view DeskTop(pose: Pose) {
 
 // The words run along the desk, and are never upside down.
 pub view DeskLabel(number: Int, pose: Pose, name: Str?) {
-  live middle = pose.offset((near_edge + far_edge) / 2, 0)
+  live middle = desk_shape.middle(pose)
 
-  <g transform="translate({@middle.x} {@middle.y}) rotate({(pose.facing + 90) % 180 - 90})">
+  <g
+    class="desk-label"
+    data-label="{number}"
+    transform="translate({@middle.x} {@middle.y}) rotate({(pose.facing + 90) % 180 - 90})"
+  >
     <text class="desk-number" x={12 - half_width} y="-18">{number}</text>
     if name is some(sitter) { <text class="sitter-name" y="2">{shortened(sitter)}</text> }
   </g>

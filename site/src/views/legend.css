@@ -14,3 +14,4 @@
 .line { width: 1rem; height: 4px; border-radius: 2px; }
 .partition { background: var(--ink); }
 .screen { background: var(--screen); }
+.arrow { color: var(--arrow); }

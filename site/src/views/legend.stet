@@ -8,6 +8,7 @@ pub view Legend() {
     <span><i class="dot rated-overheard"></i>"Overheard, {limit}+ dB"</span>
     <span><i class="line partition"></i>"Partition"</span>
     <span><i class="line screen"></i>"Screen"</span>
+    <span><b class="arrow">"⟶"</b>"From worst neighbor"</span>
     <NoiseScale/>
   </div>
 }
