@@ -1,5 +1,7 @@
 import icons { Icon }
 import widgets/tabs
+import widgets/tooltips
+import ./state/document
 import ./views/floor_plan { FloorPlan }
 import ./views/legend { Legend }
 import ./views/period_tabs { PeriodTabs }
@@ -13,11 +15,30 @@ view Page() {
         <h1>"Call Floor Voice Spill"</h1>
         <p>"Whose voice do your callers hear? Move desks and screens, and find out."</p>
       </hgroup>
+      <button
+        class="ghost icon"
+        aria-label="Undo"
+        data-tip="Undo"
+        disabled={not document.can_undo}
+        on.click={document.undo_step()}
+      >
+        <Icon name={icons.undo_2}/>
+      </button>
+      <button
+        class="ghost icon"
+        aria-label="Redo"
+        data-tip="Redo"
+        disabled={not document.can_redo}
+        on.click={document.redo_step()}
+      >
+        <Icon name={icons.redo_2}/>
+      </button>
     </header>
     <PeriodTabs/>
     <tabs.Panel id="periods" class="workspace">
       <section class="board"><FloorPlan/><Legend/></section>
     </tabs.Panel>
     <section class="details"><SeatTable/></section>
+    <tooltips.Tooltips/>
   </main>
 }

@@ -1,5 +1,6 @@
 // The room and its furniture: desks, built-in partitions, and the movable screens that the center
 // owns a fixed number of.
+import json { Json }
 import ./geometry { Point, Pose, Segment, longest_side }
 
 pub const screen_width = 140
@@ -52,6 +53,8 @@ pub type Floor {
   claim every _, desk in @desks { @room.holds(desk.at) }
   claim every screen in @screens { @room.holds(screen.at) }
   claim every partition in @partitions { @room.holds(partition.from) and @room.holds(partition.to) }
+
+pub Floor is Json
 
 pub fn Floor.new(room: Room, screens_owned: ScreenCount) -> Floor { Floor { room, screens_owned } }
 

@@ -1,4 +1,5 @@
 // A whole plan: the floor, the roster, and who sits where.
+import json { Json }
 import ./floor { Floor }
 import ./roster { Roster }
 import ./seating { Seats, Wish }
@@ -14,6 +15,8 @@ pub type Plan { pub readonly floor: Floor, pub readonly roster: Roster, pub read
       one == other or desk != other_desk or not @roster.ever_meet(one, other)
     }
   }
+
+pub Plan is Json
 
 // Every change makes a new plan through here, and fails if it would leave someone standing.
 pub fn Plan.new(take floor: Floor, take roster: Roster, wishes: [Wish]) -> Plan {

@@ -1,16 +1,26 @@
-// The part of the day that the page is showing, and what the headsets hear then.
+// What the page is showing: the part of the day, what the headsets hear then, and the selection.
+import ../rules/pieces { Piece }
 import ../rules/shifts { Time, at_hour }
 import ../rules/spill
 import ./document
 
 // A time is kept in place of a period, since the periods change with the shifts' hours.
 var chosen_time: Time = at_hour(13)
+var chosen_piece: Piece? = none
 
 pub live periods = document.plan.roster.timetable.periods()
 pub live period = @periods.first_where(it => it.hours.covers(@chosen_time)) else @periods[0]
 pub live time = @period.hours.start
 pub live readings = spill.readings(document.plan, @time)
 
+// An undo can take away the piece that was chosen.
+pub live selected = if @chosen_piece is some(piece) and pieces.exists(document.plan.floor, piece) {
+  @chosen_piece
+} else {
+  none
+}
+
 pub fn show(time: Time) { @chosen_time = time }
+pub fn select(piece: Piece?) { @chosen_piece = piece }
 
 pub fn name_of(agent: Int) -> Text { document.plan.roster.agents.get(agent)?.name else "" }

@@ -1,55 +1,116 @@
 // The room from above, at the time that's being shown.
-import ../rules/floor { screen_barrier }
-import ../rules/geometry { Pose }
+import extra/zoomable { Zoomable }
+import ../rules/floor { Barrier, screen_barrier }
+import ../rules/geometry { Pose, Vector }
+import ../rules/pieces { Piece }
 import ../state/document
+import ../state/dragging
 import ../state/viewing
 import ./arrows { Arrows }
 import ./furniture { BarrierLine, DeskLabel, DeskTop, Sitter }
+import ./handles { Handles }
 import ./noise_map { NoiseMap }
 
-// The space that's drawn outside the walls.
-const border = 20
+// The space that's drawn outside the walls, which has room for a handle.
+const border = 30
+
+live room = document.plan.floor.room
+live full_width = @room.width + 2 * border
+
+// The size of one of the screen's pixels, in the plan's centimeters.
+fn pixel(event: PointerEvent) -> F64 { F64(@full_width) / event.width }
+
+fn place_of(event: PointerEvent) -> Vector { Vector { x: event.x, y: event.y } * pixel(event) }
+
+// A press on the bare floor goes on to the frame, which pans.
+fn press(event: PointerEvent) {
+  if dragging.begin(event, place_of(event)) {
+    event.stop_propagation()
+  } else {
+    viewing.select(none)
+  }
+}
 
 pub view FloorPlan() {
-  live room = document.plan.floor.room
+  <Zoomable label="Zoom and pan" most={4.0} class="frame">
+    <svg
+      id="plan"
+      class.dragging={dragging.is_dragging}
+      viewBox="{-border} {-border} {@full_width} {@room.depth + 2 * border}"
+      role="group"
+      aria-label="Floor plan"
+      on.pointerdown={press(event)}
+      on.pointermove={dragging.follow(event, place_of(event), pixel(event))}
+      on.pointerup={dragging.finish(event)}
+      on.pointercancel={dragging.cancel()}
+    >
+      <Carpet/>
+      <Furniture/>
+      <Arrows/>
+      for number, pose in document.plan.floor.desks key number {
+        sitter = document.plan.sitter_at(number, viewing.time)
+        <DeskLabel number={number} pose={pose} name={sitter.map(agent => viewing.name_of(agent))}/>
+      }
+      if viewing.selected is some(piece) { <Handles piece={piece}/> }
+    </svg>
+  </Zoomable>
+}
 
-  <svg
-    id="plan"
-    viewBox="{-border} {-border} {@room.width + 2 * border} {@room.depth + 2 * border}"
-    role="group"
-    aria-label="Floor plan"
+view Carpet() {
+  <pattern id="meters" width="100" height="100" patternUnits="userSpaceOnUse">
+    <path class="grid" d="M 100 0 V 100 H 0"/>
+  </pattern>
+  <rect class="carpet" width={@room.width} height={@room.depth}/>
+  <NoiseMap/>
+  <rect class="walls" fill="url(#meters)" width={@room.width} height={@room.depth}/>
+}
+
+view Furniture() {
+  live floor = document.plan.floor
+
+  for number in @floor.desks.keys().sorted() { <Desk number={number} pose={@floor.desks[number]}/> }
+  for i, partition in @floor.partitions key i {
+    <Movable piece={:partition(i)} label="Partition {i + 1}" class="partition">
+      <Wall barrier={partition.barrier()}/>
+    </Movable>
+  }
+  for i, screen in @floor.screens key i {
+    <Movable piece={:screen(i)} label="Screen {i + 1}" class="screen">
+      <Wall barrier={screen_barrier(screen)}/>
+    </Movable>
+  }
+}
+
+view Movable(piece: Piece, label: Str, children: view(), ...g) {
+  <g
+    class="movable"
+    role="button"
+    tabindex="0"
+    aria-label={label}
+    aria-pressed={viewing.selected == piece}
+    on.focus={viewing.select(piece)}
+    on.pointerdown={dragging.take_hold(:body(piece))}
+    ...
   >
-    <defs>
-      <pattern id="meters" width="100" height="100" patternUnits="userSpaceOnUse">
-        <path class="grid" d="M 100 0 V 100 H 0"/>
-      </pattern>
-    </defs>
-    <rect class="carpet" width={@room.width} height={@room.depth}/>
-    <NoiseMap/>
-    <rect class="walls" fill="url(#meters)" width={@room.width} height={@room.depth}/>
-    for number, pose in document.plan.floor.desks key number { <Desk number={number} pose={pose}/> }
-    for i, partition in document.plan.floor.partitions key i {
-      <BarrierLine class="partition" barrier={partition.barrier()}/>
-    }
-    for i, screen in document.plan.floor.screens key i {
-      <BarrierLine class="screen" barrier={screen_barrier(screen)}/>
-    }
-    <Arrows/>
-    for number, pose in document.plan.floor.desks key number {
-      sitter = document.plan.sitter_at(number, viewing.time)
-      <DeskLabel number={number} pose={pose} name={sitter.map(agent => viewing.name_of(agent))}/>
-    }
-  </svg>
+    children()
+  </g>
+}
+
+// The line that's drawn is thin, so a wider one lies under it to be grabbed.
+view Wall(barrier: Barrier) {
+  <BarrierLine class="grab-strip" barrier={barrier}/>
+  <BarrierLine barrier={barrier}/>
 }
 
 view Desk(number: Int, pose: Pose) {
   live reading = viewing.readings.first_where(it => it.desk == number)
-  live agent = document.plan.roster.agents.get(@reading?.agent else 0)
 
   <g class="desk" data-desk="{number}">
-    <DeskTop pose={pose}/>
-    if @reading is some(reading) and @agent is some(agent) {
-      <Sitter pose={pose} agent={agent} reading={reading}/>
+    <Movable piece={:desk(number)} label="Desk {number}"><DeskTop pose={pose}/></Movable>
+    if @reading is some(reading) and document.plan.roster.agents.get(reading.agent) is some(agent) {
+      <g class="person" on.pointerdown={dragging.take_hold(:sitter(reading.agent))}>
+        <Sitter pose={pose} agent={agent} reading={reading}/>
+      </g>
     }
   </g>
 }

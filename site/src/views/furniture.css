@@ -1,6 +1,6 @@
 text { text-anchor: middle; dominant-baseline: central; }
 
-.desk-top { fill: var(--desk); stroke: var(--desk-edge); stroke-width: 1.5; }
+.desk-top { fill: var(--desk); stroke: var(--desk-edge); stroke-width: var(--desk-edge-width, 1.5); }
 .chair { fill: var(--desk); fill-opacity: 0.5; stroke: var(--desk-edge); stroke-width: 1.5; }
 .desk-label { pointer-events: none; }
 .desk-number { font-size: 15px; fill: var(--muted-foreground); }

@@ -9,3 +9,32 @@ pub fn show_period(tab: BrowserTab, words: Str) {
 pub fn levels(tab: BrowserTab, desks: [Int]) -> List<Text> {
   desks.flat_map(desk => tab.texts(css("[data-desk='{desk}'] .level")))
 }
+
+// Points at a place on the floor, in centimeters.
+pub fn point_to(tab: BrowserTab, x: Int, y: Int) { tab.point_at(css("#plan"), F64(x), F64(y)) }
+
+// Presses at one place and moves to another, without letting go.
+pub fn pull(tab: BrowserTab, from: (Int, Int), to: (Int, Int)) {
+  point_to(tab, from.0, from.1)
+  tab.pointer_down()
+  point_to(tab, to.0, to.1)
+}
+
+pub fn drag(tab: BrowserTab, from: (Int, Int), to: (Int, Int)) {
+  pull(tab, from, to)
+  tab.pointer_up()
+}
+
+pub fn desk_place(tab: BrowserTab, desk: Int) -> Text? {
+  tab.attribute(css("[data-desk='{desk}'] .movable > g"), "transform")
+}
+
+pub fn names(tab: BrowserTab, desks: [Int]) -> List<Text> {
+  desks.map(desk => tab.texts(css("[data-label='{desk}'] .sitter-name")).join(""))
+}
+
+pub fn open_page() -> BrowserTab {
+  tab = open_tab("/")
+  tab.resize(1366, 900)
+  tab
+}

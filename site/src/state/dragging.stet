@@ -1,0 +1,63 @@
+// The drag that's under way on the plan. It's shown as it goes, and saved as one step when it ends.
+import ../rules/geometry { Vector }
+import ../rules/gestures { Grip }
+import ../rules/plan { Plan }
+import ./document
+import ./viewing
+
+// A press that moves fewer pixels than this is a click.
+const slack = 4.0
+
+data Drag { grip: Grip, pointer: Int, base: Plan, start: Vector, has_moved: Bool = false }
+
+// A press is heard by the piece, which knows what it is, and then by the plan, which knows where.
+var pressed: Grip? = none
+var drag: Drag? = none
+
+pub live is_dragging = @drag is some(it) and it.has_moved
+
+pub fn take_hold(grip: Grip) { @pressed = grip }
+
+// Returns false if the press was on the bare floor. `place` is in the plan's centimeters.
+pub fn begin(event: PointerEvent, place: Vector) -> Bool {
+  grip = replace(edit @pressed, none) else return false
+  if event.button != 0 or (@drag is some(other) and other.pointer != event.id) { return true }
+  @drag = Drag { grip, pointer: event.id, base: document.saved, start: place }
+  select_held(grip, document.saved)
+  true
+}
+
+pub fn follow(event: PointerEvent, place: Vector, pixel: F64) {
+  current = copy @drag else return
+  if event.id != current.pointer { return }
+
+  // An undo, a key or another tab has changed the plan, so what was held may be gone.
+  if current.base != document.saved { return cancel() }
+  by = place - current.start
+  if not current.has_moved and by.length() < slack * pixel { return }
+  @drag = Drag { ..current, has_moved: true }
+
+  // Where a piece doesn't fit, it waits at the last place that it did.
+  next = gestures.drag(current.base, current.grip, by) catch _ { return }
+  select_held(current.grip, next)
+  document.preview(next)
+}
+
+pub fn finish(event: PointerEvent) {
+  if @drag?.pointer != event.id { return }
+  @drag = none
+  document.commit(copy document.plan)
+}
+
+pub fn cancel() {
+  @drag = none
+  document.preview(none)
+}
+
+fn select_held(grip: Grip, plan: Plan) {
+  match grip {
+    :body(piece) | :turn_handle(piece) => viewing.select(piece)
+    :end(index, _) => viewing.select(:partition(index))
+    :sitter(agent) => viewing.select(:desk(plan.seats[agent]))
+  }
+}

@@ -1,0 +1,91 @@
+import test_tabs { css, wait }
+import ../views/helpers { desk_place, drag, levels, names, open_page, point_to, pull }
+
+with test_tabs
+
+const desk_2_at_first = "translate(310 130) rotate(180)"
+
+test "a drag shows its levels as it goes, and is saved as one step" {
+  tab = open_page()
+  pull(tab, (310, 190), (400, 400))
+  point_to(tab, 570, 470)
+  expect desk_place(tab, 2) == "translate(570 410) rotate(180)"
+  expect levels(tab, [1]) != ["60"]
+  tab.pointer_up()
+
+  tab.click("Undo")
+  expect desk_place(tab, 2) == desk_2_at_first and tab.is_disabled("Undo")
+  expect levels(tab, [1]) == ["60"]
+  tab.click("Redo")
+  tab.reload()
+  expect desk_place(tab, 2) == "translate(570 410) rotate(180)"
+}
+
+test "a click selects a desk and changes nothing" {
+  tab = open_page()
+  drag(tab, (310, 190), (312, 191))
+  expect tab.attribute("Desk 2", "aria-pressed") == "true" and tab.is_disabled("Undo")
+  drag(tab, (570, 430), (570, 430))
+  expect tab.attribute("Desk 2", "aria-pressed") == "false"
+}
+
+test "the handle turns a desk" {
+  tab = open_page()
+  drag(tab, (310, 190), (310, 190))
+  drag(tab, (310, 60), (240, 130))
+  expect desk_place(tab, 2) == "translate(310 130) rotate(90)"
+}
+
+test "dragging an agent onto a colleague swaps their desks" {
+  tab = open_page()
+  pull(tab, (310, 130), (310, 310))
+  point_to(tab, 1290, 220)
+  tab.pointer_up()
+  expect names(tab, [2, 5, 25]) == ["Kiko", "", "Paolo"]
+  expect desk_place(tab, 2) == desk_2_at_first
+}
+
+test "a desk waits at the last place where it fitted" {
+  tab = open_page()
+  pull(tab, (310, 190), (310, 130))
+  point_to(tab, 450, 190)
+  tab.pointer_up()
+  expect desk_place(tab, 2) == "translate(310 70) rotate(180)"
+}
+
+test "a partition is stretched by its end" {
+  tab = open_page()
+  drag(tab, (1140, 300), (1140, 300))
+  drag(tab, (1140, 460), (1140, 800))
+  expect tab.attribute(css("[aria-label='Partition 4'] .grab-strip"), "y2") == "800"
+}
+
+test "a drag that the browser takes over is dropped" {
+  tab = open_page()
+  pull(tab, (310, 190), (570, 470))
+  tab.fire_event(css("#plan"), "pointercancel")
+  tab.pointer_up()
+  expect desk_place(tab, 2) == desk_2_at_first and tab.is_disabled("Undo")
+}
+
+test "a drag follows the pointer when the plan is zoomed in" {
+  tab = open_page()
+  tab.click("Zoom in")
+  wait(1s)
+  drag(tab, (690, 260), (560, 420))
+  expect desk_place(tab, 10) == "translate(560 470) rotate(0)"
+}
+
+test "another tab's change ends this tab's drag and its history" {
+  tab = open_page()
+  other = open_page()
+  drag(tab, (170, 190), (170, 150))
+  pull(tab, (310, 190), (570, 470))
+  drag(other, (450, 190), (450, 150))
+  wait(1s)
+  point_to(tab, 580, 480)
+  tab.pointer_up()
+  expect desk_place(tab, 2) == desk_2_at_first and tab.is_disabled("Undo")
+  expect desk_place(tab, 1) == "translate(170 90) rotate(180)"
+  expect desk_place(tab, 3) == "translate(450 90) rotate(180)"
+}
