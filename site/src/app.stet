@@ -1,14 +1,17 @@
 import icons { Icon }
 import widgets/tabs
+import widgets/toasts
 import widgets/tooltips
 import ./state/document
+import ./state/keys
 import ./views/floor_plan { FloorPlan }
 import ./views/legend { Legend }
 import ./views/period_tabs { PeriodTabs }
 import ./views/seat_table { SeatTable }
+import ./views/toolbar { Toolbar }
 
 view Page() {
-  <main class="app">
+  <main class="app" on.keydown={keys.press_anywhere(event)}>
     <header class="masthead">
       <span class="logo"><Icon name={icons.headset}/></span>
       <hgroup>
@@ -36,9 +39,10 @@ view Page() {
     </header>
     <PeriodTabs/>
     <tabs.Panel id="periods" class="workspace">
-      <section class="board"><FloorPlan/><Legend/></section>
+      <section class="board"><Toolbar/><FloorPlan/><Legend/></section>
     </tabs.Panel>
     <section class="details"><SeatTable/></section>
+    <toasts.ToastList/>
     <tooltips.Tooltips/>
   </main>
 }

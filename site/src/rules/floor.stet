@@ -33,7 +33,13 @@ pub fn screen_barrier(screen: Pose) -> Barrier {
   Barrier { line, height: screen_height }
 }
 
-pub type Misfit = outside_room | chairs_too_close | no_length | no_spare_screens | screens_in_use
+pub type Misfit =
+  | outside_room
+  | chairs_too_close
+  | no_length
+  | no_space
+  | no_spare_screens
+  | screens_in_use
 
 fn are_apart(a: Point, b: Point) -> Bool {
   (a.x - b.x) * (a.x - b.x) + (a.y - b.y) * (a.y - b.y) >= chair_room * chair_room

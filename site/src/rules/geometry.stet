@@ -26,6 +26,11 @@ pub fn Vector.dot(self, other: Vector) -> F64 { @x * other.x + @y * other.y }
 pub fn Vector.cross(self, other: Vector) -> F64 { @x * other.y - @y * other.x }
 pub fn Vector.degrees(self) -> F64 { @x.atan2(-@y).to_degrees() }
 
+// The nearest point, or none if that's beyond the largest room.
+pub fn Vector.point(self) -> Point? {
+  Point { x: try @x.round().to_int(0, longest_side), y: try @y.round().to_int(0, longest_side) }
+}
+
 // Where something stands, and which way it faces.
 pub data Pose { at: Point, facing: Bearing }
 
@@ -53,11 +58,4 @@ pub fn Segment.crossing(self, other: Segment) -> F64? {
   along_mine = gap.cross(theirs) / turn
   along_theirs = gap.cross(mine) / turn
   if 0.0 < along_mine < 1.0 and 0.0 <= along_theirs <= 1.0 { along_mine } else { none }
-}
-
-pub fn Segment.distance_to(self, place: Vector) -> F64 {
-  span = @to - @from
-  if span.length() == 0.0 { return (place - @from).length() }
-  nearest = ((place - @from).dot(span) / span.dot(span)).clamp(0.0, 1.0)
-  (place - @at(nearest)).length()
 }

@@ -20,9 +20,3 @@ test "a path crosses a wall only between its own ends" {
   expect path.crossing(line(125, -10, 125, 10)) is none
   expect path.crossing(line(10, 0, 90, 0)) is none
 }
-
-test "distance is to the nearest part of a segment" {
-  expect line(0, 0, 100, 0).distance_to(Vector { x: 50.0, y: 7.0 }) == 7.0
-  expect line(0, 0, 100, 0).distance_to(Vector { x: 103.0, y: 4.0 }) == 5.0
-  expect line(0, 0, 0, 0).distance_to(Vector { x: 3.0, y: 4.0 }) == 5.0
-}

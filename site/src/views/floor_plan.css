@@ -1,4 +1,4 @@
-svg { display: block; width: 100%; user-select: none; }
+svg { display: block; width: 100%; user-select: none; outline: none; }
 .frame { background: none; }
 
 .carpet { fill: var(--carpet); }

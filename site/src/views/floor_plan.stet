@@ -5,6 +5,7 @@ import ../rules/geometry { Pose, Vector }
 import ../rules/pieces { Piece }
 import ../state/document
 import ../state/dragging
+import ../state/keys
 import ../state/viewing
 import ./arrows { Arrows }
 import ./furniture { BarrierLine, DeskLabel, DeskTop, Sitter }
@@ -39,6 +40,8 @@ pub view FloorPlan() {
       viewBox="{-border} {-border} {@full_width} {@room.depth + 2 * border}"
       role="group"
       aria-label="Floor plan"
+      tabindex="-1"
+      on.keydown={keys.press_on_plan(event)}
       on.pointerdown={press(event)}
       on.pointermove={dragging.follow(event, place_of(event), pixel(event))}
       on.pointerup={dragging.finish(event)}

@@ -38,3 +38,5 @@ pub fn open_page() -> BrowserTab {
   tab.resize(1366, 900)
   tab
 }
+
+pub fn notices(tab: BrowserTab) -> Text { tab.texts(css(".toast")).join(" ").replace(" ×", "") }

@@ -1,0 +1,55 @@
+// The keyboard's shortcuts.
+import widgets/shortcuts { Command }
+import ./document
+import ./dragging
+import ./editing
+import ./viewing
+
+pub type Shortcut = undo | redo | let_go | remove | turn(Int) | nudge(Int, Int)
+
+pub const anywhere: List<Command<Shortcut>> = [
+  Command { id: :undo, label: "Undo", keys: "mod+z" },
+  Command { id: :redo, label: "Redo", keys: "mod+shift+z" },
+  Command { id: :let_go, label: "Cancel a drag, or deselect", keys: "escape" },
+]
+
+// These act on the selected piece, and only while the focus is on the plan or its toolbar.
+pub const on_plan: List<Command<Shortcut>> = [
+  Command { id: :nudge(-1, 0), label: "Move left", keys: "left" },
+  Command { id: :nudge(1, 0), label: "Move right", keys: "right" },
+  Command { id: :nudge(0, -1), label: "Move up", keys: "up" },
+  Command { id: :nudge(0, 1), label: "Move down", keys: "down" },
+  Command { id: :turn(1), label: "Turn right", keys: "r" },
+  Command { id: :turn(-1), label: "Turn left", keys: "shift+r" },
+  Command { id: :remove, label: "Remove", keys: "delete" },
+  Command { id: :remove, label: "Remove", keys: "backspace" },
+]
+
+var listener = shortcuts.Listener()
+
+pub fn press_anywhere(event: KeyEvent) {
+  if @listener.press(event, anywhere) is some(shortcut) { run(shortcut) }
+}
+
+pub fn press_on_plan(event: KeyEvent) {
+  if viewing.selected is none { return }
+  shortcut = @listener.press(event, on_plan) else return
+
+  // The frame round the plan would pan at the same keys.
+  event.stop_propagation()
+  run(shortcut)
+}
+
+fn run(shortcut: Shortcut) {
+  was_dragging = dragging.is_dragging
+  dragging.cancel()
+  match (shortcut, copy viewing.selected) {
+    (:undo, _) => if not was_dragging { document.undo_step() }
+    (:redo, _) => document.redo_step()
+    (:let_go, _) => if not was_dragging { viewing.select(none) }
+    (:remove, some(piece)) => editing.remove(piece)
+    (:turn(steps), some(piece)) => editing.turn(piece, steps)
+    (:nudge(east, south), some(piece)) => editing.nudge(piece, east, south)
+    else => {}
+  }
+}
