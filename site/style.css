@@ -24,3 +24,21 @@ html, body { background: var(--page); }
 .shift-day { --shift: light-dark(#c07a00, #f4b52e); }
 .shift-mid { --shift: light-dark(#c2497d, #f08ab5); }
 .shift-night { --shift: light-dark(#5455c9, #a3a4ff); }
+
+/* A box in the column beside the plan. */
+.panel {
+  display: grid;
+  grid-template-columns: minmax(0, 1fr);
+  gap: 0.65rem;
+  padding: 0.85rem 1rem 1rem;
+  border: 1px solid var(--border);
+  border-radius: var(--radius);
+  background: var(--card);
+}
+
+.panel > header { display: flex; align-items: center; gap: 0.5rem; }
+.panel h2 { flex: 1; margin: 0; font-size: 1rem; overflow-wrap: anywhere; }
+.panel p { margin: 0; }
+
+label.inline { display: flex; align-items: center; gap: 0.75rem; white-space: nowrap; }
+label.inline select { flex: 1; min-width: 0; }

@@ -4,7 +4,9 @@ import widgets/toasts
 import widgets/tooltips
 import ./state/document
 import ./state/keys
+import ./state/viewing
 import ./views/floor_plan { FloorPlan }
+import ./views/inspector { Inspector }
 import ./views/legend { Legend }
 import ./views/period_tabs { PeriodTabs }
 import ./views/seat_table { SeatTable }
@@ -40,6 +42,7 @@ view Page() {
     <PeriodTabs/>
     <tabs.Panel id="periods" class="workspace">
       <section class="board"><Toolbar/><FloorPlan/><Legend/></section>
+      <aside>if viewing.selected is some(piece) { <Inspector piece={piece}/> }</aside>
     </tabs.Panel>
     <section class="details"><SeatTable/></section>
     <toasts.ToastList/>

@@ -1,10 +1,11 @@
 // The changes that buttons, fields and keys make. One that's refused says why, and changes nothing.
 import widgets/toasts
 import ../rules/adding
-import ../rules/floor { Floor, Misfit }
+import ../rules/floor { Floor, Height, Misfit, Partition }
 import ../rules/geometry { Vector }
 import ../rules/pieces { Piece }
 import ../rules/plan { Plan }
+import ../rules/roster { Roster, Swivel }
 import ../rules/seating { NoFreeDesk }
 import ./document
 import ./viewing
@@ -41,6 +42,21 @@ pub fn change_floor(change: fn(edit Floor) fails Misfit) -> ignorable Bool {
   true
 }
 
+// Returns false if the change was refused.
+fn change_roster(change: fn(edit Roster)) -> ignorable Bool {
+  before = copy document.saved
+  var roster = copy before.roster
+  change(edit roster)
+  next = before.with_roster(roster) catch NoFreeDesk(standing) {
+    refuse_unseated(roster.agents[standing.agent].name)
+    return false
+  }
+
+  document.commit(next)
+  announce_moves(before)
+  true
+}
+
 pub fn add_desk() {
   change_floor(floor => viewing.select(adding.desk(edit floor, viewing.selected)))
 }
@@ -63,6 +79,14 @@ pub fn nudge(piece: Piece, east: Int, south: Int) {
 pub fn turn(piece: Piece, steps: Int) {
   pose = pieces.pose_of(document.saved.floor, piece) else return
   change_floor(floor => pieces.face(edit floor, piece, pose.facing + steps * pieces.turn_step))
+}
+
+pub fn set_height(index: Int, height: Height) {
+  change_floor(floor => floor.put_partition(index, Partition { ..floor.partitions[index], height }))
+}
+
+pub fn set_swivel(agent: Int, swivel: Swivel) {
+  change_roster(roster => roster.agents[agent].swivel = swivel)
 }
 
 pub fn remove(piece: Piece) {

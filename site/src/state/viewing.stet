@@ -20,6 +20,9 @@ pub live selected = if @chosen_piece is some(piece) and pieces.exists(document.p
   none
 }
 
+// The reading at the selected desk, if anyone is there.
+pub live focused = @readings.first_where(reading => @selected == Piece.desk(reading.desk))
+
 pub fn show(time: Time) { @chosen_time = time }
 pub fn select(piece: Piece?) { @chosen_piece = piece }
 

@@ -2,6 +2,7 @@
 import ../rules/desk_shape { chair_radius }
 import ../rules/geometry { Vector }
 import ../rules/rating
+import ../rules/spill { Reading }
 import ../state/document
 import ../state/viewing
 
@@ -22,7 +23,7 @@ pub view Arrows() {
     </marker>
     for reading in viewing.readings {
       worst = reading.worst() else continue
-      if rating.rate(reading) == :quiet { continue }
+      if not is_drawn(reading) { continue }
       <path
         class="arrow"
         data-to="{reading.desk}"
@@ -31,6 +32,12 @@ pub view Arrows() {
       />
     }
   </g>
+}
+
+// With an agent selected, just the arrows to and from them are drawn.
+fn is_drawn(reading: Reading) -> Bool {
+  focused = viewing.focused else return rating.rate(reading) != :quiet
+  reading.agent == focused.agent or reading.worst()?.agent == focused.agent
 }
 
 // It bows to one side, so that two agents who are each other's worst neighbor get separate arrows.

@@ -5,9 +5,15 @@ import ../rules/voice_map { Band, Scene, band_levels }
 import ../state/document
 import ../state/viewing
 
+// With an agent selected, the map shows where their voice alone goes.
+live talkers = match viewing.focused {
+  some(reading) => [spill.talker(document.plan, reading.agent)].list()
+  none => spill.talkers(document.plan, viewing.time)
+}
+
 live scene = Scene {
   room: document.plan.floor.room,
-  sources: spill.talkers(document.plan, viewing.time).map(talker => talker.source),
+  sources: @talkers.map(talker => talker.source),
   barriers: document.plan.floor.barriers(),
 }
 
@@ -33,7 +39,9 @@ pub view NoiseMap() {
 
 pub view NoiseScale() {
   <span class="scale">
-    "Voices, dB"
+    <span class="whose">
+      if viewing.focused is some(reading) { "{viewing.name_of(reading.agent)}'s voice, dB" } else { "All voices, dB" }
+    </span>
     <span class="swatches">
       for level in band_levels { <span class="swatch band-{level}">{level}</span> }
     </span>

@@ -1,0 +1,2 @@
+footer { display: flex; flex-wrap: wrap; gap: 0.4rem; }
+.users { font-size: 0.8125rem; }
