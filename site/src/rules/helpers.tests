@@ -1,10 +1,10 @@
 // Small plans for the rules' tests.
-import ./floor { Floor, Room }
-import ./geometry { Point, Pose }
+import ./floor { Floor, Partition, Room }
+import ./geometry { Bearing, Point, Pose }
 import ./plan { Plan }
-import ./roster { Agent, Roster }
+import ./roster { Agent, Roster, Swivel, Voice }
 import ./seating { Wish }
-import ./shifts { Shift }
+import ./shifts { Shift, Timetable }
 
 pub fn pose(x: Int, y: Int, facing: Int = 0) -> Pose { Pose { at: Point { x, y }, facing } }
 
@@ -20,3 +20,31 @@ pub fn plan_of(desks: [Pose], shifts: [Shift], screens_owned: Int = 0) -> Plan {
 pub fn row_of(count: Int) -> List<Pose> { List.filled_by(count, i => pose(100 + 200 * i, 200)) }
 
 pub fn desks_of(plan: Plan) -> List<Int> { plan.seats.keys().sorted().map(id => plan.seats[id]) }
+
+pub type Few = Int where 0 <= it <= 5
+pub type Jitter = Int where 0 <= it <= 100
+
+// A small plan for a test to generate: six desks in two loose rows, and four agents.
+pub data Sketch {
+  desks: [(Jitter, Jitter, Bearing); 6],
+  agents: [(Shift, Voice, Swivel); 4],
+  timetable: Timetable,
+  screens_owned: Few,
+  has_partition: Bool,
+}
+
+pub fn Sketch.plan(self) -> Plan {
+  var floor = Floor(Room { width: 800, depth: 600 }, @screens_owned)
+  for i, (x, y, facing) in @desks {
+    _ = floor.add_desk(pose(100 + i % 3 * 200 + x, 100 + i / 3 * 250 + y, facing: facing))
+  }
+
+  if @has_partition {
+    (from, to) = (Point { x: 0, y: 280 }, Point { x: 450, y: 280 })
+    floor.add_partition(Partition { from, to, height: 150 })
+  }
+
+  var roster = Roster { timetable: @timetable }
+  for (shift, voice, swivel) in @agents { roster.add(Agent { name: "Agent", shift, voice, swivel }) }
+  Plan(floor, roster, [])
+}

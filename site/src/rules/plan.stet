@@ -10,6 +10,7 @@ pub type Plan { pub readonly floor: Floor, pub readonly roster: Roster, pub read
   claim every id, agent in @roster.agents { @seats.has(id) == (agent.shift is not none) }
   claim every id, desk in @seats { @roster.agents.has(id) and @floor.desks.has(desk) }
   // Nobody ever arrives to find someone else at their desk.
+  // allow(slow-guard): One room holds some hundreds of agents at the most.
   claim every one, desk in @seats {
     every other, other_desk in @seats {
       one == other or desk != other_desk or not @roster.ever_meet(one, other)

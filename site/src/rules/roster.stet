@@ -1,6 +1,6 @@
 // The people, and the shift that each of them works.
 import unicode
-import ./shifts { Hours, Shift, Time, Timetable }
+import ./shifts { Hours, Shift, Time, Timetable, day_length }
 
 // The levels are those a meter in front of the mouth, in A-weighted decibels.
 pub table Voice | label: Str | decibels: F64 {
@@ -32,6 +32,18 @@ pub fn Roster.ever_meet(self, one: Int, other: Int) -> Bool {
   first = @shift_of(one) else return false
   second = @shift_of(other) else return false
   @timetable.overlap(first, second)
+}
+
+// How many half hours of the day two agents are both at work.
+pub fn Roster.time_together(self, one: Int, other: Int) -> Int {
+  first = @hours_of(one) else return 0
+  second = @hours_of(other) else return 0
+  var together = 0
+  for time in 0..day_length {
+    if first.covers(time) and second.covers(time) { together += 1 }
+  }
+
+  together
 }
 
 pub fn Roster.crew(self, shift: Shift) -> List<Int> {

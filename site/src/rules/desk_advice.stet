@@ -1,0 +1,151 @@
+// Suggests the desks that one shift should use, while everyone else stays where they are.
+import random
+import ./exposure
+import ./geometry { Pose }
+import ./plan { Plan }
+import ./roster { Agent, Swivel, Voice }
+import ./seating { Wish }
+import ./shifts { Shift }
+import ./spill
+
+// The search starts from the present seating and from many shuffled ones. A larger shift gets fewer
+// of those, so that the work stays near this many steps.
+const effort = 400_000
+
+// Nobody is asked to move for less than this, which is about a tenth of a decibel.
+const least_gain_percent = 2
+
+// Returns the plan with the shift reseated, or none if nothing much quieter was found.
+pub fn suggest(plan: Plan, shift: Shift) -> Plan? {
+  claim if result is some(next) { next.floor == plan.floor and next.roster == plan.roster }
+
+  search = Search(plan, shift)
+  moves = search.moves(search.best_places(plan))
+  next = plan.with_moves(moves) catch _ { panic("the search only uses free desks") }
+  (before, after) = (exposure.during(plan, shift).power, exposure.during(next, shift).power)
+  if after < before - before / 100 * least_gain_percent { next } else { none }
+}
+
+// A `member` is a position in `crew`, and a `place` is a position in `desks`. A seating is a list
+// of all the places, whose first items are the members', and whose others are vacant.
+type Search {
+  crew: List<Int>,
+  desks: List<Int>,
+  // Agents of one `kind` have the same voice and swivel, and so share a table of what they spill
+  // over the shift, from each place to each other.
+  kind: List<Int>,
+  spilled: List<List<List<Int>>>,
+  // What each member at each place would trade with the overlapping shifts.
+  traded: List<List<Int>>,
+}
+
+fn Search.new(plan: Plan, shift: Shift) -> Search {
+  crew = plan.roster.crew(shift)
+  others = plan.seats.filter((agent, _) => not crew.has(agent))
+  desks = plan.floor.desks.keys().sorted().filter(desk => {
+    crew.all(agent => seating.is_free(others, plan.roster, agent, desk))
+  })
+
+  poses = desks.map(desk => plan.floor.desks[desk])
+  var tables = Map<(Voice, Swivel), List<List<Int>>>(), kind = List<Int>()
+  for id in crew {
+    agent = plan.roster.agents[id]
+    key = (agent.voice, agent.swivel)
+    if not tables.has(key) { tables[key] = spill_table(plan, agent, shift, poses) }
+    kind.push(tables.position(key) else panic("it was just added"))
+  }
+
+  traded = crew.map(id => poses.map(pose => traded_at(plan, id, pose, others.keys())))
+  Search { crew, desks, kind, spilled: tables.values(), traded }
+}
+
+fn spill_table(plan: Plan, agent: Agent, shift: Shift, desks: [Pose]) -> List<List<Int>> {
+  barriers = plan.floor.barriers()
+  length = plan.roster.timetable.hours(shift).length()
+  desks.map(from => {
+    source = spill.source_of(agent, from)
+    desks.map(to => length * source.path_to(to.at.vector(), barriers).power())
+  })
+}
+
+fn traded_at(plan: Plan, agent: Int, desk: Pose, others: [Int]) -> Int {
+  barriers = plan.floor.barriers()
+  mine = spill.source_of(plan.roster.agents[agent], desk)
+  others.filter(other => plan.roster.ever_meet(agent, other)).sum(other => {
+    theirs = spill.talker(plan, other).source
+    sent = mine.path_to(theirs.mouth, barriers).power()
+    heard = theirs.path_to(mine.mouth, barriers).power()
+    plan.roster.time_together(agent, other) * (sent + heard)
+  })
+}
+
+fn Search.moves(self, places: [Int]) -> List<Wish> {
+  List.filled_by(@crew.size, member => Wish { agent: @crew[member], desk: @desks[places[member]] })
+}
+
+// The shuffles are the same each time, so a suggestion that's been taken isn't followed by another.
+fn Search.best_places(self, plan: Plan) -> List<Int> {
+  var shuffled = List.filled_by(@desks.size, place => place), shuffler = random.new(1)
+  present = @crew.filter_map(agent => @desks.find(plan.seats[agent]))
+  var best = @improved(present + shuffled.filter(place => not present.has(place)))
+  restarts = (effort / max(@crew.size * @crew.size * @desks.size, 1)).clamp(4, 300)
+  for _ in 0..restarts {
+    shuffler.shuffle(edit shuffled)
+    found = @improved(shuffled)
+    if @cost(found) < @cost(best) { best = found }
+  }
+
+  best
+}
+
+// Swaps a member with a colleague or a vacant place, for as long as any such swap helps.
+fn Search.improved(self, take places: List<Int>) -> List<Int> {
+  var is_improving = true
+  while is_improving {
+    is_improving = false
+    for member in 0..@crew.size {
+      for other in member + 1..places.size {
+        before = @cost_of_pair(places, member, other)
+        places.swap(member, other)
+        if @cost_of_pair(places, member, other) < before {
+          is_improving = true
+        } else {
+          places.swap(member, other)
+        }
+      }
+    }
+  }
+
+  places
+}
+
+fn Search.cost(self, places: [Int]) -> Int {
+  var total = 0
+  for member in 0..@crew.size {
+    total += @traded[member][places[member]]
+    for other in 0..member { total += @between(places, member, other) }
+  }
+
+  total
+}
+
+// The part of the cost that a swap of these two can change.
+fn Search.cost_of_pair(self, places: [Int], member: Int, other: Int) -> Int {
+  own = @cost_of(places, member)
+  if other >= @crew.size { return own }
+  own + @cost_of(places, other) - @between(places, member, other)
+}
+
+fn Search.cost_of(self, places: [Int], member: Int) -> Int {
+  var total = @traded[member][places[member]]
+  for other in 0..@crew.size {
+    if other != member { total += @between(places, member, other) }
+  }
+
+  total
+}
+
+fn Search.between(self, places: [Int], one: Int, other: Int) -> Int {
+  @spilled[@kind[one]][places[one]][places[other]]
+    + @spilled[@kind[other]][places[other]][places[one]]
+}

@@ -1,0 +1,64 @@
+import ./helpers { Sketch, desks_of, plan_of, row_of }
+import ./sample
+import ./shifts { Hours, Timetable }
+
+test "two agents on a quiet shift go to the two ends of a row" {
+  next = suggest(plan_of(row_of(5), [:night, :night]), :night) else panic("none")
+  expect desks_of(next).sorted() == [1, 5]
+}
+
+test "a shift may use the desks of one that it never meets, but not of one that it does" {
+  next = suggest(plan_of(row_of(3), [:night, :night, :day]), :night) else panic("none")
+  expect desks_of(next).sorted() == [1, 3, 3]
+  expect suggest(plan_of(row_of(3), [:mid, :mid, :day]), :mid) is none
+}
+
+test "there's nothing to suggest for one agent, or for none" {
+  expect suggest(plan_of(row_of(3), [:night]), :night) is none
+  expect suggest(plan_of([], []), :night) is none
+}
+
+test "a suggestion that's been taken isn't followed by another" {
+  shift = each(Shift.day, Shift.mid, Shift.night)
+  next = suggest(sample.plan(), shift) else panic("none")
+  expect suggest(next, shift) is none
+}
+
+// The least exposure of any seating, found by trying every one.
+fn quietest(plan: Plan, shift: Shift, placed: [Wish]) -> Int {
+  crew = plan.roster.crew(shift)
+  agent = crew.get(placed.size) else return exposure.during(plan.with_moves(placed), shift).power
+  free = plan.floor.desks.keys().filter(desk => {
+    placed.all(wish => wish.desk != desk)
+      and plan.users_of(desk).all(user => crew.has(user) or not plan.roster.ever_meet(agent, user))
+  })
+
+  free.map(desk => quietest(plan, shift, placed + [Wish { agent, desk }])).min() else panic("none")
+}
+
+test "the search gets past a seating that no single swap improves" {
+  plan = Sketch {
+    desks: [(0, 0, 0), (22, 0, 0), (0, 0, 0), (0, 0, 0), (0, 0, 0), (0, 0, 0)],
+    agents: [(:mid, :soft, 0), (:night, :loud, 0), (:night, :loud, 33), (:night, :normal, -25)],
+    timetable: Timetable { night: Hours { start: 26, end: 44 } },
+    screens_owned: 0,
+    has_partition: true,
+  }.plan()
+
+  next = suggest(plan, :night) else plan
+  expect exposure.during(next, :night).power == quietest(plan, :night, [])
+}
+
+test "on a small floor, it's as quiet as any seating, and moves no other shift" (
+  sketch: Sketch,
+  shift: Shift,
+) {
+  plan = sketch.plan()
+  next = suggest(plan, shift) else plan
+  for agent, desk in plan.seats {
+    if plan.roster.shift_of(agent) != shift { expect next.seats[agent] == desk }
+  }
+
+  power = exposure.during(next, shift).power
+  expect power - power / 100 * least_gain_percent <= quietest(plan, shift, [])
+}
