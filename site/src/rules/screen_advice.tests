@@ -1,0 +1,48 @@
+import ./exposure
+import ./helpers { Sketch, plan_of, pose, row_of }
+import ./sample
+
+test "the one spare screen goes between the two who hear each other most" {
+  desks = [pose(100, 200), pose(400, 200), pose(540, 200)]
+  [only] = suggest(plan_of(desks, [:day, :day, :day], screens_owned: 1)) else panic("not one")
+  expect only.screen == pose(470, 180, facing: 90)
+  expect [only.talker, only.listener].sorted() == [2, 3]
+}
+
+test "a long shift together counts for more than a short handover" {
+  // Agents 1 and 2 are closer, but share two hours. Agents 2 and 3 share nine.
+  desks = [pose(100, 200), pose(240, 200), pose(440, 200)]
+  [only] = suggest(plan_of(desks, [:mid, :day, :day], screens_owned: 1)) else panic("not one")
+  expect only.screen.at.x > 240
+}
+
+test "no screen is spent on agents who never meet, and none is made up" {
+  expect suggest(plan_of(row_of(2), [:day, :night], screens_owned: 3)).is_empty()
+  expect suggest(plan_of(row_of(2), [:day, :day], screens_owned: 0)).is_empty()
+}
+
+test "the sample has a use for each of its six spare screens" {
+  expect suggest(sample.plan()).size == 6
+}
+
+test "each screen stands clear, and is the best next one by the page's own readings" (
+  sketch: Sketch,
+) {
+  var plan = sketch.plan()
+  spots = plan.floor.desks.values().flat_map(around)
+  for placement in suggest(plan) {
+    taken = clearance.footprints(plan.floor)
+    clear = spots.filter(spot => {
+      clearance.is_clear(clearance.strip(screen_barrier(spot).line), plan.floor.room, taken)
+    })
+
+    expect clear.has(placement.screen)
+    powers = clear.map(
+      screen => exposure.all_day(applied(plan, [Placement { ..placement, screen }])).power
+    )
+    before = exposure.all_day(plan).power
+    plan = applied(plan, [placement])
+    expect exposure.all_day(plan).power < before
+    expect exposure.all_day(plan).power == powers.min()
+  }
+}
