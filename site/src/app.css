@@ -41,3 +41,5 @@
 }
 
 .details { padding: 0.75rem 1rem 1rem; }
+
+aside { display: grid; grid-template-columns: minmax(0, 1fr); gap: 0.75rem; }

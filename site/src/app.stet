@@ -10,6 +10,7 @@ import ./views/inspector { Inspector }
 import ./views/legend { Legend }
 import ./views/period_tabs { PeriodTabs }
 import ./views/seat_table { SeatTable }
+import ./views/suggestions { Suggestions }
 import ./views/toolbar { Toolbar }
 
 view Page() {
@@ -42,7 +43,9 @@ view Page() {
     <PeriodTabs/>
     <tabs.Panel id="periods" class="workspace">
       <section class="board"><Toolbar/><FloorPlan/><Legend/></section>
-      <aside>if viewing.selected is some(piece) { <Inspector piece={piece}/> }</aside>
+      <aside>
+        if viewing.selected is some(piece) { <Inspector piece={piece}/> } else { <Suggestions/> }
+      </aside>
     </tabs.Panel>
     <section class="details"><SeatTable/></section>
     <toasts.ToastList/>

@@ -45,6 +45,9 @@ pub fn Sketch.plan(self) -> Plan {
   }
 
   var roster = Roster { timetable: @timetable }
-  for (shift, voice, swivel) in @agents { roster.add(Agent { name: "Agent", shift, voice, swivel }) }
+  for (shift, voice, swivel) in @agents {
+    roster.add(Agent { name: "Agent", shift, voice, swivel })
+  }
+
   Plan(floor, roster, [])
 }

@@ -1,6 +1,6 @@
 // What the page is showing: the part of the day, what the headsets hear then, and the selection.
 import ../rules/pieces { Piece }
-import ../rules/shifts { Time, at_hour }
+import ../rules/shifts { Shift, Time, at_hour }
 import ../rules/spill
 import ./document
 
@@ -24,6 +24,13 @@ pub live selected = if @chosen_piece is some(piece) and pieces.exists(document.p
 pub live focused = @readings.first_where(reading => @selected == Piece.desk(reading.desk))
 
 pub fn show(time: Time) { @chosen_time = time }
+
+// Shows the longest stretch of a shift.
+pub fn show_shift(shift: Shift) {
+  longest = @periods.filter(it => it.shifts.has(shift)).max_by(it => it.hours.length()) else return
+  @chosen_time = longest.hours.start
+}
+
 pub fn select(piece: Piece?) { @chosen_piece = piece }
 
 pub fn name_of(agent: Int) -> Text { document.plan.roster.agents.get(agent)?.name else "" }

@@ -10,6 +10,7 @@ import ../state/viewing
 import ./arrows { Arrows }
 import ./furniture { BarrierLine, DeskLabel, DeskTop, Sitter }
 import ./handles { Handles }
+import ./marks { Marks }
 import ./noise_map { NoiseMap }
 
 // The space that's drawn outside the walls, which has room for a handle.
@@ -54,6 +55,7 @@ pub view FloorPlan() {
         sitter = document.plan.sitter_at(number, viewing.time)
         <DeskLabel number={number} pose={pose} name={sitter.map(agent => viewing.name_of(agent))}/>
       }
+      <Marks/>
       if viewing.selected is some(piece) { <Handles piece={piece}/> }
     </svg>
   </Zoomable>

@@ -35,7 +35,11 @@ pub view Hearing(reading: Reading) {
         </button>
       }
     </div>
-    <SideView path={path} talker={viewing.name_of(shown.agent)} listener={viewing.name_of(reading.agent)}/>
+    <SideView
+      path={path}
+      talker={viewing.name_of(shown.agent)}
+      listener={viewing.name_of(reading.agent)}
+    />
     <Sum path={path}/>
   } else {
     <p class="muted">"Nobody else is at work now, so callers hear no other voice."</p>

@@ -40,7 +40,11 @@ pub view NoiseMap() {
 pub view NoiseScale() {
   <span class="scale">
     <span class="whose">
-      if viewing.focused is some(reading) { "{viewing.name_of(reading.agent)}'s voice, dB" } else { "All voices, dB" }
+      if viewing.focused is some(reading) {
+        "{viewing.name_of(reading.agent)}'s voice, dB"
+      } else {
+        "All voices, dB"
+      }
     </span>
     <span class="swatches">
       for level in band_levels { <span class="swatch band-{level}">{level}</span> }

@@ -46,7 +46,9 @@ pub view Sum(path: Path) {
   <dl class="sum">
     <div><dt>"Voice, 1 m ahead"</dt><dd>{path.decibels.to_fixed(1)}</dd></div>
     <div><dt>"Facing {@angle.to_fixed(0)}° away"</dt><dd>{signed(path.direction_loss())}</dd></div>
-    <div><dt>"{(path.length / 100.0).to_fixed(1)} m apart"</dt><dd>{signed(path.distance_loss())}</dd></div>
+    <div>
+      <dt>"{(path.length / 100.0).to_fixed(1)} m apart"</dt><dd>{signed(path.distance_loss())}</dd>
+    </div>
     <div>
       <dt>
         if @in_the_way == 0 {

@@ -1,0 +1,34 @@
+// Both suggestions for one plan, each with what it would achieve.
+import ./desk_advice
+import ./exposure { Exposure }
+import ./plan { Plan }
+import ./screen_advice { Placement }
+import ./shifts { Shift }
+
+// A plan that could replace the present one.
+pub data Proposal { plan: Plan, before: Exposure, after: Exposure }
+
+pub data Advice {
+  base: Plan,
+  shift: Shift,
+  desks: Proposal?,
+  screens: Proposal?,
+  placements: List<Placement>,
+}
+
+pub fn advise(base: Plan, shift: Shift) -> Advice {
+  desks = desk_advice.suggest(base, shift).map(plan => Proposal {
+    plan,
+    before: exposure.during(base, shift),
+    after: exposure.during(plan, shift),
+  })
+
+  placements = screen_advice.suggest(base)
+  Advice { base, shift, desks, screens: with_screens(base, placements), placements }
+}
+
+fn with_screens(base: Plan, placements: [Placement]) -> Proposal? {
+  if placements.is_empty() { return none }
+  plan = screen_advice.applied(base, placements) catch _ { panic("the screens are spare, and fit") }
+  Proposal { plan, before: exposure.all_day(base), after: exposure.all_day(plan) }
+}

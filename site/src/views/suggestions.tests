@@ -1,0 +1,78 @@
+import test_tabs { BrowserTab, css, wait }
+import ./helpers { names, open_page, show_period }
+
+with test_tabs
+
+fn open_advised() -> BrowserTab {
+  tab = open_page()
+  wait(1s)
+  tab
+}
+
+fn tallies(tab: BrowserTab) -> List<Text> { tab.texts(css(".tally")) }
+
+test "the night shift gets the desks that were listed and marked, and nobody else moves" {
+  tab = open_advised()
+  before = tallies(tab)
+  expect tab.texts(css("#desk-advice dd")) == ["6 → 0", "60.8 → 43.7"]
+  posts = tab.texts(css(".posts li"))
+  desks = tab.texts(css(".posts b")).filter_map(number => number.to_int())
+  expect posts.size == 7
+
+  tab.click("Show desks")
+  expect tab.texts(css(".marks .desk-number")).filter_map(it => it.to_int()).sorted() == desks
+  tab.click("Use these desks")
+  seated = names(tab, desks)
+  expect List.filled_by(7, i => "{desks[i]} {seated[i]}") == posts
+  expect tab.count(css(".marks .post")) == 0
+  expect tallies(tab) == before[..3] + ["0 of 7 overheard"]
+
+  wait(1s)
+  expect tab.has_text(css("#desk-advice"), "found no seating that's noticeably quieter")
+  tab.click("Undo")
+  expect tallies(tab) == before
+}
+
+test "another shift can be reseated" {
+  tab = open_advised()
+  tab.type("Shift to reseat", "Mid shift")
+  expect tab.is_disabled("Use these desks")
+  wait(1s)
+  expect tab.count(css(".posts li")) == 8
+  tab.click("Use these desks")
+  expect tab.texts(css("#periods [aria-selected=true] strong")) == ["Mid"]
+  expect tab.count(css(".sitter")) == 8
+}
+
+test "the screens go where they were marked, and do what was promised" {
+  tab = open_advised()
+  expect tab.texts(css("#screen-advice dd"))[0] == "17 → 3"
+  expect tab.texts(css(".sites li"))[0] == "A Between Vince and Ysa (Night)"
+  tab.click("Show screens")
+  expect tab.count(css(".marks .site")) == 6
+  ends = ["x1", "y1", "x2", "y2"]
+  marked = ends.map(end => tab.attribute(css("[data-site=A] line"), end))
+
+  tab.click("Place 6 screens")
+  expect ends.map(end => tab.attribute(css("[aria-label='Screen 3'] .grab-strip"), end)) == marked
+  expect tab.texts(css("#spare")) == ["0 spare"]
+  var overheard = Set<Text>()
+  for period in ["06:00–13:00", "13:00–15:00", "15:00–22:00", "22:00–06:00"] {
+    show_period(tab, period)
+    for name in tab.texts(css("#seats tr:has(.rated-overheard) strong")) { overheard.add(name) }
+  }
+
+  expect overheard.size == 3
+  wait(1s)
+  expect tab.has_text(css("#screen-advice"), "There are no spare screens.")
+}
+
+test "a suggestion for an older plan can't be taken" {
+  tab = open_advised()
+  tab.click("Add a screen")
+  tab.press("escape")
+  expect tab.is_disabled("Place 6 screens")
+  wait(1s)
+  tab.click("Place 5 screens")
+  expect tab.count(css(".movable.screen")) == 8
+}
