@@ -33,13 +33,11 @@
   padding: 0;
 }
 
-.board, .details {
+.board {
   padding: 0.5rem;
   border: 1px solid var(--border);
   border-radius: var(--radius);
   background: var(--card);
 }
-
-.details { padding: 0.75rem 1rem 1rem; }
 
 aside { display: grid; grid-template-columns: minmax(0, 1fr); gap: 0.75rem; }

@@ -5,11 +5,11 @@ import widgets/tooltips
 import ./state/document
 import ./state/keys
 import ./state/viewing
+import ./views/details { Details }
 import ./views/floor_plan { FloorPlan }
 import ./views/inspector { Inspector }
 import ./views/legend { Legend }
 import ./views/period_tabs { PeriodTabs }
-import ./views/seat_table { SeatTable }
 import ./views/suggestions { Suggestions }
 import ./views/toolbar { Toolbar }
 
@@ -47,7 +47,7 @@ view Page() {
         if viewing.selected is some(piece) { <Inspector piece={piece}/> } else { <Suggestions/> }
       </aside>
     </tabs.Panel>
-    <section class="details"><SeatTable/></section>
+    <Details/>
     <toasts.ToastList/>
     <tooltips.Tooltips/>
   </main>

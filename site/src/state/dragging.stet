@@ -3,6 +3,7 @@ import ../rules/geometry { Vector }
 import ../rules/gestures { Grip }
 import ../rules/plan { Plan }
 import ./document
+import ./notices
 import ./viewing
 
 // A press that moves fewer pixels than this is a click.
@@ -46,6 +47,7 @@ pub fn follow(event: PointerEvent, place: Vector, pixel: F64) {
 pub fn finish(event: PointerEvent) {
   if @drag?.pointer != event.id { return }
   @drag = none
+  notices.moves(document.saved, document.plan)
   document.commit(copy document.plan)
 }
 

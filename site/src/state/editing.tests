@@ -32,7 +32,7 @@ test "the arrows leave the selected desk alone while they choose a shift" {
 test "removing a desk says where its agents went" {
   tab = open_page()
   tab.press_in("Desk 20", "delete")
-  expect notices(tab) == "Moved Rafa to desk 5, Vince to desk 1."
+  expect notices(tab) == "Sent Rafa to desk 5, Vince to desk 1."
   expect names(tab, [5]) == ["Rafa"]
 }
 

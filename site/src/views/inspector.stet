@@ -6,6 +6,7 @@ import ../rules/roster { Swivel }
 import ../rules/sound { mouth_height }
 import ../state/document
 import ../state/editing
+import ../state/staffing
 import ../state/viewing
 import ./hearing { Hearing }
 
@@ -78,7 +79,7 @@ view SwivelField(agent: Int) {
 
   <label class="inline">
     "Agent faces"
-    <select value={@swivel} on.change={editing.set_swivel(agent, value)}>
+    <select value={@swivel} on.change={staffing.set_swivel(agent, value)}>
       for degrees in -90..=90 by turn_step {
         <option value="{degrees}">{swivel_text(degrees)}</option>
       }

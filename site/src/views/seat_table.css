@@ -1,4 +1,4 @@
-p { margin-block: 0 0.5rem; }
+p { padding-bottom: 0.5rem; }
 
 .rating {
   padding: 0.1rem 0.55rem;

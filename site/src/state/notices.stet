@@ -1,0 +1,29 @@
+// What the page says when a change is refused, or moves someone.
+import widgets/toasts
+import ../rules/floor { Misfit }
+import ../rules/plan { Plan }
+
+table reason(misfit: Misfit) -> Str {
+  :outside_room     => "That would leave furniture outside the room. Move it in first."
+  :chairs_too_close => "That would put one chair on top of another."
+  :no_length        => "A partition's two ends can't meet."
+  :no_space         => "There's no clear space for that. Move something, or enlarge the room."
+  :no_spare_screens => "All of the center's screens are already on the floor."
+  :screens_in_use   => "More screens than that are on the floor. Put some away first."
+}
+
+pub fn refuse(why: Str) { toasts.show(why, kind: :warning) }
+
+pub fn misfit(cause: Misfit) { refuse(reason(cause)) }
+
+pub fn unseated(name: Str) {
+  refuse("{name} would have no desk for their whole shift. Add or free a desk first.")
+}
+
+// Tells of everyone whom a change has sent to another desk, since that may be out of sight.
+pub fn moves(before: Plan, after: Plan) {
+  moved = after.seats.filter((agent, desk) => before.seats.get(agent) != desk)
+  if moved.is_empty() { return }
+  places = moved.map((agent, desk) => "{after.roster.agents[agent].name} to desk {desk}")
+  toasts.show("Sent {places.join(", ")}.")
+}

@@ -1,0 +1,85 @@
+import test_tabs { BrowserTab, css }
+import ./helpers { names, notices, open_page, show_period }
+
+with test_tabs
+
+fn open_roster() -> BrowserTab {
+  tab = open_page()
+  tab.click("Roster and shifts")
+  tab
+}
+
+fn add_agent(tab: BrowserTab, name: Str) {
+  tab.type("Name", name)
+  tab.click("Add agent")
+}
+
+test "a new agent gets a desk that's free for their whole shift" {
+  tab = open_roster()
+  add_agent(tab, "  Luningning Reyes ")
+  expect notices(tab) == "Sent Luningning Reyes to desk 5."
+  expect names(tab, [5]) == ["Luningnin…"] and tab.value("Name") == ""
+}
+
+test "a name can't be blank or used twice" {
+  tab = open_roster()
+  add_agent(tab, "paolo")
+  expect notices(tab).contains("Paolo is already on the roster.") and tab.value("Name") == "paolo"
+  tab.type("Name of Bea", " ")
+  tab.press("enter")
+  expect notices(tab).contains("An agent needs a name.") and tab.value("Name of Bea") == "Bea"
+  expect tab.is_disabled("Undo")
+  tab.type("Name of Bea", "BEA")
+  tab.press("enter")
+  expect names(tab, [3]) == ["BEA"]
+}
+
+test "a full floor takes nobody else, until someone goes on leave" {
+  set_time_limit(120s)
+  tab = open_roster()
+  for i in 1..=7 { add_agent(tab, "Temp {i}") }
+  add_agent(tab, "One more")
+  expect notices(tab).contains("One more would have no desk") and tab.value("Name") == "One more"
+  tab.type("Shift of Paolo", "On leave")
+  tab.click("Add agent")
+  expect names(tab, [2]) == ["One more"]
+
+  tab.type("Shift of Paolo", "Day")
+  expect tab.value("Shift of Paolo") == "" and tab.count(css(".sitter")) == 28
+}
+
+test "an agent's voice, desk and shift all reach the plan" {
+  tab = open_roster()
+  tab.type("Voice of Paolo", "Soft")
+  tab.focus("Desk 3")
+  expect tab.texts(css(".neighbors .who"))[0] != "Paolo"
+  tab.type("Desk of Paolo", "Desk 8")
+  expect names(tab, [2, 8]) == ["Marco", "Paolo"]
+  tab.type("Shift of Paolo", "Night")
+  expect names(tab, [8]) == [""]
+  show_period(tab, "Night")
+  expect names(tab, [8]) == ["Paolo"]
+  tab.click("Remove Paolo")
+  expect names(tab, [8]) == [""]
+}
+
+test "hours that make a new overlap add a period, and part those who shared a desk" {
+  tab = open_roster()
+  tab.type("Night ends", "07:00")
+  expect tab.count(css(".period")) == 4
+  tab.click("Save hours")
+  expect tab.texts(css(".period strong")) == ["Day + Night", "Day", "Day + Mid", "Mid", "Night"]
+  expect notices(tab) == "Sent Bayani to desk 5."
+  show_period(tab, "Day + Night")
+  expect tab.count(css(".sitter")) == 20
+
+  tab.click("Undo")
+  expect tab.value("Night ends") == "12" and tab.is_disabled("Save hours")
+}
+
+test "a shift of no length can't be saved" {
+  tab = open_roster()
+  tab.type("Day ends", "06:00")
+  expect tab.is_visible("A shift can't end at the time that it starts.")
+  expect tab.is_disabled("Save hours")
+}
