@@ -28,7 +28,7 @@ fn over(plan: Plan, periods: [Period]) -> Exposure {
     for reading in spill.readings(plan, period.hours.start) {
       power += reading.total() * period.hours.length()
       half_hours += period.hours.length()
-      if rating.rate(reading) == :overheard { overheard.add(reading.agent) }
+      if rating.rate(reading, plan.floor.limit) == :overheard { overheard.add(reading.agent) }
     }
   }
 

@@ -13,6 +13,9 @@ pub type Side = Int where 300 <= it <= longest_side
 pub type Height = Int where 100 <= it <= 240
 pub type ScreenCount = Int where 0 <= it <= 999, "Enter a number from 0 to 999."
 
+// The level in decibels from which a caller is taken to make out other people's words.
+pub type Limit = Int where 30 <= it <= 80, "Enter a number from 30 to 80."
+
 pub data Room { width: Side, depth: Side }
 
 pub fn Room.holds(self, point: Point) -> Bool { point.x <= @width and point.y <= @depth }
@@ -52,6 +55,7 @@ pub type Floor {
   pub readonly partitions: List<Partition> = [],
   pub readonly screens: List<Pose> = [],
   pub readonly screens_owned: ScreenCount,
+  pub limit: Limit = 58,
 }
   // The floor never has more screens on it than the center owns.
   claim @screens.size <= @screens_owned

@@ -73,6 +73,17 @@ pub fn remove(edit floor: Floor, piece: Piece) {
   }
 }
 
+// A wall can't be moved through a desk or a screen, even if its middle would still be inside.
+pub fn resize(edit floor: Floor, room: Room) {
+  ends = floor.barriers().flat_map(barrier => [barrier.line.from, barrier.line.to])
+  corners = ends + floor.desks.values().flat_map(desk_shape.corners)
+  if corners.any(corner => corner.x > F64(room.width) or corner.y > F64(room.depth)) {
+    fail Misfit.outside_room
+  }
+
+  floor.resize(room)
+}
+
 fn fit_desk(room: Room, desk: Pose, by: Vector) -> Pose {
   Pose { ..desk, at: fit(room, desk.at, desk_shape.corners(desk), by) }
 }

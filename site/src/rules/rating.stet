@@ -1,9 +1,7 @@
 // Turns readings into the figures and words that the page shows.
+import ./floor { Limit }
 import ./sound
 import ./spill { Reading }
-
-// From this level up, a caller is taken to make out other people's words.
-pub const limit = 58
 
 // A seat that's this near the limit would pass it if its neighbors' noise doubled.
 pub const margin = 3
@@ -20,11 +18,7 @@ pub fn level_of(power: Int) -> Int? {
 }
 
 // This goes by the level as it's shown, so a seat that reads 58 is never under a limit of 58.
-pub fn rate(reading: Reading) -> Rating {
+pub fn rate(reading: Reading, limit: Limit) -> Rating {
   level = level_of(reading.total()) else return :quiet
   if level >= limit { :overheard } else if level >= limit - margin { :borderline } else { :quiet }
-}
-
-pub fn count_rated(readings: [Reading], rating: Rating) -> Int {
-  readings.count(reading => rate(reading) == rating)
 }

@@ -6,11 +6,11 @@ fn hearing(levels: [F64]) -> Reading {
 }
 
 test "a seat is rated by its rounded level" {
-  ratings = [54.4, 54.6, 57.4, 57.6].map(level => rate(hearing([level])))
+  ratings = [54.4, 54.6, 57.4, 57.6].map(level => rate(hearing([level]), 58))
   expect ratings == [:quiet, :borderline, :borderline, :overheard]
 }
 
 test "voices add up to a rating, and nobody at all is quiet" {
-  expect rate(hearing([55.0, 55.0])) == :overheard
-  expect rate(hearing([])) == :quiet
+  expect rate(hearing([55.0, 55.0]), 58) == :overheard
+  expect rate(hearing([]), 58) == :quiet
 }

@@ -1,6 +1,6 @@
 // Changes to the room and its furniture. One that's refused says why, and changes nothing.
 import ../rules/adding
-import ../rules/floor { Floor, Height, Misfit, Partition }
+import ../rules/floor { Floor, Height, Limit, Misfit, Partition, Room, ScreenCount }
 import ../rules/geometry { Vector }
 import ../rules/pieces { Piece }
 import ./document
@@ -51,6 +51,14 @@ pub fn turn(piece: Piece, steps: Int) {
 
 pub fn set_height(index: Int, height: Height) {
   change_floor(floor => floor.put_partition(index, Partition { ..floor.partitions[index], height }))
+}
+
+pub fn set_up(room: Room, screens_owned: ScreenCount, limit: Limit) {
+  change_floor(floor => {
+    pieces.resize(edit floor, room)
+    floor.set_screens_owned(screens_owned)
+    floor.limit = limit
+  })
 }
 
 pub fn remove(piece: Piece) {

@@ -1,7 +1,8 @@
 // What the page is showing: the part of the day, what the headsets hear then, and the selection.
 import ../rules/pieces { Piece }
+import ../rules/rating { Rating }
 import ../rules/shifts { Shift, Time, at_hour }
-import ../rules/spill
+import ../rules/spill { Reading }
 import ./document
 
 // A time is kept in place of a period, since the periods change with the shifts' hours.
@@ -34,3 +35,5 @@ pub fn show_shift(shift: Shift) {
 pub fn select(piece: Piece?) { @chosen_piece = piece }
 
 pub fn name_of(agent: Int) -> Text { document.plan.roster.agents.get(agent)?.name else "" }
+
+pub fn rate(reading: Reading) -> Rating { rating.rate(reading, document.plan.floor.limit) }

@@ -1,7 +1,6 @@
 // An arrow from each troubled seat's worst neighbor to that seat.
 import ../rules/desk_shape { chair_radius }
 import ../rules/geometry { Vector }
-import ../rules/rating
 import ../rules/spill { Reading }
 import ../state/document
 import ../state/viewing
@@ -36,7 +35,7 @@ pub view Arrows() {
 
 // With an agent selected, just the arrows to and from them are drawn.
 fn is_drawn(reading: Reading) -> Bool {
-  focused = viewing.focused else return rating.rate(reading) != :quiet
+  focused = viewing.focused else return viewing.rate(reading) != :quiet
   reading.agent == focused.agent or reading.worst()?.agent == focused.agent
 }
 

@@ -1,11 +1,13 @@
 // The tabs below the plan.
 import widgets/tabs
+import ./room_form { RoomForm }
 import ./roster_editor { RosterEditor }
 import ./seat_table { SeatTable }
 
 table Section | title: Str {
   seats       | "Worst neighbors"
   roster      | "Roster and shifts"
+  room        | "Room and screens"
 }
 
 pub view Details() {
@@ -25,6 +27,7 @@ pub view Details() {
       match @section {
         :seats => <SeatTable/>
         :roster => <RosterEditor/>
+        :room => <RoomForm/>
       }
     </tabs.Panel>
   </section>

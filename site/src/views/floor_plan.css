@@ -1,5 +1,5 @@
 svg { display: block; width: 100%; user-select: none; outline: none; }
-.frame { background: none; }
+.frame { margin-inline: auto; background: none; }
 
 .carpet { fill: var(--carpet); }
 .grid { fill: none; stroke: var(--ink); stroke-opacity: 0.12; stroke-width: 1.5; }

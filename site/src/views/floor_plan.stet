@@ -16,8 +16,12 @@ import ./noise_map { NoiseMap }
 // The space that's drawn outside the walls, which has room for a handle.
 const border = 30
 
+// The most of the window's height that the plan takes, in percent.
+const tallest = 78
+
 live room = document.plan.floor.room
 live full_width = @room.width + 2 * border
+live full_depth = @room.depth + 2 * border
 
 // The size of one of the screen's pixels, in the plan's centimeters.
 fn pixel(event: PointerEvent) -> F64 { F64(@full_width) / event.width }
@@ -34,11 +38,16 @@ fn press(event: PointerEvent) {
 }
 
 pub view FloorPlan() {
-  <Zoomable label="Zoom and pan" most={4.0} class="frame">
+  <Zoomable
+    label="Zoom and pan"
+    most={4.0}
+    class="frame"
+    style.max-width="{tallest * @full_width / @full_depth}vh"
+  >
     <svg
       id="plan"
       class.dragging={dragging.is_dragging}
-      viewBox="{-border} {-border} {@full_width} {@room.depth + 2 * border}"
+      viewBox="{-border} {-border} {@full_width} {@full_depth}"
       role="group"
       aria-label="Floor plan"
       tabindex="-1"

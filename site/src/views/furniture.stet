@@ -5,6 +5,7 @@ import ../rules/geometry { Pose }
 import ../rules/rating
 import ../rules/roster { Agent }
 import ../rules/spill { Reading }
+import ../state/viewing
 
 // A name with more letters than this would run off its desk.
 const longest_label = 10
@@ -53,7 +54,7 @@ fn shortened(name: Str) -> Text {
 // A head from above, with a nose that points the way it faces and a headset's two earpieces.
 pub view Sitter(pose: Pose, agent: Agent, reading: Reading) {
   <g
-    class="sitter rated-{rating.rate(reading).name}"
+    class="sitter rated-{viewing.rate(reading).name}"
     transform="translate({pose.at.x} {pose.at.y})"
   >
     <g class="facing" transform="rotate({pose.facing + agent.swivel})">

@@ -23,7 +23,7 @@ pub view Hearing(reading: Reading) {
     <p class="headline">
       <strong>{level_text(rating.level_of(reading.total()))}</strong>
       <span class="muted">"from {reading.voices.size.with_noun("neighbor", "neighbors")}"</span>
-      <RatingBadge rating={rating.rate(reading)}/>
+      <RatingBadge rating={viewing.rate(reading)}/>
     </p>
     <div class="neighbors" role="group" aria-label="Loudest neighbors">
       for heard in @loudest key heard.agent {

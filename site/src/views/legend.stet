@@ -1,7 +1,10 @@
-import ../rules/rating { limit, margin }
+import ../rules/rating { margin }
+import ../state/document
 import ./noise_map { NoiseScale }
 
 pub view Legend() {
+  limit = document.plan.floor.limit
+
   <div class="legend">
     <span><i class="dot rated-quiet"></i>"Quiet"</span>
     <span><i class="dot rated-borderline"></i>"Borderline, {limit - margin}+ dB"</span>

@@ -21,8 +21,8 @@ pub view PeriodTabs() {
 }
 
 view PeriodLabel(period: Period) {
-  live readings = spill.readings(document.plan, period.hours.start)
-  live overheard = rating.count_rated(@readings, :overheard)
+  live ratings = spill.readings(document.plan, period.hours.start).map(it => viewing.rate(it))
+  live overheard = @ratings.count(it => it == :overheard)
 
   <span class="period">
     <span class="name">
@@ -32,14 +32,14 @@ view PeriodLabel(period: Period) {
     </span>
     <span class="pips" aria-hidden="true">
       for kind in Rating.all.reversed() {
-        for _ in 0..rating.count_rated(@readings, kind) { <i class="rated-{kind.name}"></i> }
+        for _ in 0..@ratings.count(it => it == kind) { <i class="rated-{kind.name}"></i> }
       }
     </span>
     <small class="tally">
-      if @readings.is_empty() {
+      if @ratings.is_empty() {
         "Nobody at work"
       } else {
-        "{@overheard} of {@readings.size} overheard"
+        "{@overheard} of {@ratings.size} overheard"
       }
     </small>
   </span>

@@ -23,7 +23,7 @@ fn row_of(reading: Reading) -> SeatRow {
     desk: reading.desk,
     agent: viewing.name_of(reading.agent),
     level: rating.level_of(reading.total()),
-    rating: rating.rate(reading),
+    rating: viewing.rate(reading),
     neighbor: worst.map(it => viewing.name_of(it.agent)) else "",
     neighbor_desk: worst?.desk,
     neighbor_level: rating.level_of(worst?.power else 0),
