@@ -58,6 +58,10 @@ pub fn plan() -> Plan {
   Plan(furnished_floor(), roster, wishes) catch _ { panic("the sample doesn't fit its own floor") }
 }
 
+pub fn empty_plan() -> Plan {
+  Plan(Floor(Room { width: 1400, depth: 860 }, 4), Roster {}, []) catch _ { panic("nobody needs a desk") }
+}
+
 fn crew(shift: Shift) -> [Post] {
   match shift {
     :day => day_crew

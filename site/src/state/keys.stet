@@ -22,7 +22,7 @@ pub const on_plan: List<Command<Shortcut>> = [
   Command { id: :turn(1), label: "Turn right", keys: "r" },
   Command { id: :turn(-1), label: "Turn left", keys: "shift+r" },
   Command { id: :remove, label: "Remove", keys: "delete" },
-  Command { id: :remove, label: "Remove", keys: "backspace" },
+  Command { id: :remove, label: "Also remove", keys: "backspace" },
 ]
 
 var listener = shortcuts.Listener()

@@ -1,0 +1,70 @@
+import test_tabs { BrowserTab, css, wait }
+import ../views/helpers { desk_place, drag, notices, open_page }
+
+with test_tabs
+
+fn choose(tab: BrowserTab, item: Str) {
+  tab.click("Plan")
+  tab.click(item)
+}
+
+fn saved_file(tab: BrowserTab) -> Text {
+  choose(tab, "Save to a file")
+  wait(1s)
+  tab.downloads()[0].text()
+}
+
+fn open_file(tab: BrowserTab, text: Str) {
+  tab.add_file("plan.json", "application/json", text.bytes)
+  tab.type(css("input[type=file]"), "plan.json")
+  wait(1s)
+}
+
+test "a plan that's saved to a file opens as it was" {
+  tab = open_page()
+  drag(tab, (310, 190), (570, 470))
+  levels = tab.texts(css(".sitter .level"))
+  file = saved_file(tab)
+  choose(tab, "Start an empty floor")
+  expect tab.count(css(".desk")) == 0
+  open_file(tab, file)
+  expect desk_place(tab, 2) == "translate(570 410) rotate(180)"
+  expect tab.texts(css(".sitter .level")) == levels
+}
+
+test "a file that's damaged, or breaks a rule, is refused" {
+  set_time_limit(120s)
+  tab = open_page()
+  file = saved_file(tab)
+  broken = [
+    "not a plan",
+    file.replace(`"screens_owned":8`, `"screens_owned":1`),
+    file.replace(`"seats":[[1,1],`, `"seats":[`),
+    file.replace(`"seats":[[1,1],`, `"seats":[[1,2],`),
+    file.replace(`"seats":[[1,1],`, `"seats":[[1,99],`),
+  ]
+
+  for text in broken {
+    open_file(tab, text)
+    expect notices(tab).contains("isn't a floor plan") and tab.is_disabled("Undo")
+    wait(10s)
+  }
+}
+
+test "an empty floor says what to do, and can be undone" {
+  tab = open_page()
+  choose(tab, "Start an empty floor")
+  wait(1s)
+  expect tab.texts(css(".tally")).all(tally => tally == "Nobody at work")
+  expect tab.is_visible("Nobody works this shift. Add agents in the roster below.")
+  tab.click("Undo")
+  expect tab.count(css(".desk")) == 28
+}
+
+test "a saved plan that can't be read is owned up to" {
+  tab = open_page()
+  tab.store(:local, "plan", "nonsense")
+  tab.reload()
+  expect tab.is_visible("The plan that was saved here can't be read, so this is the sample.")
+  expect tab.count(css(".desk")) == 28
+}
