@@ -19,7 +19,9 @@ view Page() {
   <main class="app" on.keydown={keys.press_anywhere(event)}>
     <Masthead/>
     if document.is_unreadable {
-      <p class="alert warning">"The plan that was saved here can't be read, so this is the sample."</p>
+      <p class="alert warning">
+        "The plan that was saved here can't be read, so this is the sample."
+      </p>
     }
     <PeriodTabs/>
     <tabs.Panel id="periods" class="workspace">

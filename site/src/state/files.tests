@@ -56,6 +56,7 @@ test "an empty floor says what to do, and can be undone" {
   choose(tab, "Start an empty floor")
   wait(1s)
   expect tab.texts(css(".tally")).all(tally => tally == "Nobody at work")
+  expect tab.count(css(".first-step")) == 1
   expect tab.is_visible("Nobody works this shift. Add agents in the roster below.")
   tab.click("Undo")
   expect tab.count(css(".desk")) == 28

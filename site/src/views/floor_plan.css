@@ -1,5 +1,16 @@
 svg { display: block; width: 100%; user-select: none; outline: none; }
-.frame { margin-inline: auto; background: none; }
+.frame { position: static; margin-inline: auto; background: none; }
+
+/* The zoom buttons go in a corner of the whole board, where they cover no furniture. */
+.frame :global(.zoomable-buttons) { inset: 0.6rem 0.75rem auto auto; }
+
+@media (max-width: 40rem) {
+  .frame :global(.zoomable-buttons) { position: static; justify-content: center; padding: 0.25rem; }
+}
+
+@media print {
+  .frame :global(.zoomable-buttons) { display: none; }
+}
 
 .carpet { fill: var(--carpet); }
 .grid { fill: none; stroke: var(--ink); stroke-opacity: 0.12; stroke-width: 1.5; }
@@ -16,3 +27,7 @@ svg { display: block; width: 100%; user-select: none; outline: none; }
 .movable:hover .grab-strip { stroke-opacity: 0.2; }
 .movable[aria-pressed="true"] .grab-strip { stroke-opacity: 0.35; }
 .movable[aria-pressed="true"] { --desk-edge: var(--primary); --desk-edge-width: 6; }
+.movable:focus-visible { --desk-edge: var(--primary); }
+.movable:focus-visible .grab-strip { stroke-opacity: 0.35; }
+
+.first-step { fill: var(--muted-foreground); text-anchor: middle; }

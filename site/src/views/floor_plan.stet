@@ -77,6 +77,11 @@ view Carpet() {
   <rect class="carpet" width={@room.width} height={@room.depth}/>
   <NoiseMap/>
   <rect class="walls" fill="url(#meters)" width={@room.width} height={@room.depth}/>
+  if document.plan.floor.desks.is_empty() {
+    <text class="first-step" x={@room.width / 2} y={@room.depth / 3} font-size={@room.width / 45}>
+      "Add desks with the button above, and then agents in the roster below."
+    </text>
+  }
 }
 
 view Furniture() {

@@ -34,3 +34,11 @@ small { color: var(--muted-foreground); font-weight: 400; font-variant-numeric: 
 .pips i { flex: 0 1 7px; height: 10px; border-radius: 2px; background: var(--rating); }
 
 .shift-icon { display: inline-flex; color: var(--shift); }
+
+@media (max-width: 40rem) {
+  .periods { display: grid; grid-template-columns: repeat(2, minmax(0, 1fr)); }
+  .periods :global([role="tab"]) { padding-inline: 0.5rem; }
+  .period { column-gap: 0.4rem; }
+  .name { flex-wrap: wrap; row-gap: 0; }
+  .name small { flex-basis: 100%; padding: 0; text-align: start; }
+}

@@ -23,7 +23,7 @@ pub view Toolbar() {
       <Icon name={icons.plus}/>"Screen" <span id="spare" class="muted">"{@spare} spare"</span>
     </button>
     <p class="muted wide-only">
-      "Drag a desk to move it, or a head to change seats. Click for details."
+      "Drag a desk to move it, or a head to reseat. Click for details."
     </p>
   </div>
 }

@@ -1,0 +1,43 @@
+import test_tabs { css, open_blank_tab, wait }
+import ./views/helpers { desk_place, open_page }
+
+with test_tabs
+
+test "every section fits a phone" {
+  tab = open_page()
+  tab.resize(390, 800)
+  wait(1s)
+  for section in ["Worst neighbors", "Roster and shifts", "Room and screens"] {
+    tab.click(section)
+    expect not tab.overflows_horizontally(css("html"))
+  }
+}
+
+test "a finger drags a desk, and a second finger doesn't take it over" {
+  tab = open_blank_tab()
+  tab.add_touch_screen()
+  tab.visit("/")
+  tab.finger_down(css("#plan"), 310, 190)
+  tab.finger_down(css("#plan"), 830, 190, finger: 2)
+  tab.finger_move(css("#plan"), 830, 400, finger: 2)
+  tab.finger_up(finger: 2)
+  tab.finger_move(css("#plan"), 570, 470)
+  tab.finger_up()
+  expect desk_place(tab, 2) == "translate(570 410) rotate(180)"
+  expect desk_place(tab, 8) == "translate(830 130) rotate(180)"
+}
+
+test "the help opens and closes" {
+  tab = open_page()
+  tab.click("How it works")
+  expect tab.has_text(css("dialog"), "Cancel a drag")
+  tab.click("Close")
+  expect tab.count(css("dialog")) == 0
+}
+
+test "random use never breaks the page" {
+  set_time_limit(180s)
+  tab = open_page()
+  tab.click(each("Worst neighbors", "Roster and shifts"))
+  tab.run_random_steps(40)
+}
