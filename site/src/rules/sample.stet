@@ -59,7 +59,9 @@ pub fn plan() -> Plan {
 }
 
 pub fn empty_plan() -> Plan {
-  Plan(Floor(Room { width: 1400, depth: 860 }, 4), Roster {}, []) catch _ { panic("nobody needs a desk") }
+  Plan(Floor(Room { width: 1400, depth: 860 }, 4), Roster {}, []) catch _ {
+    panic("nobody needs a desk")
+  }
 }
 
 fn crew(shift: Shift) -> [Post] {

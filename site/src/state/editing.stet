@@ -37,10 +37,16 @@ pub fn add_screen() {
   change_floor(floor => viewing.select(adding.screen(edit floor)))
 }
 
-// Moves a piece by whole steps of the grid.
+fn grid_steps(east: Int, south: Int) -> Vector {
+  Vector { x: F64(east), y: F64(south) } * F64(pieces.grid)
+}
+
 pub fn nudge(piece: Piece, east: Int, south: Int) {
-  by = Vector { x: F64(east), y: F64(south) } * F64(pieces.grid)
-  change_floor(floor => pieces.slide(edit floor, piece, by))
+  change_floor(floor => pieces.slide(edit floor, piece, grid_steps(east, south)))
+}
+
+pub fn stretch(index: Int, east: Int, south: Int) {
+  change_floor(floor => pieces.stretch(edit floor, index, :to, grid_steps(east, south)))
 }
 
 // Turns a piece clockwise by whole steps.

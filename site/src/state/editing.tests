@@ -68,3 +68,12 @@ test "a piece can be removed in the middle of its drag" {
   tab.pointer_up()
   expect tab.count(css(".movable.partition")) == 3
 }
+
+test "the keys stretch a partition, and reach its details" {
+  tab = open_page()
+  tab.press_in("Partition 4", "shift+down")
+  line = css("[aria-label='Partition 4'] .grab-strip")
+  expect (tab.attribute(line, "y1"), tab.attribute(line, "y2")) == (some("100"), some("470"))
+  tab.press("enter")
+  expect tab.is_focused(css("#inspector"))
+}

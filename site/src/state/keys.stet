@@ -5,7 +5,7 @@ import ./dragging
 import ./editing
 import ./viewing
 
-pub type Shortcut = undo | redo | let_go | remove | turn(Int) | nudge(Int, Int)
+pub type Shortcut = undo | redo | let_go | remove | turn(Int) | nudge(Int, Int) | stretch(Int, Int)
 
 pub const anywhere: List<Command<Shortcut>> = [
   Command { id: :undo, label: "Undo", keys: "mod+z" },
@@ -19,6 +19,10 @@ pub const on_plan: List<Command<Shortcut>> = [
   Command { id: :nudge(1, 0), label: "Move right", keys: "right" },
   Command { id: :nudge(0, -1), label: "Move up", keys: "up" },
   Command { id: :nudge(0, 1), label: "Move down", keys: "down" },
+  Command { id: :stretch(-1, 0), label: "Move a partition's end left", keys: "shift+left" },
+  Command { id: :stretch(1, 0), label: "Move a partition's end right", keys: "shift+right" },
+  Command { id: :stretch(0, -1), label: "Move a partition's end up", keys: "shift+up" },
+  Command { id: :stretch(0, 1), label: "Move a partition's end down", keys: "shift+down" },
   Command { id: :turn(1), label: "Turn right", keys: "r" },
   Command { id: :turn(-1), label: "Turn left", keys: "shift+r" },
   Command { id: :remove, label: "Remove", keys: "delete" },
@@ -50,6 +54,7 @@ fn run(shortcut: Shortcut) {
     (:remove, some(piece)) => editing.remove(piece)
     (:turn(steps), some(piece)) => editing.turn(piece, steps)
     (:nudge(east, south), some(piece)) => editing.nudge(piece, east, south)
+    (:stretch(east, south), some(:partition(index))) => editing.stretch(index, east, south)
     else => {}
   }
 }

@@ -107,6 +107,7 @@ view Movable(piece: Piece, label: Str, children: view(), ...g) {
     tabindex="0"
     aria-label={label}
     aria-pressed={viewing.selected == piece}
+    on.keydown.enter={Window.focus("inspector")}
     on.focus={viewing.select(piece)}
     on.pointerdown={dragging.take_hold(:body(piece))}
     ...

@@ -19,6 +19,7 @@ pub view Help(on.close) {
     "It leaves out echoes, sound that bends round the end of a screen, and a headset's own noise canceling. So use it to compare layouts, and not in place of a sound meter."
   </p>
   <h3>"Keys"</h3>
+  <p>"Tab goes from one piece of furniture to the next, and Enter goes to its details."</p>
   <shortcuts.Sheet commands={keys.anywhere + keys.on_plan}/>
   <footer><button class="primary" on.click={on.close()}>"Close"</button></footer>
 }

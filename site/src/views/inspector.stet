@@ -11,7 +11,7 @@ import ../state/viewing
 import ./hearing { Hearing }
 
 pub view Inspector(piece: Piece) {
-  <section id="inspector" class="panel" aria-label="Selection">
+  <section id="inspector" class="panel" aria-label="Selection" tabindex="-1">
     <header>
       <h2>{title(piece)}</h2>
       <button class="ghost icon small" aria-label="Deselect" on.click={viewing.select(none)}>

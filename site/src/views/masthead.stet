@@ -23,11 +23,18 @@ pub view Masthead() {
       <IconButton label="Redo" disabled={not document.can_redo} on.click={document.redo_step()}>
         <Icon name={icons.redo_2}/>
       </IconButton>
-      <uploads.FileButton class="ghost" accept=".json" multiple={false} on.files={for file in value { files.open(file) }}>
+      <uploads.FileButton
+        class="ghost"
+        accept=".json"
+        multiple={false}
+        on.files={for file in value { files.open(file) }}
+      >
         "Open"
       </uploads.FileButton>
       <PlanMenu/>
-      <IconButton label="How it works" on.click={@is_helping = true}><Icon name={icons.info}/></IconButton>
+      <IconButton label="How it works" on.click={@is_helping = true}>
+        <Icon name={icons.info}/>
+      </IconButton>
     </div>
   </header>
   if @is_helping {

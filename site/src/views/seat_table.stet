@@ -30,6 +30,12 @@ fn row_of(reading: Reading) -> SeatRow {
   }
 }
 
+fn show_on_plan(desk: Int) {
+  viewing.select(:desk(desk))
+  Window.focus("plan")
+  Window.scroll_into_view("plan")
+}
+
 pub view SeatTable() {
   live columns = [
     data_table.column("agent", "Agent"),
@@ -51,7 +57,9 @@ pub view SeatTable() {
   <data_table.Table id="seats" table={@table} label="Seats" empty="Nobody works at this time.">
     view cell(row, field) {
       match field {
-        "agent" => <strong>{row.agent}</strong>
+        "agent" => <button class="link" on.click={show_on_plan(row.desk)}>
+          <strong>{row.agent}</strong>
+        </button>
         "desk" => "{row.desk}"
         "level" => "{level_text(row.level)}"
         "rating" => <RatingBadge rating={row.rating}/>

@@ -32,3 +32,9 @@ test "an arrow runs from the worst neighbor to each seat that isn't quiet" {
   expect tab.attribute(css(".arrow[data-to='3']"), "d") == "M 341 116 Q 380 99 419 116"
   expect tab.count(css(".arrow[data-to='25']")) == 0
 }
+
+test "a name in the table selects that seat" {
+  tab = open_tab("/")
+  tab.click("Bea")
+  expect tab.texts(css("#inspector h2")) == ["Bea, desk 3"]
+}

@@ -22,8 +22,6 @@ pub view Toolbar() {
     >
       <Icon name={icons.plus}/>"Screen" <span id="spare" class="muted">"{@spare} spare"</span>
     </button>
-    <p class="muted wide-only">
-      "Drag a desk to move it, or a head to reseat. Click for details."
-    </p>
+    <p class="muted wide-only">"Drag a desk to move it, or a head to reseat. Click for details."</p>
   </div>
 }
