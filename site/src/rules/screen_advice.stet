@@ -6,8 +6,8 @@ import ./plan { Plan }
 import ./sound { Path }
 import ./spill
 
-// A screen has to remove at least this many parts in a thousand of all the spill.
-const least_gain_per_thousand = 2
+// A screen has to remove more than this much of what one average agent hears.
+const least_gain_percent = 5
 
 // `talker` and `listener` are the two agents between whom the screen does the most.
 pub data Placement { screen: Pose, talker: Int, listener: Int }
@@ -18,7 +18,7 @@ pub fn suggest(plan: Plan) -> List<Placement> {
   claim plan.floor.screens.size + result.size <= plan.floor.screens_owned
 
   var links = links_of(plan), sites = sites_of(plan, links), chosen = List<Placement>()
-  least_gain = links.sum(link => link.cost) / 1000 * least_gain_per_thousand
+  least_gain = links.sum(link => link.cost) / max(plan.seats.size, 1) / 100 * least_gain_percent
   while chosen.size < plan.floor.spare_screens() {
     site = take_best(edit sites, links) else break
     if site.gain <= least_gain { break }

@@ -46,3 +46,9 @@ test "each screen stands clear, and is the best next one by the page's own readi
     expect exposure.all_day(plan).power == powers.min()
   }
 }
+
+test "a screen that would barely help stays spare" {
+  // The third agent is 17 m from the other two, and only one screen fits between those.
+  desks = [pose(100, 200), pose(240, 200), pose(1940, 200)]
+  expect suggest(plan_of(desks, [:day, :day, :day], screens_owned: 4)).size == 1
+}
