@@ -59,6 +59,11 @@ pub type Floor {
 }
   // The floor never has more screens on it than the center owns.
   claim @screens.size <= @screens_owned
+  // No chair is on top of another.
+  // allow(slow-guard): One room holds some hundreds of desks at the most.
+  claim every one, a in @desks {
+    every other, b in @desks { one == other or are_apart(a.at, b.at) }
+  }
   // Nothing is lost beyond the walls.
   claim every _, desk in @desks { @room.holds(desk.at) }
   claim every screen in @screens { @room.holds(screen.at) }

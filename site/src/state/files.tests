@@ -38,6 +38,7 @@ test "a file that's damaged, or breaks a rule, is refused" {
   file = saved_file(tab)
   broken = [
     "not a plan",
+    file.replace(`"x":310,"y":130`, `"x":170,"y":130`),
     file.replace(`"screens_owned":8`, `"screens_owned":1`),
     file.replace(`"seats":[[1,1],`, `"seats":[`),
     file.replace(`"seats":[[1,1],`, `"seats":[[1,2],`),
