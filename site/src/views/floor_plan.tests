@@ -1,4 +1,4 @@
-import test_tabs { css, open_tab, wait }
+import test_tabs { BrowserTab, css, open_tab, wait }
 import ./helpers { show_period }
 
 with test_tabs
@@ -27,4 +27,22 @@ test "the noise map follows the period, however fast that's switched" {
   show_period(tab, "Day + Mid")
   wait(1s)
   expect tab.attribute(css(".band.band-64"), "d") == handover
+}
+
+// How far south a band of the noise map reaches, in centimeters.
+fn southern_edge(tab: BrowserTab, level: Int) -> F64 {
+  wait(1s)
+  path = tab.attribute(css(".band.band-{level}"), "d") else panic("no band")
+  numbers = path.replace("M", " ").replace("Z", " ").words().list().filter_map(it => it.to_float())
+  numbers.chunks(2).list().map(corner => corner[1]).max() else 0.0
+}
+
+test "the map shows a selected agent's voice alone, and what a partition does to it" {
+  // Paolo's 66 dB would fall to 61 at 178 cm ahead, but a partition stands at 90 cm. He's at 130.
+  tab = open_tab("/")
+  tab.focus("Desk 2")
+  expect southern_edge(tab, 61).is_near(220.0, 10.0)
+  tab.press_in("Partition 1", "delete")
+  tab.focus("Desk 2")
+  expect southern_edge(tab, 61).is_near(308.0, 2.0)
 }

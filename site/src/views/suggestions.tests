@@ -46,7 +46,10 @@ test "another shift can be reseated" {
 
 test "the screens go where they were marked, and do what was promised" {
   tab = open_advised()
-  expect tab.texts(css("#screen-advice dd"))[0] == "17 → 3"
+
+  // These figures, and the tallies below, come from a separate calculation of the sample.
+  expect tab.texts(css("#screen-advice dd")) == ["17 → 3", "57.9 → 54.0"]
+  expect tallies(tab) == ["3 of 13", "11 of 21", "3 of 8", "6 of 7"].map(it => "{it} overheard")
   expect tab.texts(css(".sites li"))[0] == "A Between Vince and Ysa (Night)"
   tab.click("Show screens")
   expect tab.count(css(".marks .site")) == 6
@@ -56,6 +59,7 @@ test "the screens go where they were marked, and do what was promised" {
   tab.click("Place 6 screens")
   expect ends.map(end => tab.attribute(css("[aria-label='Screen 3'] .grab-strip"), end)) == marked
   expect tab.texts(css("#spare")) == ["0 spare"]
+  expect tallies(tab) == ["0 of 13", "2 of 21", "0 of 8", "1 of 7"].map(it => "{it} overheard")
   var overheard = Set<Text>()
   for period in ["06:00–13:00", "13:00–15:00", "15:00–22:00", "22:00–06:00"] {
     show_period(tab, period)
