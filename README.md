@@ -54,8 +54,8 @@ These are proved, for every plan:
 - **Agents whose shifts never overlap are never in each other's readings.** Everyone who's at work
   has a reading, which lists just the others who are at work then, and its worst neighbor is the
   loudest of those.
-- **Empty desks add no noise.** Adding, moving or removing desks that nobody is working at changes
-  no reading for that time.
+- **Empty desks add no noise.** As long as those at work stay where they are, adding, moving or
+  removing any other desks changes no reading for that time.
 - **Suggestions never use more screens than the center owns,** counting those already out, and the
   floor never has more on it than that.
 

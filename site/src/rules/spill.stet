@@ -87,12 +87,13 @@ pub fn readings(plan: Plan, time: Time) -> List<Reading> {
 
 // Empty desks add no noise: they can be added, moved or removed, and no reading changes.
 pub proof fn empty_desks_are_silent(one: Plan, other: Plan, time: Time) {
-  require identical(one.roster, other.roster) and identical(one.seats, other.seats)
+  require identical(one.roster, other.roster)
   require identical(one.floor.partitions, other.floor.partitions)
   require identical(one.floor.screens, other.floor.screens)
   require every agent, desk in one.seats {
     not one.roster.is_working(agent, time)
-      or one.floor.desks.get(desk) == other.floor.desks.get(desk)
+      or (other.seats.get(agent) == desk
+        and one.floor.desks.get(desk) == other.floor.desks.get(desk))
   }
 
   claim if readings(one, time) returns before and readings(other, time) returns after {
