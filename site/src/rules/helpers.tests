@@ -1,10 +1,11 @@
 // Small plans for the rules' tests.
+import random
 import ./floor { Floor, Partition, Room }
 import ./geometry { Bearing, Point, Pose }
 import ./plan { Plan }
 import ./roster { Agent, Roster, Swivel, Voice }
 import ./seating { Wish }
-import ./shifts { Shift, Timetable }
+import ./shifts { Hours, Shift, Timetable, day_length }
 
 pub fn pose(x: Int, y: Int, facing: Int = 0) -> Pose { Pose { at: Point { x, y }, facing } }
 
@@ -50,4 +51,43 @@ pub fn Sketch.plan(self) -> Plan {
   }
 
   Plan(floor, roster, [])
+}
+
+// A cluttered plan of twelve desks and ten agents, some on leave, with barriers at any angle. Half
+// of the seeds keep to a coarse grid, where paths graze the barriers' ends and voices tie.
+pub fn scattered(seed: u32) -> Plan {
+  var dice = random.new(seed), floor = Floor(Room { width: 800, depth: 600 }, 6)
+  is_coarse = seed % 2 == 0
+  while floor.desks.size < 12 {
+    _ = floor.add_desk(any_pose(edit dice, is_coarse)) catch :chairs_too_close { continue }
+  }
+
+  for _ in 0..dice.below(5) { floor.add_screens([any_pose(edit dice, is_coarse)]) }
+  for _ in 0..dice.below(6) {
+    from = any_pose(edit dice, is_coarse).at
+    to = any_pose(edit dice, is_coarse).at
+    if from != to {
+      floor.add_partition(Partition { from, to, height: 100 + 10 * dice.below(15) })
+    }
+  }
+
+  var roster = Roster {}
+  for shift in Shift.all {
+    start = dice.below(day_length)
+    roster.timetable.hours(shift) = Hours { start, end: (start + 1 + dice.below(30)) % day_length }
+  }
+
+  for number in 1..=10 {
+    (shift, voice) = (Shift.all.get(dice.below(4)), Voice.all[dice.below(3)])
+    swivel = if is_coarse { 0 } else { dice.below(181) - 90 }
+    roster.add(Agent { name: "Agent {number}", shift, voice, swivel })
+  }
+
+  Plan(floor, roster, [])
+}
+
+fn any_pose(edit dice: random.Rng, is_coarse: Bool) -> Pose {
+  (step, turn) = if is_coarse { (100, 45) } else { (1, 1) }
+  (x, y) = (dice.below(800 / step + 1) * step, dice.below(600 / step + 1) * step)
+  pose(x, y, facing: dice.below(360 / turn) * turn)
 }

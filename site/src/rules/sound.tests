@@ -42,6 +42,33 @@ test "the detour goes over every partition that's high enough to touch it" {
   expect path.taut_string().size == 4
 }
 
+fn slanted(x1: F64, y1: F64, x2: F64, y2: F64) -> Barrier {
+  Barrier {
+    line: Segment { from: Vector { x: x1, y: y1 }, to: Vector { x: x2, y: y2 } },
+    height: 160,
+  }
+}
+
+test "a slanted partition counts where the path crosses it, whichever end comes first" {
+  // Its middle is 100 cm along, which would give 45.2, but it's crossed at 30 cm.
+  expect level_at(200, 0, barriers: [slanted(10, -20, 190, 160)]) == "43.9"
+  expect level_at(200, 0, barriers: [slanted(190, 160, 10, -20)]) == "43.9"
+
+  // The first reaches the path's line behind the listener, and the second stops short of it.
+  expect level_at(200, 0, barriers: [slanted(100, -110, 300, 90), slanted(31, 1, 190, 160)])
+    == "54.0"
+}
+
+test "a slanted path is measured along its own line" {
+  // It's 200 cm long, and meets the wall at 30 cm. Its cosine of 0.6 costs another 1.4.
+  expect level_at(120, 160, barriers: [wall(18, 160)]) == "42.5"
+}
+
+test "two partitions that meet on the path count as one, and leave no gap" {
+  corner = [slanted(50, -80, 100, 0), slanted(100, 0, 20, 70)]
+  expect level_at(200, 0, barriers: corner) == "45.2"
+}
+
 test "two equal voices are 3 dB louder than one" {
   expect decibels_of(power_of(50.0) + power_of(50.0)).to_fixed(1) == "53.0"
 }

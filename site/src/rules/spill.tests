@@ -1,5 +1,6 @@
-import ./helpers { plan_of, pose, row_of }
+import ./helpers { plan_of, pose, row_of, scattered }
 import ./shifts { at_hour }
+import ./sound_model
 
 // Each reading as "listener < worst neighbor, total".
 fn summary(plan: Plan, hour: Int) -> List<Text> {
@@ -45,4 +46,25 @@ test "a screen between two agents quiets both" {
   var floor = copy plan.floor
   floor.add_screens([pose(200, 200, facing: 90)])
   expect summary(plan.with_floor(floor), 9) == ["1 < 2, 41.7", "2 < 1, 41.7"]
+}
+
+test "every voice, total and worst neighbor agrees with a slow model" (seed: u32) {
+  plan = scattered(seed)
+  for period in plan.roster.timetable.periods() {
+    everyone = sound_model.at_work(plan, period.hours.start)
+    found = readings(plan, period.hours.start)
+    expect found.map(it => it.agent) == everyone
+    for it in found {
+      others = everyone.filter(other => other != it.agent)
+      ear = plan.floor.desks[plan.seats[it.agent]].at
+      powers = others.map(other => sound_model.power(plan, other, ear))
+      expect it.voices.map(heard => heard.agent) == others
+
+      // The readings round each power to a whole number.
+      for i, heard in it.voices { expect F64(heard.power).is_near(powers[i], 0.51) }
+      expect F64(it.total()).is_near(powers.sum(), 0.51 * F64(others.size))
+      worst = it.worst().map(heard => sound_model.power(plan, heard.agent, ear)) else 0.0
+      expect worst.is_near(powers.max() else 0.0, 1.0)
+    }
+  }
 }
