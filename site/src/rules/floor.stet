@@ -76,6 +76,13 @@ pub fn Floor.new(room: Room, screens_owned: ScreenCount) -> Floor { Floor { room
 pub fn Floor.spare_screens(self) -> Int { @screens_owned - @screens.size }
 
 pub fn Floor.barriers(self) -> List<Barrier> {
+  // Every partition and every screen is in a voice's way, and nothing else is.
+  claim result.size == @partitions.size + @screens.size
+  claim every i, partition in @partitions { identical(result[i], partition.barrier()) }
+  claim every i, screen in @screens {
+    identical(result[@partitions.size + i], screen_barrier(screen))
+  }
+
   @partitions.map(partition => partition.barrier()) + @screens.map(screen_barrier)
 }
 

@@ -14,7 +14,21 @@ pub fn source_of(agent: Agent, desk: Pose) -> Source {
   Source { mouth: desk.at.vector(), forward, decibels: agent.voice.decibels }
 }
 
+// An agent's voice as the plan has it: at their chair, turned by their desk and their swivel, and
+// as loud as they are.
+pub spec fn voice_of(plan: Plan, id: Int) -> Source {
+  (agent, desk) = (plan.roster.agents[id], plan.floor.desks[plan.seats[id]])
+  Source {
+    mouth: Vector { x: F64(desk.at.x), y: F64(desk.at.y) },
+    forward: Vector.toward((desk.facing + agent.swivel).floor_mod(360)),
+    decibels: agent.voice.decibels,
+  }
+}
+
 pub fn talker(plan: Plan, agent: Int) -> Talker {
+  claim result.agent == agent and plan.seats.get(agent) == result.desk
+  claim identical(result.source, voice_of(plan, agent))
+
   desk = plan.seats[agent]
   Talker { agent, desk, source: source_of(plan.roster.agents[agent], plan.floor.desks[desk]) }
 }
@@ -26,6 +40,13 @@ pub fn at_work(plan: Plan, time: Time) -> List<Int> {
 }
 
 pub fn talkers(plan: Plan, time: Time) -> List<Talker> {
+  claim result.map(it => it.agent) == at_work(plan, time)
+  claim every it in result {
+    plan.roster.is_working(it.agent, time)
+      and plan.seats.get(it.agent) == it.desk
+      and identical(it.source, voice_of(plan, it.agent))
+  }
+
   at_work(plan, time).map(agent => talker(plan, agent))
 }
 
@@ -52,11 +73,23 @@ pub fn Reading.worst(self) -> Heard? {
 }
 
 fn reading(listener: Talker, everyone: [Talker], barriers: [Barrier]) -> Reading {
-  voices = everyone.filter(other => other.agent != listener.agent).map(other => Heard {
-    agent: other.agent,
-    desk: other.desk,
-    power: path_between(other, listener, barriers).power(),
-  })
+  claim result.agent == listener.agent and result.desk == listener.desk
+  claim result.voices.map(heard => heard.agent)
+    == everyone.map(it => it.agent).filter(other => other != listener.agent)
+  claim every heard in result.voices {
+    any other in everyone {
+      heard.agent == other.agent
+        and heard.desk == other.desk
+        and heard.power == other.source.path_to(listener.source.mouth, barriers).power()
+    }
+  }
+
+  var voices = List<Heard>()
+  for other in everyone {
+    if other.agent == listener.agent { continue }
+    power = path_between(other, listener, barriers).power()
+    voices.push(Heard { agent: other.agent, desk: other.desk, power })
+  }
 
   Reading { agent: listener.agent, desk: listener.desk, voices }
 }
@@ -77,6 +110,17 @@ pub fn readings(plan: Plan, time: Time) -> List<Reading> {
   claim every it in result {
     every heard in it.voices {
       plan.roster.is_working(heard.agent, time) and plan.seats.get(heard.agent) == heard.desk
+    }
+  }
+
+  // Each reading is taken at its agent's own desk.
+  claim every it in result { plan.seats.get(it.agent) == it.desk }
+
+  // Each power is that talker's voice at that listener's chair, past all of the floor's barriers.
+  claim every it in result {
+    every heard in it.voices {
+      (voice, headset) = (voice_of(plan, heard.agent), voice_of(plan, it.agent).mouth)
+      heard.power == voice.path_to(headset, plan.floor.barriers()).power()
     }
   }
 
