@@ -33,10 +33,13 @@ pub fn talker(plan: Plan, agent: Int) -> Talker {
   Talker { agent, desk, source: source_of(plan.roster.agents[agent], plan.floor.desks[desk]) }
 }
 
+// They're in the order that they were added, which settles a tie for the worst neighbor. The
+// roster's own order won't do, since it changes when anyone is removed.
 pub fn at_work(plan: Plan, time: Time) -> List<Int> {
   claim every agent: Int { result.has(agent) == plan.roster.is_working(agent, time) }
+  claim result.strictly_sorted((a, b) => a < b)
 
-  plan.roster.agents.keys().filter(agent => plan.roster.is_working(agent, time))
+  plan.roster.agents.keys().filter(agent => plan.roster.is_working(agent, time)).sorted()
 }
 
 pub fn talkers(plan: Plan, time: Time) -> List<Talker> {
@@ -129,23 +132,41 @@ pub fn readings(plan: Plan, time: Time) -> List<Reading> {
   everyone.map(listener => reading(listener, everyone, barriers))
 }
 
-// Empty desks add no noise: they can be added, moved or removed, and no reading changes.
-pub proof fn empty_desks_are_silent(one: Plan, other: Plan, time: Time) {
-  require identical(one.roster, other.roster)
-  require identical(one.floor.partitions, other.floor.partitions)
-  require identical(one.floor.screens, other.floor.screens)
-  require every agent, desk in one.seats {
-    not one.roster.is_working(agent, time)
-      or (other.seats.get(agent) == desk
-        and one.floor.desks.get(desk) == other.floor.desks.get(desk))
+// Two plans have the same barriers, and the same agents at work, who sit and speak in the same way.
+// They may differ in all else: the empty desks, anyone who's off shift or on leave, and the hours.
+pub spec fn are_alike_at(one: Plan, other: Plan, time: Time) -> Bool {
+  one.floor.partitions == other.floor.partitions
+    and one.floor.screens == other.floor.screens
+    and (every id: Int {
+      one.roster.is_working(id, time) == other.roster.is_working(id, time)
+    })
+    and every id, desk in one.seats {
+      if one.roster.is_working(id, time) {
+        other.seats.get(id) == desk
+          and other.floor.desks.get(desk) == one.floor.desks[desk]
+          and other.roster.agents.get(id)?.voice == one.roster.agents[id].voice
+          and other.roster.agents.get(id)?.swivel == one.roster.agents[id].swivel
+      }
+    }
+}
+
+pub proof fn alike_plans_have_the_same_talkers(one: Plan, other: Plan, time: Time) {
+  require are_alike_at(one, other, time)
+
+  claim if talkers(one, time) returns before and talkers(other, time) returns after {
+    identical(before, after)
   }
+
+  same_members_sorted(at_work(one, time), at_work(other, time), (a, b) => a < b)
+}
+
+// Empty desks add no noise, and nor does anyone who isn't at work.
+pub proof fn empty_desks_are_silent(one: Plan, other: Plan, time: Time) {
+  require are_alike_at(one, other, time)
 
   claim if readings(one, time) returns before and readings(other, time) returns after {
     before == after
   }
 
-  prove identical(at_work(one, time), at_work(other, time))
-  prove if talkers(one, time) returns before and talkers(other, time) returns after {
-    identical(before, after)
-  }
+  alike_plans_have_the_same_talkers(one, other, time)
 }
