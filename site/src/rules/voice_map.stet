@@ -2,7 +2,10 @@
 import ./contours { Grid }
 import ./floor { Barrier, Room }
 import ./geometry { Vector }
+import ./plan { Plan }
+import ./shifts { Time }
 import ./sound { Source }
+import ./spill
 
 pub const band_levels = [46, 49, 52, 55, 58, 61, 64]
 
@@ -10,6 +13,30 @@ pub const band_levels = [46, 49, 52, 55, 58, 61, 64]
 const cell_count = 12_000.0
 
 pub data Scene { room: Room, sources: List<Source>, barriers: List<Barrier> }
+
+// The voices of everyone who's at work, or of just the one who's chosen.
+pub fn scene_of(plan: Plan, time: Time, chosen: Int?) -> Scene {
+  spec shown = spill.at_work(plan, time).filter(id => chosen is none or chosen == id)
+  claim result.sources.size == shown.size
+  claim every i, id in shown { identical(result.sources[i], spill.voice_of(plan, id)) }
+  claim result.room == plan.floor.room and identical(result.barriers, plan.floor.barriers())
+
+  agents = spill.at_work(plan, time).filter(id => chosen is none or chosen == id)
+  sources = agents.map(id => spill.talker(plan, id).source)
+  Scene { room: plan.floor.room, sources, barriers: plan.floor.barriers() }
+}
+
+// The map is drawn from a scene alone, so neither an empty desk nor an absent agent shows on it.
+pub proof fn empty_desks_leave_no_mark(one: Plan, other: Plan, time: Time, chosen: Int?) {
+  require spill.are_alike_at(one, other, time) and one.floor.room == other.floor.room
+
+  claim if scene_of(one, time, chosen) returns before
+      and scene_of(other, time, chosen) returns after {
+    identical(before, after)
+  }
+
+  same_members_sorted(spill.at_work(one, time), spill.at_work(other, time), (a, b) => a < b)
+}
 
 // `outline` is an SVG path round everywhere that's at least this loud.
 pub data Band { key level: Int, outline: Text }

@@ -1,3 +1,7 @@
+import ./geometry { Point }
+import ./helpers { scattered }
+import ./sound_model
+
 const room = Room { width: 1000, depth: 600 }
 
 test "a band reaches as far as the voice stays that loud" {
@@ -18,4 +22,24 @@ test "a band reaches as far as the voice stays that loud" {
 
 test "an empty room has a blank map" {
   expect Scene { room, sources: [], barriers: [] }.bands().all(band => band.outline.is_empty())
+}
+
+test "the level anywhere is that of the agents at work, by a slow model" (
+  seed: u32,
+  time: Time,
+  spot: Point,
+) {
+  (plan, place) = (scattered(seed), Point { x: spot.x % 801, y: spot.y % 601 })
+  everyone = sound_model.at_work(plan, time)
+  for chosen in [none, some(1)] {
+    shown = if chosen is none { everyone } else { everyone.filter(id => id == 1) }
+    level = scene_of(plan, time, chosen).level_at(place.vector())
+    if shown.is_empty() {
+      expect level == 0.0
+    } else {
+      // Each power is rounded to a whole number.
+      power = shown.map(id => sound_model.power(plan, id, place)).sum()
+      expect (10.0).pow(level / 10.0).is_near(power, 0.51 * F64(shown.size))
+    }
+  }
 }

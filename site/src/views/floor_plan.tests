@@ -29,6 +29,30 @@ test "the noise map follows the period, however fast that's switched" {
   expect tab.attribute(css(".band.band-64"), "d") == handover
 }
 
+test "an empty desk and an agent who's off shift change neither the map nor the table" {
+  tab = open_tab("/")
+  before = map_and_table(tab)
+  tab.press_in("Desk 5", "delete")
+  tab.click("Roster and shifts")
+  tab.type("Voice of Vince", "Soft")
+  tab.click("Remove Tala")
+  expect tab.count(css(".desk")) == 27 and map_and_table(tab) == before
+
+  // A desk whose agent is on leave is as silent as one that's gone.
+  tab.click("Roster and shifts")
+  tab.type("Shift of Paolo", "On leave")
+  on_leave = map_and_table(tab)
+  expect on_leave.0 != before.0 and on_leave.1 != before.1
+  tab.press_in("Desk 2", "delete")
+  expect tab.count(css(".desk")) == 26 and map_and_table(tab) == on_leave
+}
+
+fn map_and_table(tab: BrowserTab) -> (Text?, List<Text>) {
+  tab.click("Worst neighbors")
+  wait(1s)
+  (tab.attribute(css(".band.band-58"), "d"), tab.texts(css("#seats tbody td")))
+}
+
 // How far south a band of the noise map reaches, in centimeters.
 fn southern_edge(tab: BrowserTab, level: Int) -> F64 {
   wait(1s)

@@ -1,21 +1,11 @@
 // The shading under the furniture, which shows where the voices go.
 import worker
-import ../rules/spill
 import ../rules/voice_map { Band, Scene, band_levels }
 import ../state/document
 import ../state/viewing
 
 // With an agent selected, the map shows where their voice alone goes.
-live talkers = match viewing.focused {
-  some(reading) => [spill.talker(document.plan, reading.agent)].list()
-  none => spill.talkers(document.plan, viewing.time)
-}
-
-live scene = Scene {
-  room: document.plan.floor.room,
-  sources: @talkers.map(talker => talker.source),
-  barriers: document.plan.floor.barriers(),
-}
+live scene = voice_map.scene_of(document.plan, viewing.time, viewing.focused?.agent)
 
 pub view NoiseMap() {
   var bands = List<Band>()
