@@ -38,6 +38,19 @@ test "longer hours move the shift that now overlaps" {
   expect desks_of(shared.with_roster(roster)) == [1, 2]
 }
 
+test "a shift that could share a desk doesn't take the last empty one from a shift that can't" {
+  plan = plan_of(row_of(3), [:mid, :day, :mid, :night])
+  var roster = copy plan.roster
+  roster.timetable.day.end = at_hour(13)
+  moves = [(1, 1), (2, 1), (3, 3), (4, 3)].map(((agent, desk)) => Wish { agent, desk })
+  shared = plan.with_roster(roster).with_moves(moves)
+
+  // Mid now overlaps both of the others, and agents 2 and 3 lose their desks.
+  roster.timetable.day.end = at_hour(14)
+  roster.timetable.mid.end = at_hour(23)
+  expect desks_of(shared.with_roster(roster)) == [1, 3, 2, 3]
+}
+
 test "an agent on leave has no desk" {
   expect with_shift(plan_of(row_of(2), [:day, :day]), 1, none).seats.keys() == [2]
 }

@@ -1,6 +1,7 @@
 // Gives every agent on a shift a desk. Agents who never meet may share one.
 import ./geometry { Pose }
 import ./roster { Roster }
+import ./shifts { Shift }
 
 // Each agent's desk number, by the agent's id.
 pub type Seats = Map<Int, Int>
@@ -26,6 +27,17 @@ pub fn arrange(roster: Roster, desks: Map<Int, Pose>, wishes: [Wish]) -> Seats {
     every id, agent in roster.agents { agent.shift is none or result.has(id) }
   }
 
+  var seats = granted(roster, desks, wishes)
+  for id in hardest_to_seat_first(roster) {
+    if seats.has(id) { continue }
+    free = desks.keys().filter(desk => is_free(seats, roster, id, desk))
+    seats[id] = free.min() else fail NoFreeDesk { agent: id }
+  }
+
+  seats
+}
+
+fn granted(roster: Roster, desks: Map<Int, Pose>, wishes: [Wish]) -> Seats {
   var seats = Seats()
   for wish in wishes {
     is_waiting = roster.shift_of(wish.agent) is not none and not seats.has(wish.agent)
@@ -34,11 +46,17 @@ pub fn arrange(roster: Roster, desks: Map<Int, Pose>, wishes: [Wish]) -> Seats {
     }
   }
 
-  for id, agent in roster.agents {
-    if agent.shift is none or seats.has(id) { continue }
-    free = desks.keys().filter(desk => is_free(seats, roster, id, desk))
-    seats[id] = free.min() else fail NoFreeDesk { agent: id }
-  }
-
   seats
+}
+
+// A shift that overlaps more of the others has fewer desks to share, so it chooses before them.
+fn hardest_to_seat_first(roster: Roster) -> List<Int> {
+  claim every id: Int { result.has(id) == (roster.shift_of(id) is not none) }
+
+  on_a_shift = roster.agents.keys().filter(id => roster.shift_of(id) is not none)
+  on_a_shift.sorted_by(id => {
+    Shift.all.count(
+      other => roster.shift_of(id) is some(own) and not roster.timetable.overlap(own, other)
+    )
+  })
 }
