@@ -20,6 +20,27 @@ pub fn is_free(seats: Seats, roster: Roster, agent: Int, desk: Int) -> Bool {
   seats.all((other, taken) => other == agent or taken != desk or not roster.ever_meet(agent, other))
 }
 
+// The others whom an agent is ever at work with.
+pub spec fn colleagues(roster: Roster, agent: Int) -> [Int] {
+  roster.agents.keys().filter(other => other != agent and roster.ever_meet(agent, other))
+}
+
+// An agent on a shift wasn't given a desk, and either none is free or a colleague needs one too.
+pub spec fn is_left_standing(
+  seats: Seats,
+  roster: Roster,
+  desks: Map<Int, Pose>,
+  agent: Int,
+) -> Bool {
+  has_rival = any other, _ in roster.agents {
+    other != agent and not seats.has(other) and roster.ever_meet(agent, other)
+  }
+
+  roster.shift_of(agent) is not none
+    and not seats.has(agent)
+    and (has_rival or every desk, _ in desks { not is_free(seats, roster, agent, desk) })
+}
+
 // Grants the wishes in order, as far as it can, and then finds a desk for anyone who's left.
 pub fn arrange(roster: Roster, desks: Map<Int, Pose>, wishes: [Wish]) -> Seats {
   claim if succeeds { is_sound(result, roster, desks) }
@@ -27,19 +48,64 @@ pub fn arrange(roster: Roster, desks: Map<Int, Pose>, wishes: [Wish]) -> Seats {
     every id, agent in roster.agents { agent.shift is none or result.has(id) }
   }
 
+  // Nobody whose wish was granted is moved again.
+  spec kept = granted(roster, desks, wishes)
+  claim if succeeds {
+    every id, desk in kept { result.get(id) == desk }
+  }
+
+  claim if fails NoFreeDesk { agent } { is_left_standing(kept, roster, desks, agent) }
+
+  // It's never refused to someone who meets fewer colleagues than there are desks.
+  claim if fails NoFreeDesk { agent } { colleagues(roster, agent).size >= desks.size }
+
   var seats = granted(roster, desks, wishes)
   for id in hardest_to_seat_first(roster) {
+    invariant is_sound(seats, roster, desks)
+    invariant every other, desk in kept { seats.get(other) == desk }
+
     if seats.has(id) { continue }
     free = desks.keys().filter(desk => is_free(seats, roster, id, desk))
+    proof if free.is_empty() { every_desk_is_taken(kept, seats, roster, desks, id) }
     seats[id] = free.min() else fail NoFreeDesk { agent: id }
   }
 
   seats
 }
 
-fn granted(roster: Roster, desks: Map<Int, Pose>, wishes: [Wish]) -> Seats {
+// A wish was granted, or else an earlier one seated that agent or gave that desk to a colleague.
+pub spec fn is_answered(seats: Seats, roster: Roster, wishes: [Wish], index: Int) -> Bool {
+  wish = wishes.get(index) else return true
+  any i, first in wishes {
+    i <= index
+      and seats.get(first.agent) == first.desk
+      and (first.agent == wish.agent
+        or (first.desk == wish.desk and roster.ever_meet(wish.agent, first.agent)))
+  }
+}
+
+pub fn granted(roster: Roster, desks: Map<Int, Pose>, wishes: [Wish]) -> Seats {
+  claim is_sound(result, roster, desks)
+  claim every agent, desk in result { wishes.has(Wish { agent, desk }) }
+  claim every i, wish in wishes {
+    roster.shift_of(wish.agent) is none
+      or not desks.has(wish.desk)
+      or is_answered(result, roster, wishes, i)
+  }
+
   var seats = Seats()
-  for wish in wishes {
+  for at, wish in wishes {
+    invariant is_sound(seats, roster, desks)
+    invariant every agent, desk in seats {
+      any i in 0..at { wishes[i] == Wish { agent, desk } }
+    }
+
+    invariant every i in 0..at {
+      roster.shift_of(wishes[i].agent) is none
+        or not desks.has(wishes[i].desk)
+        or is_answered(seats, roster, wishes, i)
+    }
+
     is_waiting = roster.shift_of(wish.agent) is not none and not seats.has(wish.agent)
     if is_waiting and desks.has(wish.desk) and is_free(seats, roster, wish.agent, wish.desk) {
       seats[wish.agent] = wish.desk
@@ -59,4 +125,25 @@ fn hardest_to_seat_first(roster: Roster) -> List<Int> {
       other => roster.shift_of(id) is some(own) and not roster.timetable.overlap(own, other)
     )
   })
+}
+
+proof fn every_desk_is_taken(
+  kept: Seats,
+  seats: Seats,
+  roster: Roster,
+  desks: Map<Int, Pose>,
+  agent: Int,
+) {
+  require every desk, _ in desks { not is_free(seats, roster, agent, desk) }
+  require every other, desk in kept { seats.get(other) == desk }
+  require roster.shift_of(agent) is not none and not seats.has(agent)
+
+  claim is_left_standing(kept, roster, desks, agent)
+  claim colleagues(roster, agent).size >= desks.size
+
+  pigeonhole(
+    desks.keys(),
+    desk => desk,
+    colleagues(roster, agent).map(other => seats.get(other) else 0),
+  )
 }
