@@ -2,8 +2,10 @@
 import json { Json }
 import ./floor { Floor }
 import ./roster { Roster }
-import ./seating { Seats, Wish }
+import ./seating { NoFreeDesk, Seats, Wish }
 import ./shifts { Time }
+
+part proofs/plan
 
 pub type Plan { pub readonly floor: Floor, pub readonly roster: Roster, pub readonly seats: Seats }
   // Every agent on a shift has exactly one desk, since `seats` holds one for each of its keys.
@@ -25,37 +27,202 @@ pub fn Plan.new(take floor: Floor, take roster: Roster, wishes: [Wish]) -> Plan 
     identical(result.floor, floor) and identical(result.roster, roster)
   }
 
+  claim if succeeds {
+    seating.answers_all(result.seats, roster, floor.desks, wishes)
+  }
+
+  claim if fails NoFreeDesk { agent } {
+    seating.may_refuse(roster, floor.desks, wishes, agent)
+      and seating.colleagues(roster, agent).size >= floor.desks.size
+  }
+
   seats = seating.arrange(roster, floor.desks, wishes)
   Plan { floor, roster, seats }
 }
 
 // Everyone would like to stay where they are.
-fn Plan.wishes(self) -> List<Wish> { @seats.map((agent, desk) => Wish { agent, desk }) }
+fn Plan.wishes(self) -> List<Wish> {
+  claim every wish in result { @seats.get(wish.agent) == wish.desk }
+  claim every agent, desk in @seats { result.has(Wish { agent, desk }) }
+
+  @seats.map((agent, desk) => Wish { agent, desk })
+}
+
+// An agent's desk isn't on a new floor, and either no other is free for them, or a colleague's desk
+// has gone too.
+pub spec fn Plan.floor_strands(self, floor: Floor, agent: Int) -> Bool {
+  has_rival = any other, desk in @seats {
+    other != agent and @roster.ever_meet(agent, other) and not floor.desks.has(desk)
+  }
+
+  is_full = every desk, _ in floor.desks { not seating.is_free(@seats, @roster, agent, desk) }
+  @seats.get(agent) is some(lost) and not floor.desks.has(lost) and (is_full or has_rival)
+}
 
 // Anyone whose desk has gone is given another.
-pub fn Plan.with_floor(self, take floor: Floor) -> Plan { Plan(floor, @roster, @wishes()) }
+pub fn Plan.with_floor(self, take floor: Floor) -> Plan {
+  claim if succeeds {
+    identical(result.floor, floor) and identical(result.roster, @roster)
+  }
+
+  // Nobody else moves.
+  claim if succeeds {
+    every id, desk in @seats { not floor.desks.has(desk) or result.seats.get(id) == desk }
+  }
+
+  claim if fails NoFreeDesk { agent } { @floor_strands(floor, agent) }
+
+  wishes = @wishes()
+  proof a_refused_floor_lacks_a_desk(self, floor, wishes)
+  Plan(floor, @roster, wishes)
+}
+
+pub spec fn Plan.has_new_hours(self, roster: Roster, agent: Int) -> Bool {
+  roster.hours_of(agent) != @roster.hours_of(agent)
+}
+
+// Someone who's still on a shift keeps their desk, unless their own hours have changed, and a
+// colleague who shared that desk has kept it.
+pub spec fn Plan.stays_or_gives_way(self, roster: Roster, seats: Seats, agent: Int) -> Bool {
+  desk = @seats.get(agent) else return true
+  if roster.shift_of(agent) is none or seats.get(agent) == desk { return true }
+  @has_new_hours(roster, agent) and any other, shared in @seats {
+    shared == desk and seats.get(other) == desk and roster.ever_meet(agent, other)
+  }
+}
+
+// An agent has new hours, and either has no desk or would meet someone at the one that they have.
+pub spec fn Plan.would_need_a_desk(self, roster: Roster, agent: Int) -> Bool {
+  roster.shift_of(agent) is not none
+    and @has_new_hours(roster, agent)
+    and if @seats.get(agent) is some(desk) { not seating.is_free(@seats, roster, agent, desk) }
+}
+
+// An agent would need a desk, and either none is free for them, or a colleague would need one too.
+pub spec fn Plan.roster_strands(self, roster: Roster, agent: Int) -> Bool {
+  has_rival = any other, _ in roster.agents {
+    other != agent and roster.ever_meet(agent, other) and @would_need_a_desk(roster, other)
+  }
+
+  is_full = every desk, _ in @floor.desks { not seating.is_free(@seats, roster, agent, desk) }
+  @would_need_a_desk(roster, agent) and (is_full or has_rival)
+}
 
 // If new hours make two agents need one desk, the one whose hours didn't change keeps it.
 pub fn Plan.with_roster(self, take roster: Roster) -> Plan {
+  claim if succeeds {
+    identical(result.floor, @floor) and identical(result.roster, roster)
+  }
+
+  claim if succeeds {
+    every id, _ in @seats { @stays_or_gives_way(roster, result.seats, id) }
+  }
+
+  claim if fails NoFreeDesk { agent } { @roster_strands(roster, agent) }
+
+  // However many need desks at once, there's one for anyone who has fewer colleagues than desks.
+  claim if fails NoFreeDesk { agent } {
+    seating.colleagues(roster, agent).size >= @floor.desks.size
+  }
+
   wishes = @wishes().sorted_by(wish => roster.hours_of(wish.agent) != @roster.hours_of(wish.agent))
+  proof a_new_roster_keeps_what_it_can(self, roster, wishes)
   Plan(@floor, roster, wishes)
 }
 
+// A colleague is sent to this agent's desk.
+pub spec fn Plan.is_displaced(self, moves: [Wish], agent: Int) -> Bool {
+  any move in moves {
+    move.agent != agent and move.desk == @seats.get(agent) and @roster.ever_meet(agent, move.agent)
+  }
+}
+
 // Moves some agents, ahead of anyone who has those desks now.
-pub fn Plan.with_moves(self, moves: [Wish]) -> Plan { Plan(@floor, @roster, moves + @wishes()) }
+pub fn Plan.with_moves(self, moves: [Wish]) -> Plan {
+  claim if succeeds {
+    identical(result.floor, @floor) and identical(result.roster, @roster)
+  }
+
+  // Nobody else moves, unless they're displaced.
+  claim if succeeds {
+    every id, desk in @seats {
+      result.seats.get(id) == desk
+        or @is_displaced(moves, id)
+        or any move in moves { move.agent == id }
+    }
+  }
+
+  // Each move is made, unless it can't be or an earlier one is in its way.
+  claim if succeeds {
+    seating.answers_all(result.seats, @roster, @floor.desks, moves)
+  }
+
+  claim if fails NoFreeDesk { agent } { @is_displaced(moves, agent) }
+
+  stays = @wishes()
+  proof only_the_displaced_stand(self, moves, stays, moves + stays)
+  Plan(@floor, @roster, moves + stays)
+}
 
 // Moves one agent. Whoever is in the way takes the agent's old desk, or else another that's free.
 pub fn Plan.with_agent_at(self, agent: Int, desk: Int) -> Plan {
+  claim if succeeds {
+    identical(result.floor, @floor) and identical(result.roster, @roster)
+  }
+
+  claim if succeeds and @seats.has(agent) and @floor.desks.has(desk) {
+    result.seats.get(agent) == desk
+  }
+
+  // Only those who are in the way are moved, and it's only refused for want of a desk for them.
+  claim if succeeds {
+    every id, own in @seats {
+      id == agent or result.seats.get(id) == own or (own == desk and @roster.ever_meet(id, agent))
+    }
+  }
+
+  claim if fails NoFreeDesk { agent: standing } {
+    standing != agent and @seats.get(standing) == desk and @roster.ever_meet(standing, agent)
+  }
+
+  // Two agents on one shift can always swap.
+  claim every id, own in @seats {
+    if id != agent and own == desk and @roster.shift_of(id) == @roster.shift_of(agent) {
+      succeeds and result.seats.get(id) == @seats.get(agent)
+    }
+  }
+
   swaps = @users_of(desk).map(other => Wish { agent: other, desk: @seats[agent] })
-  Plan(@floor, @roster, [Wish { agent, desk }] + @wishes() + swaps)
+  stays = @wishes()
+  spec wishes = [Wish { agent, desk }] + stays + swaps
+  prove every id, own in @seats {
+    if id != agent and own == desk and @roster.shift_of(id) == @roster.shift_of(agent) {
+      every seats: Seats {
+        if seating.is_sound(seats, @roster, @floor.desks)
+            and seating.answers_all(seats, @roster, @floor.desks, wishes) {
+          seats.get(id) == @seats.get(agent)
+        }
+      }
+    }
+  } by {
+    a_swap_is_granted(self, agent, id, stays, swaps, wishes)
+  }
+
+  Plan(@floor, @roster, [Wish { agent, desk }] + stays + swaps)
 }
 
 // The agents who use a desk over the day, in the order of their shifts.
 pub fn Plan.users_of(self, desk: Int) -> List<Int> {
+  claim every id: Int { result.has(id) == (@seats.get(id) == desk) }
+
   users = @seats.keys().filter(agent => @seats[agent] == desk)
   users.sorted_by(agent => @roster.shift_of(agent).map(shift => Int(shift)) else 0)
 }
 
 pub fn Plan.sitter_at(self, desk: Int, time: Time) -> Int? {
+  claim every id: Int {
+    (result == id) == (@seats.get(id) == desk and @roster.is_working(id, time))
+  }
+
   @users_of(desk).first_where(agent => @roster.is_working(agent, time))
 }

@@ -1,6 +1,5 @@
 import ./helpers { desks_of, plan_of, row_of }
 import ./roster { Agent }
-import ./seating { NoFreeDesk }
 import ./shifts { Hours, Shift, Timetable, at_hour, day_length }
 
 fn with_shift(plan: Plan, agent: Int, shift: Shift?) -> Plan {

@@ -25,6 +25,41 @@ pub spec fn colleagues(roster: Roster, agent: Int) -> [Int] {
   roster.agents.keys().filter(other => other != agent and roster.ever_meet(agent, other))
 }
 
+// A wish was granted, or else an earlier one seated that agent or gave that desk to a colleague.
+pub spec fn is_answered(seats: Seats, roster: Roster, wishes: [Wish], index: Int) -> Bool {
+  wish = wishes.get(index) else return true
+  any i, first in wishes {
+    i <= index
+      and seats.get(first.agent) == first.desk
+      and (first.agent == wish.agent
+        or (first.desk == wish.desk and roster.ever_meet(wish.agent, first.agent)))
+  }
+}
+
+// A wish needs no answer if its agent is on leave, or its desk has gone.
+pub spec fn answers_all(
+  seats: Seats,
+  roster: Roster,
+  desks: Map<Int, Pose>,
+  wishes: [Wish],
+) -> Bool {
+  every i, wish in wishes {
+    roster.shift_of(wish.agent) is none
+      or not desks.has(wish.desk)
+      or is_answered(seats, roster, wishes, i)
+  }
+}
+
+// Answering the wishes, and doing no more, leaves this agent standing.
+pub spec fn may_refuse(roster: Roster, desks: Map<Int, Pose>, wishes: [Wish], agent: Int) -> Bool {
+  any kept: Seats {
+    is_sound(kept, roster, desks)
+      and answers_all(kept, roster, desks, wishes)
+      and (every id, desk in kept { wishes.has(Wish { agent: id, desk }) })
+      and is_left_standing(kept, roster, desks, agent)
+  }
+}
+
 // An agent on a shift wasn't given a desk, and either none is free or a colleague needs one too.
 pub spec fn is_left_standing(
   seats: Seats,
@@ -48,18 +83,15 @@ pub fn arrange(roster: Roster, desks: Map<Int, Pose>, wishes: [Wish]) -> Seats {
     every id, agent in roster.agents { agent.shift is none or result.has(id) }
   }
 
-  // Nobody whose wish was granted is moved again.
-  spec kept = granted(roster, desks, wishes)
-  claim if succeeds {
-    every id, desk in kept { result.get(id) == desk }
-  }
-
-  claim if fails NoFreeDesk { agent } { is_left_standing(kept, roster, desks, agent) }
+  // No wish is passed over, whether or not that leaves a desk for everyone.
+  claim if succeeds { answers_all(result, roster, desks, wishes) }
+  claim if fails NoFreeDesk { agent } { may_refuse(roster, desks, wishes, agent) }
 
   // It's never refused to someone who meets fewer colleagues than there are desks.
   claim if fails NoFreeDesk { agent } { colleagues(roster, agent).size >= desks.size }
 
   var seats = granted(roster, desks, wishes)
+  spec kept = seats
   for id in hardest_to_seat_first(roster) {
     invariant is_sound(seats, roster, desks)
     invariant every other, desk in kept { seats.get(other) == desk }
@@ -73,25 +105,9 @@ pub fn arrange(roster: Roster, desks: Map<Int, Pose>, wishes: [Wish]) -> Seats {
   seats
 }
 
-// A wish was granted, or else an earlier one seated that agent or gave that desk to a colleague.
-pub spec fn is_answered(seats: Seats, roster: Roster, wishes: [Wish], index: Int) -> Bool {
-  wish = wishes.get(index) else return true
-  any i, first in wishes {
-    i <= index
-      and seats.get(first.agent) == first.desk
-      and (first.agent == wish.agent
-        or (first.desk == wish.desk and roster.ever_meet(wish.agent, first.agent)))
-  }
-}
-
-pub fn granted(roster: Roster, desks: Map<Int, Pose>, wishes: [Wish]) -> Seats {
-  claim is_sound(result, roster, desks)
+fn granted(roster: Roster, desks: Map<Int, Pose>, wishes: [Wish]) -> Seats {
+  claim is_sound(result, roster, desks) and answers_all(result, roster, desks, wishes)
   claim every agent, desk in result { wishes.has(Wish { agent, desk }) }
-  claim every i, wish in wishes {
-    roster.shift_of(wish.agent) is none
-      or not desks.has(wish.desk)
-      or is_answered(result, roster, wishes, i)
-  }
 
   var seats = Seats()
   for at, wish in wishes {
