@@ -19,6 +19,13 @@ const least_gain_percent = 2
 pub fn suggest(plan: Plan, shift: Shift) -> Plan? {
   claim if result is some(next) { next.floor == plan.floor and next.roster == plan.roster }
 
+  // It moves no other shift.
+  claim if result is some(next) {
+    every id, desk in plan.seats {
+      plan.roster.shift_of(id) == shift or next.seats.get(id) == desk
+    }
+  }
+
   search = Search(plan, shift)
   moves = search.moves(search.best_places(plan))
   next = plan.with_moves(moves) catch _ { panic("the search only uses free desks") }
@@ -40,6 +47,13 @@ type Search {
 }
 
 fn Search.new(plan: Plan, shift: Shift) -> Search {
+  claim every id in result.crew { plan.roster.shift_of(id) == shift }
+  claim every id, desk in plan.seats {
+    if plan.roster.shift_of(id) != shift and result.desks.has(desk) {
+      every member in result.crew { not plan.roster.ever_meet(member, id) }
+    }
+  }
+
   crew = plan.roster.crew(shift)
   others = plan.seats.filter((agent, _) => not crew.has(agent))
   desks = plan.floor.desks.keys().sorted().filter(desk => {
@@ -80,6 +94,8 @@ fn traded_at(plan: Plan, agent: Int, desk: Pose, others: [Int]) -> Int {
 }
 
 fn Search.moves(self, places: [Int]) -> List<Wish> {
+  claim every move in result { @crew.has(move.agent) and @desks.has(move.desk) }
+
   List.filled_by(@crew.size, member => Wish { agent: @crew[member], desk: @desks[places[member]] })
 }
 

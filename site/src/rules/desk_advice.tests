@@ -1,4 +1,4 @@
-import ./helpers { Sketch, desks_of, plan_of, row_of }
+import ./helpers { Sketch, desks_of, plan_of, row_of, scattered }
 import ./sample
 import ./shifts { Hours, Timetable }
 
@@ -61,4 +61,16 @@ test "on a small floor, it's as quiet as any seating, and moves no other shift" 
 
   power = exposure.during(next, shift).power
   expect power - power / 100 * least_gain_percent <= quietest(plan, shift, [])
+}
+
+test "on a cluttered floor, a suggestion is quieter and moves no other shift" (
+  seed: u32,
+  shift: Shift,
+) {
+  plan = scattered(seed)
+  next = suggest(plan, shift) else return
+  expect exposure.during(next, shift).power < exposure.during(plan, shift).power
+  for agent, desk in plan.seats {
+    if plan.roster.shift_of(agent) != shift { expect next.seats[agent] == desk }
+  }
 }

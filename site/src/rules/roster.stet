@@ -47,6 +47,8 @@ pub fn Roster.time_together(self, one: Int, other: Int) -> Int {
 }
 
 pub fn Roster.crew(self, shift: Shift) -> List<Int> {
+  claim every id: Int { result.has(id) == (@shift_of(id) == shift) }
+
   @agents.keys().filter(id => @shift_of(id) == shift).sorted()
 }
 
