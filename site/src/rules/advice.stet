@@ -17,6 +17,22 @@ pub data Advice {
 }
 
 pub fn advise(base: Plan, shift: Shift) -> Advice {
+  // Taking the desks changes only that shift's seats.
+  claim if result.desks is some(proposal) {
+    proposal.plan.floor == base.floor
+      and proposal.plan.roster == base.roster
+      and every id, desk in base.seats {
+        base.roster.shift_of(id) == shift or proposal.plan.seats.get(id) == desk
+      }
+  }
+
+  // Taking the screens puts out just those that were listed, from the stock that the center has.
+  claim if result.screens is some(proposal) {
+    screen_advice.adds_only(result.placements, base, proposal.plan)
+  } else {
+    result.placements.is_empty()
+  }
+
   desks = desk_advice.suggest(base, shift).map(plan => Proposal {
     plan,
     before: exposure.during(base, shift),

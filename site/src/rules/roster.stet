@@ -36,6 +36,8 @@ pub fn Roster.ever_meet(self, one: Int, other: Int) -> Bool {
 
 // How many half hours of the day two agents are both at work.
 pub fn Roster.time_together(self, one: Int, other: Int) -> Int {
+  claim result == 0 or @ever_meet(one, other)
+
   first = @hours_of(one) else return 0
   second = @hours_of(other) else return 0
   var together = 0

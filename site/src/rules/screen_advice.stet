@@ -17,6 +17,11 @@ pub fn suggest(plan: Plan) -> List<Placement> {
   // Suggestions never use more screens than the center owns.
   claim plan.floor.screens.size + result.size <= plan.floor.screens_owned
 
+  // A screen is only said to be between two agents who are at work together.
+  claim every it in result {
+    it.talker != it.listener and plan.roster.ever_meet(it.talker, it.listener)
+  }
+
   var links = links_of(plan), sites = sites_of(plan, links), chosen = List<Placement>()
   least_gain = links.sum(link => link.cost) / max(plan.seats.size, 1) / 100 * least_gain_percent
   while chosen.size < plan.floor.spare_screens() {
@@ -33,7 +38,21 @@ pub fn suggest(plan: Plan) -> List<Placement> {
   chosen
 }
 
+// The screens are put out, and nothing else changes. Above all, the stock isn't raised to fit them.
+pub spec fn adds_only(placements: [Placement], before: Plan, after: Plan) -> Bool {
+  after.floor.screens == before.floor.screens + placements.map(it => it.screen)
+    and after.floor.screens_owned == before.floor.screens_owned
+    and after.floor.room == before.floor.room
+    and after.floor.limit == before.floor.limit
+    and after.floor.partitions == before.floor.partitions
+    and identical(after.floor.desks, before.floor.desks)
+    and identical(after.roster, before.roster)
+    and every id, desk in before.seats { after.seats.get(id) == desk }
+}
+
 pub fn applied(plan: Plan, placements: [Placement]) -> Plan {
+  claim if succeeds { adds_only(placements, plan, result) }
+
   var floor = copy plan.floor
   floor.add_screens(placements.map(placement => placement.screen))
   plan.with_floor(floor)
@@ -43,6 +62,10 @@ pub fn applied(plan: Plan, placements: [Placement]) -> Plan {
 data Link { talker: Int, listener: Int, line: Segment, path: Path, half_hours: Int, cost: Int }
 
 fn links_of(plan: Plan) -> List<Link> {
+  claim every it in result {
+    it.talker != it.listener and plan.roster.ever_meet(it.talker, it.listener)
+  }
+
   barriers = plan.floor.barriers()
   everyone = plan.seats.keys().sorted().map(agent => spill.talker(plan, agent))
   var links = List<Link>()
