@@ -11,7 +11,7 @@ pub fn pose(x: Int, y: Int, facing: Int = 0) -> Pose { Pose { at: Point { x, y }
 
 // The desks and the agents are both numbered from 1, and agent N asks for desk N.
 pub fn plan_of(desks: [Pose], shifts: [Shift], screens_owned: Int = 0) -> Plan {
-  var floor = Floor(Room { width: 2000, depth: 1000 }, screens_owned), roster = Roster {}
+  var floor = Floor(Room { width: 2000, depth: 1000 }, screens_owned), roster = Roster()
   for desk in desks { _ = floor.add_desk(desk) }
   for i, shift in shifts { roster.add(Agent { name: "Agent {i + 1}", shift }) }
   Plan(floor, roster, roster.agents.keys().map(id => Wish { agent: id, desk: id }))
@@ -45,9 +45,9 @@ pub fn Sketch.plan(self) -> Plan {
     floor.add_partition(Partition { from, to, height: 150 })
   }
 
-  var roster = Roster { timetable: @timetable }
-  for (shift, voice, swivel) in @agents {
-    roster.add(Agent { name: "Agent", shift, voice, swivel })
+  var roster = Roster(timetable: @timetable)
+  for i, (shift, voice, swivel) in @agents {
+    roster.add(Agent { name: "Agent {i + 1}", shift, voice, swivel })
   }
 
   Plan(floor, roster, [])
@@ -71,7 +71,7 @@ pub fn scattered(seed: u32) -> Plan {
     }
   }
 
-  var roster = Roster {}
+  var roster = Roster()
   for shift in Shift.all {
     start = dice.below(day_length)
     roster.timetable.hours(shift) = Hours { start, end: (start + 1 + dice.below(30)) % day_length }

@@ -4,7 +4,7 @@ import ./shifts { Hours, Shift, Timetable, at_hour, day_length }
 
 fn with_shift(plan: Plan, agent: Int, shift: Shift?) -> Plan {
   var roster = copy plan.roster
-  roster.agents[agent].shift = shift
+  roster.set_shift(agent, shift)
   plan.with_roster(roster)
 }
 
@@ -70,8 +70,8 @@ type Step =
 fn take_step(plan: Plan, step: Step) -> Plan {
   var roster = copy plan.roster
   match step {
-    :hire(shift) => roster.add(Agent { name: "New", shift })
-    :set_shift(agent, shift) => roster.agents[agent].shift = shift
+    :hire(shift) => roster.add(Agent { name: "New {roster.agents.size}", shift })
+    :set_shift(agent, shift) => roster.set_shift(agent, shift)
     :set_hours(shift, hours) => roster.timetable.hours(shift) = hours
     :move(agent, desk) => if plan.seats.has(agent) { return plan.with_agent_at(agent, desk) }
     :remove_desk(desk) => return without_desk(plan, desk)
@@ -97,5 +97,7 @@ test "after any changes, everyone at work has a desk to themselves" (steps: List
 
 test "a desk for each agent is always enough" (timetable: Timetable, shifts: [Shift; 5]) {
   plan = plan_of(row_of(5), shifts)
-  expect plan.with_roster(Roster { ..plan.roster, timetable }).seats.size == 5
+  var roster = copy plan.roster
+  roster.timetable = timetable
+  expect plan.with_roster(roster).seats.size == 5
 }

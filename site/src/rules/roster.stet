@@ -15,7 +15,54 @@ pub type Swivel = Int where -90 <= it <= 90
 // An agent who has no shift is on leave, and has no desk either.
 pub data Agent { name: Text, shift: Shift?, voice: Voice = :normal, swivel: Swivel = 0 }
 
-pub data Roster { timetable: Timetable = Timetable {}, agents: Map<Int, Agent> = Map() }
+pub type Roster {
+  pub timetable: Timetable = Timetable {},
+  pub readonly agents: Map<Int, Agent> = Map(),
+}
+  // Neighbors are reported by name, so each agent has one of their own.
+  claim every _, agent in @agents { name_key(agent.name) != "" }
+  claim every one, a in @agents {
+    every other, b in @agents { one == other or name_key(a.name) != name_key(b.name) }
+  }
+
+// A roster as it's saved, whose names haven't been checked.
+pub data LooseRoster { timetable: Timetable = Timetable {}, agents: Map<Int, Agent> = Map() }
+
+// This works out each name's key once. Testing the claims as they're written would do that for each
+// pair, and a plan of 300 agents would take most of a second to read.
+pub Roster is StandIn {
+  fn stand_in(self) -> LooseRoster { LooseRoster { timetable: @timetable, agents: @agents } }
+
+  fn from_stand_in(take loose: LooseRoster) -> Roster? {
+    var owners = Map<Text, Int>()
+    for id, agent in loose.agents {
+      invariant every done, it in loose.agents {
+        _rest.has(done) or (name_key(it.name) != "" and owners.get(name_key(it.name)) == done)
+      }
+
+      key = name_key(agent.name)
+      if key.is_empty() or owners.has(key) { return none }
+      owners[key] = id
+    }
+
+    Roster { timetable: loose.timetable, agents: loose.agents }
+  }
+}
+
+pub fn Roster.new(timetable: Timetable = Timetable {}) -> Roster { Roster { timetable } }
+
+pub type BadName = blank | taken(by: Int)
+
+// Two names have the same key if they differ only in capitals, spacing or invisible characters.
+pub fn name_key(name: Str) -> Text {
+  var shown = ""
+  for char in name.chars {
+    if unicode.is_default_ignorable(char) { continue }
+    shown.push_char(if char.is_space() { ' ' } else { char })
+  }
+
+  unicode.name_key(shown.words().list().join(" "))
+}
 
 pub fn Roster.shift_of(self, id: Int) -> Shift? { (try @agents.get(id)).shift }
 
@@ -54,14 +101,44 @@ pub fn Roster.crew(self, shift: Shift) -> List<Int> {
   @agents.keys().filter(id => @shift_of(id) == shift).sorted()
 }
 
-pub fn Roster.add(edit self, take agent: Agent) -> ignorable Int {
+pub fn Roster.add(edit self, agent: Agent) -> ignorable Int {
+  claim succeeds == (old self).can_name(none, agent.name)
+  claim if succeeds {
+    not (old @agents).has(result) and @agents.get(result) == agent
+  }
+
+  claim every id, other in old @agents { @agents.get(id) == other }
+
+  @check_name(none, agent.name)
   id = (@agents.keys().max() else 0) + 1
   @agents[id] = agent
   id
 }
 
-// Whoever has this name, however it's capitalized or spaced.
-pub fn Roster.find(self, name: Str) -> Int? {
-  wanted = unicode.name_key(name)
-  @agents.keys().first_where(id => unicode.name_key(@agents[id].name) == wanted)
+pub fn Roster.rename(edit self, id: Int, name: Str) {
+  claim succeeds == (old self).can_name(id, name)
+  claim if succeeds { @agents.get(id)?.name == name } else { identical(self, old self) }
+
+  @check_name(id, name)
+  @agents[id].name = name
+}
+
+pub fn Roster.remove(edit self, id: Int) { @agents.swap_remove(id) }
+
+pub fn Roster.set_shift(edit self, id: Int, shift: Shift?) { @agents[id].shift = shift }
+pub fn Roster.set_voice(edit self, id: Int, voice: Voice) { @agents[id].voice = voice }
+pub fn Roster.set_swivel(edit self, id: Int, swivel: Swivel) { @agents[id].swivel = swivel }
+
+// A name isn't blank, and nobody else has it. `owner` is none for someone new.
+pub spec fn Roster.can_name(self, owner: Int?, name: Str) -> Bool {
+  name_key(name) != ""
+    and every id, agent in @agents { id == owner or name_key(agent.name) != name_key(name) }
+}
+
+fn Roster.check_name(self, owner: Int?, name: Str) {
+  wanted = name_key(name)
+  if wanted.is_empty() { fail BadName.blank }
+  for id, agent in @agents {
+    if id != owner and name_key(agent.name) == wanted { fail BadName.taken(id) }
+  }
 }

@@ -47,10 +47,13 @@ const night_crew = [
 ]
 
 pub fn plan() -> Plan {
-  var roster = Roster {}, wishes = List<Wish>()
+  var roster = Roster(), wishes = List<Wish>()
   for shift in Shift.all {
     for post in crew(shift) {
-      agent = roster.add(Agent { name: post.name, shift, voice: post.voice })
+      agent = roster.add(Agent { name: post.name, shift, voice: post.voice }) catch _ {
+        panic("the sample uses a name twice")
+      }
+
       wishes.push(Wish { agent, desk: post.desk })
     }
   }
@@ -59,7 +62,7 @@ pub fn plan() -> Plan {
 }
 
 pub fn empty_plan() -> Plan {
-  Plan(Floor(Room { width: 1400, depth: 860 }, 4), Roster {}, []) catch _ {
+  Plan(Floor(Room { width: 1400, depth: 860 }, 4), Roster(), []) catch _ {
     panic("nobody needs a desk")
   }
 }

@@ -24,13 +24,11 @@ test "a seating is refused only if there's no way to seat those whose wishes fai
   desks = plan_of(row_of(4), []).floor.desks
   for _ in 0..50 {
     // Each shift may run into the next, which gives every way for three shifts to overlap.
-    var roster = Roster {
-      timetable: Timetable {
-        day: Hours { start: 12, end: 28 + dice.below(2) },
-        mid: Hours { start: 28, end: 44 + dice.below(2) },
-        night: Hours { start: 44, end: 12 + dice.below(2) },
-      },
-    }
+    var roster = Roster(timetable: Timetable {
+      day: Hours { start: 12, end: 28 + dice.below(2) },
+      mid: Hours { start: 28, end: 44 + dice.below(2) },
+      night: Hours { start: 44, end: 12 + dice.below(2) },
+    })
 
     for i in 0..3 + dice.below(5) {
       roster.add(Agent { name: "{i}", shift: Shift.all[dice.below(3)] })

@@ -36,7 +36,7 @@ test "empty desks change nothing" {
 test "removing someone who's off shift doesn't change which of two equal voices is the worst" {
   plan = plan_of(row_of(4), [:night, :day, :day, :day])
   var roster = copy plan.roster
-  _ = roster.agents.swap_remove(1)
+  roster.remove(1)
   expect summary(plan, 9).has("3 < 2, 53.5")
   expect summary(plan.with_roster(roster), 9) == summary(plan, 9)
 }
@@ -44,15 +44,15 @@ test "removing someone who's off shift doesn't change which of two equal voices 
 test "an agent on leave is as silent as one who was never hired" {
   plan = plan_of(row_of(3), [:day, :day, :day])
   var roster = copy plan.roster
-  roster.agents[3].shift = none
+  roster.set_shift(3, none)
   expect summary(plan.with_roster(roster), 9) == ["1 < 2, 50.5", "2 < 1, 50.5"]
 }
 
 test "a loud voice and a turned head reach the neighbor, and not their owner" {
   plan = plan_of(row_of(2), [:day, :day])
   var roster = copy plan.roster
-  roster.agents[1].voice = :loud
-  roster.agents[1].swivel = 90
+  roster.set_voice(1, :loud)
+  roster.set_swivel(1, 90)
   expect summary(plan.with_roster(roster), 9) == ["1 < 2, 50.5", "2 < 1, 60.0"]
 }
 

@@ -3,8 +3,14 @@ import storage
 import extra/undo
 import ../rules/plan { Plan }
 import ../rules/sample
+import ../rules/stored
 
-live slot = storage.slot("plan", sample.plan(), on.outside_change: forget_history())
+live slot = storage.slot(
+  "plan",
+  sample.plan(),
+  from_text: stored.read_plan,
+  on.outside_change: forget_history(),
+)
 
 var history = undo.History<Plan>.new(max_steps: 200)
 

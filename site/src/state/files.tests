@@ -1,5 +1,5 @@
 import test_tabs { BrowserTab, css, wait }
-import ../views/helpers { desk_place, drag, notices, open_page }
+import ../views/helpers { desk_place, drag, names, notices, open_page }
 
 with test_tabs
 
@@ -43,6 +43,9 @@ test "a file that's damaged, or breaks a rule, is refused" {
     file.replace(`"seats":[[1,1],`, `"seats":[`),
     file.replace(`"seats":[[1,1],`, `"seats":[[1,2],`),
     file.replace(`"seats":[[1,1],`, `"seats":[[1,99],`),
+    file.replace(`"Bea"`, `"Paolo"`),
+    file.replace(`"Vince"`, `" paolo"`),
+    file.replace(`"Bea"`, `" "`),
   ]
 
   for text in broken {
@@ -69,4 +72,11 @@ test "a saved plan that can't be read is owned up to" {
   tab.reload()
   expect tab.is_visible("The plan that was saved here can't be read, so this is the sample.")
   expect tab.count(css(".desk")) == 28
+}
+
+test "a plan that an earlier version kept with a name used twice isn't lost" {
+  tab = open_page()
+  tab.store(:local, "plan", saved_file(tab).replace(`"Bea"`, `"Paolo"`))
+  tab.reload()
+  expect names(tab, [2, 3]) == ["Paolo", "Paolo 2"]
 }

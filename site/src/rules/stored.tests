@@ -1,0 +1,35 @@
+import ./helpers { plan_of, row_of, scattered }
+import ./sample
+
+test "a plan reads back as it was" (seed: u32) {
+  expect read_plan(json.encode(scattered(seed))) == scattered(seed)
+}
+
+test "a plan is read and written just as the first version wrote it" {
+  text = [
+    `{"floor":{"room":{"width":2000,"depth":1000},"desks":[[1,{"at":{"x":100,"y":200},`,
+    `"facing":0}]],"partitions":[],"screens":[],"screens_owned":0,"limit":58},`,
+    `"roster":{"timetable":{"day":{"start":12,"end":30},"mid":{"start":26,"end":44},`,
+    `"night":{"start":44,"end":12}},`,
+    `"agents":[[1,{"name":"Agent 1","shift":"day","voice":"normal","swivel":0}],`,
+    `[2,{"name":"Agent 2","shift":"night","voice":"normal","swivel":0}]]},"seats":[[1,1],[2,1]]}`,
+  ].join("")
+
+  plan = plan_of(row_of(1), [:day, :night])
+  expect json.encode(plan) == text and json.decode<Plan>(text) == plan
+}
+
+fn sample_with(bea: Str, carlo: Str, enzo: Str) -> Text {
+  json.encode(sample.plan()).replace("Bea", bea).replace("Carlo", carlo).replace("Enzo", enzo)
+}
+
+test "bad names are numbered, past any number that's in use, and nothing else changes" {
+  text = sample_with("paolo", "", "Paolo 2")
+  expect json.try_decode<Plan>(text) is none
+  expect read_plan(text) == json.decode<Plan>(sample_with("paolo 3", "Agent 1", "Paolo 2"))
+}
+
+test "a plan that breaks another rule too is still refused" {
+  text = sample_with("Paolo", "Carlo", "Enzo").replace(`"seats":[[1,1],`, `"seats":[[1,2],`)
+  expect read_plan(text) is none
+}
