@@ -50,23 +50,44 @@ along the desks' fronts and sides. Neither is sure to find the best arrangement.
 These are proved, for every plan:
 
 - **Every agent on a shift has exactly one desk.** It exists, and nobody whose hours overlap theirs
-  has it too. That holds after every edit and suggestion, and a file that breaks it isn't opened.
-- **Agents whose shifts never overlap are never in each other's readings.** Everyone who's at work
-  has a reading, which lists just the others who are at work then, and its worst neighbor is the
-  loudest of those.
-- **Empty desks add no noise.** As long as those at work stay where they are, adding, moving or
-  removing any other desks changes no reading for that time.
+  has it too. That holds after every edit and suggestion.
+- **Agents whose shifts never overlap are never reported as disturbing each other,** in a reading or
+  as the pair that a suggested screen would part.
+- **Everyone who's at work has a reading,** taken at their own desk. It lists just the others who
+  are at work then, and its worst neighbor is the loudest of those. Each figure is the estimate for
+  that neighbor's voice, chair and facing, at this chair, past every partition and screen. The
+  estimate's own arithmetic is only tested.
+- **Empty desks add no noise.** While the barriers and those at work stay as they are, nothing else
+  changes a reading for that time: no other desk, and nobody who's off shift or on leave. The same
+  goes for the voices and barriers that the noise map is drawn from. Drawing it is only tested.
+- **A change moves only those whom it has to.** After a change to the floor, that's anyone whose
+  desk has gone. After one to the roster, it's anyone whose own new hours overlap those of someone
+  who keeps their shared desk. An agent who's sent to a desk gets it, and only those in the way move.
+- **A change is only refused for want of a desk if someone needs one,** and either none is free for
+  their whole shift, or a colleague needs one too. Two agents on one shift can always swap.
 - **Suggestions never use more screens than the center owns,** counting those already out, and the
-  floor never has more on it than that.
+  floor never has more on it than that. The suggested plan has just the listed screens added.
+- **A desk suggestion moves no other shift,** and leaves the floor and the roster alone.
+- **Each agent has a name of their own,** in a file too, and a name is only refused if it's blank or
+  taken. Which spellings count as blank, or as the same, is only tested.
+
+The proofs are about site/src/rules/, and about calls that return. They don't rule out a panic, or
+say that the page passes those rules the right plan and time.
+
+These are checked at run time: a file or a saved plan isn't opened if it breaks the rule about desks
+or the one about screens.
 
 These are only tested:
 
-- The levels themselves, against figures that were worked out separately.
-- That a change isn't refused when there's a desk for each agent, and leaves alone those whom it
-  needn't move.
+- The levels themselves. They're compared with figures that were worked out by hand, and both the
+  readings and the map's levels with a slow model, on generated floors with barriers at any angle.
+- That the tabs cut the day wherever someone comes or goes, and the ratings and averages.
+- That when several colleagues need desks at once, a change is only refused if there's no way to
+  seat them all without moving anyone else. That's compared with a search of every seating.
+- That furniture which fits isn't refused, and that a saved plan reads back as it was.
 - That the suggestions are good. On small generated floors, the desks are compared with every
   possible seating, and each screen with every other site. Suggested screens stand clear of the
-  furniture, and none is spent on two agents who never meet.
+  furniture.
 - All that the page draws and does: its tables, arrows and noise map, dragging, undo and saving.
 
 ## Where the brief was silent
@@ -78,12 +99,16 @@ These are only tested:
 - Screens are all 140 cm wide and 160 cm high, and stay put between shifts. Partitions are built
   in, and don't count against the stock.
 - Two chairs stay 60 cm apart. Other furniture may be dragged so that it overlaps.
-- If two neighbors are equally loud, just one of them is named as the worst.
+- If two neighbors are equally loud, the one who's earlier on the roster is named as the worst.
+- Names that differ only in capitals, spacing or invisible characters are the same. A file with a
+  blank or repeated name is refused. If an earlier version left such a plan in the browser, it opens
+  with those names numbered, as in "Paolo 2" or "Agent 1".
 
 ## The code
 
-site/src/rules/ has the model, its claims and the searches, with no page in them. site/src/state/
-has what the page remembers and how that changes, and site/src/views/ draws it.
+site/src/rules/ has the model, its claims and the searches, with no page in them, and its proofs/
+has the lemmas about seating. site/src/state/ has what the page remembers and how that changes, and
+site/src/views/ draws it.
 
 The page uses Stet's look, data_table, zoomable, undo, uploads, icons, tabs, menus, dialog, toasts,
 tooltips and shortcuts. It leaves extra/sortable, since furniture is placed freely and not put in
