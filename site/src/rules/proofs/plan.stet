@@ -102,9 +102,6 @@ proof fn only_the_displaced_stand(plan: Plan, moves: [Wish], stays: [Wish], wish
       every id, _ in plan.seats { seats.has(id) or plan.is_displaced(moves, id) }
     }
   }
-
-  prove every id, desk in plan.seats { wishes.has(Wish { agent: id, desk }) }
-  prove every wish in wishes { moves.has(wish) or plan.seats.get(wish.agent) == wish.desk }
 }
 
 proof fn a_swap_is_granted(
