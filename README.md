@@ -63,8 +63,9 @@ These are proved, for every plan:
 - **A change moves only those whom it has to.** After a change to the floor, that's anyone whose
   desk has gone. After one to the roster, it's anyone whose own new hours overlap those of someone
   who keeps their shared desk. An agent who's sent to a desk gets it, and only those in the way move.
-- **A change is only refused for want of a desk if someone needs one,** and either none is free for
-  their whole shift, or a colleague needs one too. Two agents on one shift can always swap.
+- **A change to the floor or the roster is only refused for want of a desk if someone needs one,**
+  and either none is free for their whole shift, or a colleague needs one too. Sending an agent to a
+  desk is only refused if someone is in the way, and two agents on one shift can always swap.
 - **Suggestions never use more screens than the center owns,** counting those already out, and the
   floor never has more on it than that. The suggested plan has just the listed screens added.
 - **A desk suggestion moves no other shift,** and leaves the floor and the roster alone.
@@ -82,8 +83,9 @@ These are only tested:
 - The levels themselves. They're compared with figures that were worked out by hand, and both the
   readings and the map's levels with a slow model, on generated floors with barriers at any angle.
 - That the tabs cut the day wherever someone comes or goes, and the ratings and averages.
-- That when several colleagues need desks at once, a change is only refused if there's no way to
-  seat them all without moving anyone else. That's compared with a search of every seating.
+- That when someone is in the way, or several colleagues need desks at once, a change is only
+  refused if they can't all be seated without moving anyone else. That's compared with a search of
+  every seating.
 - That furniture which fits isn't refused, and that a saved plan reads back as it was.
 - That the suggestions are good. On small generated floors, the desks are compared with every
   possible seating, and each screen with every other site. Suggested screens stand clear of the
