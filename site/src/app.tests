@@ -1,4 +1,4 @@
-import test_tabs { css, open_blank_tab, wait }
+import test_tabs { BrowserTab, css, open_blank_tab, wait }
 import ./views/helpers { desk_place, open_page }
 
 with test_tabs
@@ -13,10 +13,23 @@ test "every section fits a phone" {
   }
 }
 
-test "a finger drags a desk, and a second finger doesn't take it over" {
+fn open_by_touch() -> BrowserTab {
   tab = open_blank_tab()
   tab.add_touch_screen()
   tab.visit("/")
+  tab
+}
+
+test "one finger drags a desk" {
+  tab = open_by_touch()
+  tab.finger_down(css("#plan"), 310, 190)
+  tab.finger_move(css("#plan"), 570, 470)
+  tab.finger_up()
+  expect desk_place(tab, 2) == "translate(570 410) rotate(180)"
+}
+
+test "a finger drags a desk, and a second finger doesn't take it over" {
+  tab = open_by_touch()
   tab.finger_down(css("#plan"), 310, 190)
   tab.finger_down(css("#plan"), 830, 190, finger: 2)
   tab.finger_move(css("#plan"), 830, 400, finger: 2)
