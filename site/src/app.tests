@@ -1,5 +1,5 @@
-import test_tabs { BrowserTab, css, open_blank_tab, wait }
-import ./views/helpers { desk_place, open_page }
+import test_tabs { BrowserTab, css, open_blank_tab, open_tab, wait }
+import ./views/helpers { desk_place, drag, open_page }
 
 with test_tabs
 
@@ -26,6 +26,29 @@ test "one finger drags a desk" {
   tab.finger_move(css("#plan"), 570, 470)
   tab.finger_up()
   expect desk_place(tab, 2) == "translate(570 410) rotate(180)"
+}
+
+test "a finger does what a mouse does, whatever it takes hold of" {
+  set_time_limit(120s)
+  (piece, from, to) = each(
+    ("Partition 4", (1140, 300), (1100, 600)),
+    ("Partition 4", (1140, 460), (1140, 800)),
+    ("Screen 1", (240, 750), (570, 470)),
+    ("Desk 2", (310, 60), (240, 130)),
+    ("Desk 2", (310, 130), (1290, 220)),
+  )
+
+  by_mouse = open_tab("/", browser: "laptop")
+  by_mouse.focus(piece)
+  drag(by_mouse, from, to)
+
+  tab = open_by_touch()
+  tab.focus(piece)
+  tab.finger_down(css("#plan"), F64(from.0), F64(from.1))
+  tab.finger_move(css("#plan"), F64(to.0), F64(to.1))
+  tab.finger_up()
+  expect tab.is_enabled("Undo")
+  expect tab.stored(:local, "plan") == by_mouse.stored(:local, "plan")
 }
 
 test "a finger drags a desk, and a second finger doesn't take it over" {
