@@ -1,4 +1,5 @@
-svg { display: block; width: 100%; user-select: none; outline: none; }
+/* A browser ignores `touch-action` on the shapes inside, so it has to be on the whole plan. */
+svg { display: block; width: 100%; user-select: none; outline: none; touch-action: none; }
 .frame { position: static; margin-inline: auto; background: none; }
 
 /* The zoom buttons go in a corner of the whole board, where they cover no furniture. */
@@ -18,8 +19,8 @@ svg { display: block; width: 100%; user-select: none; outline: none; }
 .partition { stroke: var(--ink); stroke-linecap: round; }
 .screen { stroke: var(--screen); stroke-linecap: round; }
 
-.movable { cursor: move; outline: none; touch-action: none; }
-.person { cursor: grab; touch-action: none; }
+.movable { cursor: move; outline: none; }
+.person { cursor: grab; }
 .dragging, .dragging * { cursor: grabbing; }
 
 .movable:hover { --desk-edge: var(--primary); }

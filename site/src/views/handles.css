@@ -1,4 +1,4 @@
-.handle { cursor: grab; touch-action: none; }
+.handle { cursor: grab; }
 circle { fill: var(--primary); stroke: var(--primary-foreground); stroke-width: 3; }
 
 path {
