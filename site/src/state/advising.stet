@@ -38,7 +38,7 @@ pub fn toggle_marks(topic: Topic) {
 pub fn accept(topic: Topic) {
   if not @is_current { return }
   proposal = (if topic == :desks { @latest?.desks } else { @latest?.screens }) else return
-  document.commit(proposal.plan)
+  if not document.commit(proposal.plan) { return }
   @marked = none
   if topic == :desks {
     viewing.show_shift(@shift)

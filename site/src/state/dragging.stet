@@ -3,7 +3,6 @@ import ../rules/geometry { Vector }
 import ../rules/gestures { Grip }
 import ../rules/plan { Plan }
 import ./document
-import ./notices
 import ./viewing
 
 // A press that moves fewer pixels than this is a click.
@@ -47,8 +46,7 @@ pub fn follow(event: PointerEvent, place: Vector, pixel: F64) {
 pub fn finish(event: PointerEvent) {
   if @drag?.pointer != event.id { return }
   @drag = none
-  notices.moves(document.saved, document.plan)
-  document.commit(copy document.plan)
+  document.commit_and_tell(copy document.plan)
 }
 
 pub fn cancel() {

@@ -20,9 +20,7 @@ fn change_floor(change: fn(edit Floor) fails Misfit) -> ignorable Bool {
     return false
   }
 
-  notices.moves(document.saved, next)
-  document.commit(next)
-  true
+  document.commit_and_tell(next)
 }
 
 pub fn add_desk() {

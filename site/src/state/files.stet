@@ -27,9 +27,8 @@ pub fn start_empty() { replace_plan(sample.empty_plan(), "Started an empty floor
 pub fn load_sample() { replace_plan(sample.plan(), "Loaded the sample floor.") }
 
 fn replace_plan(plan: Plan, notice: Str) {
-  toasts.show(
-    if plan == document.saved { "{notice}" } else { "{notice} Undo brings back the last plan." }
-  )
-  document.commit(plan)
+  is_same = plan == document.saved
+  if not document.commit(plan) { return }
+  toasts.show(if is_same { "{notice}" } else { "{notice} Undo brings back the last plan." })
   viewing.select(none)
 }

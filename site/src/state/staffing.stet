@@ -24,9 +24,7 @@ fn change_roster(change: fn(edit Roster) fails BadName) -> ignorable Bool {
     return false
   }
 
-  notices.moves(document.saved, next)
-  document.commit(next)
-  true
+  document.commit_and_tell(next)
 }
 
 // Returns false if the agent wasn't added.
@@ -59,6 +57,5 @@ pub fn seat(agent: Int, desk: Int) {
     return notices.unseated(viewing.name_of(standing.agent))
   }
 
-  notices.moves(document.saved, next)
-  document.commit(next)
+  document.commit_and_tell(next)
 }
