@@ -1,5 +1,8 @@
-import test_tabs { css, wait }
-import ../views/helpers { desk_place, drag, levels, names, open_page, point_to, pull }
+import json
+import test_tabs { BrowserTab, css, wait }
+import ../rules/helpers as plans { plan_of, row_of }
+import ../rules/shifts { at_hour }
+import ../views/helpers { desk_place, drag, levels, names, notices, open_page, point_to, pull }
 
 with test_tabs
 
@@ -88,4 +91,25 @@ test "another tab's change ends this tab's drag and its history" {
   expect desk_place(tab, 2) == desk_2_at_first and tab.is_disabled("Undo")
   expect desk_place(tab, 1) == "translate(170 90) rotate(180)"
   expect desk_place(tab, 3) == "translate(450 90) rotate(180)"
+}
+
+// Three desks at 100, 300 and 500 across, and none to spare. Agent 1 shares the first with a night
+// agent, whom Agent 2 meets. So Agent 1 can swap with Agent 3, but not with Agent 2.
+fn open_full_floor() -> BrowserTab {
+  plan = plan_of(row_of(3), [:day, :mid, :day, :night])
+  var roster = copy plan.roster
+  roster.timetable.mid.end = at_hour(23)
+  tab = open_page()
+  tab.store(:local, "plan", json.encode(plan.with_roster(roster)))
+  tab
+}
+
+test "an agent who's dropped on a desk that they can't have doesn't take one that they passed" {
+  tab = open_full_floor()
+  pull(tab, (100, 200), (500, 200))
+  expect names(tab, [1, 2, 3]) == ["Agent 3", "Agent 2", "Agent 1"]
+  point_to(tab, 300, 200)
+  tab.pointer_up()
+  expect names(tab, [1, 2, 3]) == ["Agent 1", "Agent 2", "Agent 3"] and tab.is_disabled("Undo")
+  expect notices(tab).contains("Agent 2 would have no desk for their whole shift.")
 }
