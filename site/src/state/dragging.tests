@@ -113,3 +113,25 @@ test "an agent who's dropped on a desk that they can't have doesn't take one tha
   expect names(tab, [1, 2, 3]) == ["Agent 1", "Agent 2", "Agent 3"] and tab.is_disabled("Undo")
   expect notices(tab).contains("Agent 2 would have no desk for their whole shift.")
 }
+
+test "a drop does what choosing that desk in the roster does, whichever way the head came" {
+  set_time_limit(120s)
+  tab = open_full_floor()
+  tab.click("Roster and shifts")
+  chair = [100, 300, 500]
+  for agent in 1..=3 {
+    for desk in 1..=3 {
+      tab.type("Desk of Agent {agent}", "Desk {desk}")
+      chosen = names(tab, [1, 2, 3])
+      if tab.is_enabled("Undo") { tab.click("Undo") }
+
+      for passed in chair {
+        pull(tab, (chair[agent - 1], 200), (passed, 200))
+        point_to(tab, chair[desk - 1], 200)
+        tab.pointer_up()
+        expect names(tab, [1, 2, 3]) == chosen
+        if tab.is_enabled("Undo") { tab.click("Undo") }
+      }
+    }
+  }
+}
