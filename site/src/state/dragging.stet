@@ -2,13 +2,23 @@
 import ../rules/geometry { Vector }
 import ../rules/gestures { Grip }
 import ../rules/plan { Plan }
+import ../rules/seating { NoFreeDesk }
 import ./document
+import ./notices
 import ./viewing
 
 // A press that moves fewer pixels than this is a click.
 const slack = 4.0
 
-data Drag { grip: Grip, pointer: Int, base: Plan, start: Vector, has_moved: Bool = false }
+data Drag {
+  grip: Grip,
+  pointer: Int,
+  base: Plan,
+  start: Vector,
+  has_moved: Bool = false,
+  // Who would be left without a desk, if a head were dropped where it is now.
+  standing: Int? = none,
+}
 
 // A press is heard by the piece, which knows what it is, and then by the plan, which knows where.
 var pressed: Grip? = none
@@ -35,16 +45,22 @@ pub fn follow(event: PointerEvent, place: Vector, pixel: F64) {
   if current.base != document.saved { return cancel() }
   by = place - current.start
   if not current.has_moved and by.length() < slack * pixel { return }
-  @drag = Drag { ..current, has_moved: true }
+  @drag = Drag { ..current, has_moved: true, standing: none }
 
-  // Where a piece doesn't fit, it waits at the last place that it did.
-  next = gestures.drag(current.base, current.grip, by) catch _ { return }
+  next = gestures.drag(current.base, current.grip, by) catch refusal {
+    // Where a piece doesn't fit, it waits at the last place that it did. An agent goes back.
+    NoFreeDesk { agent } = refusal else return
+    @drag = Drag { ..current, has_moved: true, standing: agent }
+    current.base
+  }
+
   select_held(current.grip, next)
   document.preview(next)
 }
 
 pub fn finish(event: PointerEvent) {
   if @drag?.pointer != event.id { return }
+  if @drag?.standing is some(agent) { notices.unseated(viewing.name_of(agent)) }
   @drag = none
   document.commit_and_tell(copy document.plan)
 }
