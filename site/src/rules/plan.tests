@@ -50,6 +50,17 @@ test "a shift that could share a desk doesn't take the last empty one from a shi
   expect desks_of(shared.with_roster(roster)) == [1, 3, 2, 3]
 }
 
+test "when both who share a desk get new hours, it's kept by the one who has nowhere else to go" {
+  plan = plan_of(row_of(2), [:night, :mid, :day])
+  expect desks_of(plan) == [1, 2, 1]
+
+  // Night now meets day, but can still share with mid.
+  var roster = copy plan.roster
+  roster.timetable.night.end = at_hour(7)
+  roster.timetable.day.start = at_hour(5)
+  expect desks_of(plan.with_roster(roster)) == [2, 2, 1]
+}
+
 test "an agent on leave has no desk" {
   expect with_shift(plan_of(row_of(2), [:day, :day]), 1, none).seats.keys() == [2]
 }
