@@ -1,3 +1,4 @@
+import random
 import ./helpers { desks_of, plan_of, row_of }
 import ./roster { Agent }
 import ./shifts { Hours, Shift, Timetable, at_hour, day_length }
@@ -111,4 +112,55 @@ test "a desk for each agent is always enough" (timetable: Timetable, shifts: [Sh
   var roster = copy plan.roster
   roster.timetable = timetable
   expect plan.with_roster(roster).seats.size == 5
+}
+
+// Whether new hours can be met by moving only agents who have them, each to leave a shared desk to
+// a colleague. It tries every seating, and knows nothing of the order that the code works in.
+fn can_reseat(before: Plan, roster: Roster, seats: Seats) -> Bool {
+  agent = roster.agents.keys().first_where(id => not seats.has(id))
+    else return before.seats.all((id, desk) => {
+      is_kept_by_a_colleague = before.users_of(desk)
+        .any(other => { seats[other] == desk and roster.time_together(id, other) > 0 })
+
+      has_new_hours = roster.hours_of(id) != before.roster.hours_of(id)
+      seats[id] == desk or (has_new_hours and is_kept_by_a_colleague)
+    })
+
+  before.floor.desks.keys().any(desk => {
+    var more = copy seats
+    more[agent] = desk
+    seats.all((other, taken) => taken != desk or roster.time_together(agent, other) == 0)
+      and can_reseat(before, roster, more)
+  })
+}
+
+// Each shift may start early or run on into the next.
+fn any_timetable(edit dice: random.Rng) -> Timetable {
+  Timetable {
+    day: Hours { start: 12 - dice.below(4) / 3, end: 28 + dice.below(4) / 3 },
+    mid: Hours { start: 28 - dice.below(4) / 3, end: 44 + dice.below(4) / 3 },
+    night: Hours { start: 44 - dice.below(4) / 3, end: 12 + dice.below(4) / 3 },
+  }
+}
+
+test "new hours are refused only if no choice of who gives way seats everyone" (seed: u32) {
+  var dice = random.new(seed)
+  floor = plan_of(row_of(3), []).floor
+  for _ in 0..20 {
+    var roster = Roster(timetable: any_timetable(edit dice))
+    for i in 0..3 + dice.below(3) {
+      roster.add(Agent { name: "{i}", shift: Shift.all[dice.below(3)] })
+    }
+
+    var wishes = roster.agents.keys().map(agent => Wish { agent, desk: 1 + dice.below(3) })
+    dice.shuffle(edit wishes)
+    plan = Plan(floor, roster, wishes) catch _ { continue }
+    roster.timetable = any_timetable(edit dice)
+    after = some(plan.with_roster(roster).seats) catch _ { none }
+    expect (after is not none) == can_reseat(plan, roster, Seats())
+
+    // Who moves doesn't depend on the order in which they came to their desks.
+    same = Plan(floor, plan.roster, plan.wishes().reversed())
+    expect after == (some(same.with_roster(roster).seats) catch _ { none })
+  }
 }
