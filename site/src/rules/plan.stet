@@ -108,7 +108,8 @@ pub spec fn Plan.roster_strands(self, roster: Roster, agent: Int) -> Bool {
   @would_need_a_desk(roster, agent) and (is_full or has_rival)
 }
 
-// If new hours make two agents need one desk, the one whose hours didn't change keeps it.
+// If new hours make two agents need one desk, the one whose hours didn't change keeps it. If
+// both did, it's the one who's harder to seat, and then the one who's earlier on the roster.
 pub fn Plan.with_roster(self, take roster: Roster) -> Plan {
   claim if succeeds {
     identical(result.floor, @floor) and identical(result.roster, roster)
@@ -125,7 +126,11 @@ pub fn Plan.with_roster(self, take roster: Roster) -> Plan {
     seating.colleagues(roster, agent).size >= @floor.desks.size
   }
 
-  wishes = @wishes().sorted_by(wish => roster.hours_of(wish.agent) != @roster.hours_of(wish.agent))
+  wishes = @wishes().sorted_by(wish => {
+    is_changed = roster.hours_of(wish.agent) != @roster.hours_of(wish.agent)
+    (is_changed, seating.sharing_shifts(roster, wish.agent), wish.agent)
+  })
+
   proof a_new_roster_keeps_what_it_can(self, roster, wishes)
   Plan(@floor, roster, wishes)
 }

@@ -131,16 +131,17 @@ fn granted(roster: Roster, desks: Map<Int, Pose>, wishes: [Wish]) -> Seats {
   seats
 }
 
-// A shift that overlaps more of the others has fewer desks to share, so it chooses before them.
+// How many shifts an agent could share a desk with. Whoever has the fewest chooses first.
+pub fn sharing_shifts(roster: Roster, agent: Int) -> Int {
+  own = roster.shift_of(agent) else return 0
+  Shift.all.count(other => not roster.timetable.overlap(own, other))
+}
+
 fn hardest_to_seat_first(roster: Roster) -> List<Int> {
   claim every id: Int { result.has(id) == (roster.shift_of(id) is not none) }
 
   on_a_shift = roster.agents.keys().filter(id => roster.shift_of(id) is not none)
-  on_a_shift.sorted_by(id => {
-    Shift.all.count(
-      other => roster.shift_of(id) is some(own) and not roster.timetable.overlap(own, other)
-    )
-  })
+  on_a_shift.sorted_by(id => sharing_shifts(roster, id))
 }
 
 proof fn every_desk_is_taken(
