@@ -1,5 +1,7 @@
 import ./exposure
+import ./floor { Room }
 import ./helpers { Sketch, plan_of, pose, row_of }
+import ./pieces
 import ./sample
 
 test "the one spare screen goes between the two who hear each other most" {
@@ -51,4 +53,18 @@ test "a screen that would barely help stays spare" {
   // The third agent is 17 m from the other two, and only one screen fits between those.
   desks = [pose(100, 200), pose(240, 200), pose(1940, 200)]
   expect suggest(plan_of(desks, [:day, :day, :day], screens_owned: 4)).size == 1
+}
+
+fn in_room(plan: Plan, room: Room) -> Plan {
+  var floor = copy plan.floor
+  pieces.resize(edit floor, room)
+  plan.with_floor(floor)
+}
+
+test "no screen is suggested whose end would be in a wall" {
+  // The desks reach to 1376 across, and a screen between them would reach to 1380.
+  desks = [pose(1290, 220, facing: 90), pose(1290, 360, facing: 90)]
+  plan = plan_of(desks, [:day, :day], screens_owned: 1)
+  expect suggest(in_room(plan, Room { width: 1380, depth: 860 })).size == 1
+  expect suggest(in_room(plan, Room { width: 1378, depth: 860 })).is_empty()
 }

@@ -59,3 +59,14 @@ test "the limit decides who counts as overheard" {
   expect tab.texts(css("#desk-advice dd"))[0] == "2 → 0"
   expect tab.is_visible("Overheard, 62+ dB") and tab.is_visible("Borderline, 59+ dB")
 }
+
+test "a screen whose end is already in a wall doesn't stop the stock from being changed" {
+  tab = open_room()
+  tab.press_in("Desk 2", "up")
+  saved = tab.stored(:local, "plan") else panic("nothing is saved")
+  tab.store(:local, "plan", saved.replace(`"width":1400`, `"width":1378`))
+  expect tab.value("Width in meters") == "13.78"
+  tab.type("Screens owned", "9")
+  tab.click("Save room")
+  expect tab.texts(css("#spare")) == ["7 spare"]
+}
