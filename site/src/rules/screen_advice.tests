@@ -1,6 +1,8 @@
+import ./desk_shape
 import ./exposure
 import ./floor { Room }
-import ./helpers { Sketch, plan_of, pose, row_of }
+import ./geometry { Bearing }
+import ./helpers { Few, Sketch, plan_of, pose, row_of }
 import ./pieces
 import ./sample
 
@@ -67,4 +69,22 @@ test "no screen is suggested whose end would be in a wall" {
   plan = plan_of(desks, [:day, :day], screens_owned: 1)
   expect suggest(in_room(plan, Room { width: 1380, depth: 860 })).size == 1
   expect suggest(in_room(plan, Room { width: 1378, depth: 860 })).is_empty()
+}
+
+test "suggested screens are wholly inside the room, however close its walls are to the desks" (
+  facing: Bearing,
+  gap: Few,
+) {
+  first = pose(500, 500, facing: facing)
+  desks = [first, Pose { at: first.offset(0, 140).point() else panic("it's near"), facing }]
+  corners = desks.flat_map(desk_shape.corners)
+  width = (corners.map(it => it.x).max() else 0.0).to_int_clamped() + gap
+  depth = (corners.map(it => it.y).max() else 0.0).to_int_clamped() + gap
+
+  plan = in_room(plan_of(desks, [:day, :day], screens_owned: 2), Room { width, depth })
+  for placement in suggest(plan) {
+    for end in [placement.screen.offset(0, -70), placement.screen.offset(0, 70)] {
+      expect 0.0 <= end.x <= F64(width) and 0.0 <= end.y <= F64(depth)
+    }
+  }
 }
