@@ -20,8 +20,17 @@ pub fn footprints(floor: Floor) -> List<Footprint> {
 }
 
 pub fn is_clear(shape: [Vector], room: Room, taken: [Footprint]) -> Bool {
-  shape.all(corner => 0.0 <= corner.x <= F64(room.width) and 0.0 <= corner.y <= F64(room.depth))
+  is_inside(shape, room)
     and taken.all(other => is_beyond_a_side(shape, other) or is_beyond_a_side(other, shape))
+}
+
+// A barrier's ends are left out of its strip, but they have to be inside the walls too.
+pub fn can_stand(line: Segment, room: Room, taken: [Footprint]) -> Bool {
+  is_inside([line.from, line.to], room) and is_clear(strip(line), room, taken)
+}
+
+fn is_inside(corners: [Vector], room: Room) -> Bool {
+  corners.all(corner => 0.0 <= corner.x <= F64(room.width) and 0.0 <= corner.y <= F64(room.depth))
 }
 
 // Two rectangles are apart if one lies wholly beyond some side of the other.

@@ -4,7 +4,7 @@ import ./helpers { plan_of, pose }
 // Whether a screen can stand near a desk whose chair is at 300, 300 and which faces north.
 fn screen_fits(x: Int, y: Int, facing: Int) -> Bool {
   floor = plan_of([pose(300, 300)], []).floor
-  is_clear(strip(screen_barrier(pose(x, y, facing: facing)).line), floor.room, footprints(floor))
+  can_stand(screen_barrier(pose(x, y, facing: facing)).line, floor.room, footprints(floor))
 }
 
 test "a screen can stand along a desk, but not on it or through its chair" {

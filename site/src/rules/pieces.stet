@@ -73,13 +73,13 @@ pub fn remove(edit floor: Floor, piece: Piece) {
   }
 }
 
-// A wall can't be moved through a desk or a screen, even if its middle would still be inside.
+// A wall can't be moved in through a desk or a screen, even if its middle would still be inside.
 pub fn resize(edit floor: Floor, room: Room) {
   ends = floor.barriers().flat_map(barrier => [barrier.line.from, barrier.line.to])
   corners = ends + floor.desks.values().flat_map(desk_shape.corners)
-  if corners.any(corner => corner.x > F64(room.width) or corner.y > F64(room.depth)) {
-    fail Misfit.outside_room
-  }
+  is_too_narrow = room.width < floor.room.width and corners.any(it => it.x > F64(room.width))
+  is_too_shallow = room.depth < floor.room.depth and corners.any(it => it.y > F64(room.depth))
+  if is_too_narrow or is_too_shallow { fail Misfit.outside_room }
 
   floor.resize(room)
 }

@@ -31,7 +31,7 @@ pub fn suggest(plan: Plan) -> List<Placement> {
     chosen.push(Placement { screen: site.screen, talker: helped.talker, listener: helped.listener })
 
     taken = [clearance.strip(site.barrier.line)]
-    sites.retain(it => clearance.is_clear(clearance.strip(it.barrier.line), plan.floor.room, taken))
+    sites.retain(it => clearance.can_stand(it.barrier.line, plan.floor.room, taken))
     for edit link in links { link.add(site.barrier) }
   }
 
@@ -102,7 +102,7 @@ fn sites_of(plan: Plan, links: [Link]) -> List<Site> {
   screens = plan.floor.desks.keys().sorted().flat_map(desk => around(plan.floor.desks[desk]))
   screens.filter_map(screen => {
     barrier = screen_barrier(screen)
-    if not clearance.is_clear(clearance.strip(barrier.line), plan.floor.room, taken) { return none }
+    if not clearance.can_stand(barrier.line, plan.floor.room, taken) { return none }
     Site { screen, barrier, gain: links.sum(link => link.gain(barrier)) }
   })
 }

@@ -37,7 +37,7 @@ test "each screen stands clear, and is the best next one by the page's own readi
   for placement in suggest(plan) {
     taken = clearance.footprints(plan.floor)
     clear = spots.filter(spot => {
-      clearance.is_clear(clearance.strip(screen_barrier(spot).line), plan.floor.room, taken)
+      clearance.can_stand(screen_barrier(spot).line, plan.floor.room, taken)
     })
 
     expect clear.has(placement.screen)
