@@ -1,4 +1,4 @@
-import ./helpers { Sketch, desks_of, plan_of, row_of, scattered }
+import ./helpers { Sketch, desks_of, plan_of, pose, row_of, scattered }
 import ./sample
 import ./shifts { Hours, Timetable }
 
@@ -11,6 +11,17 @@ test "a shift may use the desks of one that it never meets, but not of one that 
   next = suggest(plan_of(row_of(3), [:night, :night, :day]), :night) else panic("none")
   expect desks_of(next).sorted() == [1, 3, 3]
   expect suggest(plan_of(row_of(3), [:mid, :mid, :day]), :mid) is none
+}
+
+test "a small shift is spread out, however loud the shift that it hands over with" {
+  // The two on mid sit side by side, far from 26 loud day agents, and desk 29 is free.
+  crowd = List.filled_by(26, i => pose(100 + i % 7 * 140, 100 + i / 7 * 180))
+  desks = crowd + [pose(1700, 100), pose(1900, 100), pose(1900, 900)]
+  plan = plan_of(desks, List.filled(26, Shift.day) + [Shift.mid, Shift.mid])
+  var roster = copy plan.roster
+  for agent in roster.crew(:day) { roster.set_voice(agent, :loud) }
+  next = suggest(plan.with_roster(roster), :mid) else panic("none")
+  expect next.users_of(29).size == 1
 }
 
 test "there's nothing to suggest for one agent, or for none" {
