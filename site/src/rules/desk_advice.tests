@@ -60,6 +60,13 @@ test "the search gets past a seating that no single swap improves" {
   expect exposure.during(next, :night).power == quietest(plan, :night, [])
 }
 
+// What a shift hears and is heard to say, which is all that would go if it stayed at home.
+fn own_power(plan: Plan, shift: Shift) -> Int {
+  var roster = copy plan.roster
+  for agent in roster.crew(shift) { roster.set_shift(agent, none) }
+  exposure.during(plan, shift).power - exposure.during(plan.with_roster(roster), shift).power
+}
+
 test "on a small floor, it's as quiet as any seating, and moves no other shift" (
   sketch: Sketch,
   shift: Shift,
@@ -71,7 +78,7 @@ test "on a small floor, it's as quiet as any seating, and moves no other shift" 
   }
 
   power = exposure.during(next, shift).power
-  expect power - power / 100 * least_gain_percent <= quietest(plan, shift, [])
+  expect power - quietest(plan, shift, []) <= own_power(next, shift) / 50
 }
 
 test "on a cluttered floor, a suggestion is quieter and moves no other shift" (
