@@ -1,6 +1,5 @@
 // Suggests the desks that one shift should use, while everyone else stays where they are.
 import random
-import ./exposure
 import ./geometry { Pose }
 import ./plan { Plan }
 import ./roster { Agent, Swivel, Voice }
@@ -12,7 +11,8 @@ import ./spill
 // of those, so that the work stays near this many steps.
 const effort = 400_000
 
-// Nobody is asked to move for less than this, which is about a tenth of a decibel.
+// Nobody is asked to move for less than this much of the shift's own noise, which is about a tenth
+// of a decibel. What the other shifts hear from each other is left out, since no move changes it.
 const least_gain_percent = 2
 
 // Returns the plan with the shift reseated, or none if nothing much quieter was found.
@@ -27,10 +27,11 @@ pub fn suggest(plan: Plan, shift: Shift) -> Plan? {
   }
 
   search = Search(plan, shift)
-  moves = search.moves(search.best_places(plan))
-  next = plan.with_moves(moves) catch _ { panic("the search only uses free desks") }
-  (before, after) = (exposure.during(plan, shift).power, exposure.during(next, shift).power)
-  if after < before - before / 100 * least_gain_percent { next } else { none }
+  present = search.present_places(plan)
+  best = search.best_places(present)
+  (before, after) = (search.cost(present), search.cost(best))
+  if after >= before - before / 100 * least_gain_percent { return none }
+  plan.with_moves(search.moves(best)) catch _ { panic("the search only uses free desks") }
 }
 
 // A `member` is a position in `crew`, and a `place` is a position in `desks`. A seating is a list
@@ -99,11 +100,15 @@ fn Search.moves(self, places: [Int]) -> List<Wish> {
   List.filled_by(@crew.size, member => Wish { agent: @crew[member], desk: @desks[places[member]] })
 }
 
+fn Search.present_places(self, plan: Plan) -> List<Int> {
+  taken = @crew.map(agent => @desks.find(plan.seats[agent]) else panic("their own desk is free"))
+  taken + List.filled_by(@desks.size, place => place).filter(place => not taken.has(place))
+}
+
 // The shuffles are the same each time, so a suggestion that's been taken isn't followed by another.
-fn Search.best_places(self, plan: Plan) -> List<Int> {
+fn Search.best_places(self, present: [Int]) -> List<Int> {
   var shuffled = List.filled_by(@desks.size, place => place), shuffler = random.new(1)
-  present = @crew.filter_map(agent => @desks.find(plan.seats[agent]))
-  var best = @improved(present + shuffled.filter(place => not present.has(place)))
+  var best = @improved(present)
   restarts = (effort / max(@crew.size * @crew.size * @desks.size, 1)).clamp(4, 300)
   for _ in 0..restarts {
     shuffler.shuffle(edit shuffled)

@@ -1,3 +1,4 @@
+import ./exposure
 import ./helpers { Sketch, desks_of, plan_of, pose, row_of, scattered }
 import ./sample
 import ./shifts { Hours, Timetable }
