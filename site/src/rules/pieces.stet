@@ -18,6 +18,10 @@ pub fn exists(floor: Floor, piece: Piece) -> Bool {
   }
 }
 
+pub fn counts(floor: Floor) -> (Int, Int, Int) {
+  (floor.desks.size, floor.partitions.size, floor.screens.size)
+}
+
 // A partition has none, since it's set by its two ends.
 pub fn pose_of(floor: Floor, piece: Piece) -> Pose? {
   match piece {

@@ -1,16 +1,18 @@
 // The plan that's open, which is saved in the browser at each change and can be undone.
 import storage
 import extra/undo
+import ../rules/pieces
 import ../rules/plan { Plan }
 import ../rules/sample
 import ../rules/stored
 import ./notices
+import ./viewing
 
 live slot = storage.slot(
   "plan",
   sample.plan(),
   from_text: stored.read_plan,
-  on.outside_change: forget_history(),
+  on.outside_change: start_afresh(),
 )
 
 var history = undo.History<Plan>.new(max_steps: 200)
@@ -47,13 +49,18 @@ pub fn commit_and_tell(next: Plan) -> ignorable Bool {
 pub fn undo_step() {
   var earlier = copy @saved
   @draft = none
-  if @history.undo(edit earlier) { _ = save(earlier) }
+  if @history.undo(edit earlier) { go_to(earlier) }
 }
 
 pub fn redo_step() {
   var later = copy @saved
   @draft = none
-  if @history.redo(edit later) { _ = save(later) }
+  if @history.redo(edit later) { go_to(later) }
+}
+
+fn go_to(step: Plan) {
+  is_renumbered = pieces.counts(step.floor) != pieces.counts(@saved.floor)
+  if save(step) and is_renumbered { viewing.drop_unsure_selection() }
 }
 
 // Every save goes through here. It's refused if another tab has saved a plan that this one hasn't
@@ -67,15 +74,16 @@ fn save(next: Plan) -> Bool {
   })
 
   if not is_saved {
-    forget_history()
+    start_afresh()
     notices.refuse("Another tab had changed the plan. It's up to date now, so try again.")
   }
 
   is_saved
 }
 
-// Another tab has changed the plan, and undoing from here would erase its work.
-fn forget_history() {
+// Another tab has changed the plan, so an undo would erase its work, and any piece may have gone.
+fn start_afresh() {
   @history.clear()
   @draft = none
+  viewing.drop_unsure_selection()
 }

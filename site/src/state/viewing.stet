@@ -34,6 +34,11 @@ pub fn show_shift(shift: Shift) {
 
 pub fn select(piece: Piece?) { @chosen_piece = piece }
 
+// When pieces come or go, a desk keeps its number, but a barrier's may pass to another.
+pub fn drop_unsure_selection() {
+  if @selected is not some(:desk(_)) { @chosen_piece = none }
+}
+
 pub fn name_of(agent: Int) -> Text { document.plan.roster.agents.get(agent)?.name else "" }
 
 pub fn rate(reading: Reading) -> Rating { rating.rate(reading, document.plan.floor.limit) }
