@@ -77,3 +77,10 @@ test "the keys stretch a partition, and reach its details" {
   tab.press("enter")
   expect tab.is_focused(css("#inspector"))
 }
+
+test "Enter reaches a desk's details after Escape has let go of it" {
+  tab = open_page()
+  tab.press_in("Desk 2", "escape")
+  tab.press("enter")
+  expect tab.texts(css("#inspector h2")) == ["Paolo, desk 2"]
+}
