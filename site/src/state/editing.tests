@@ -84,3 +84,18 @@ test "Enter reaches a desk's details after Escape has let go of it" {
   tab.press("enter")
   expect tab.texts(css("#inspector h2")) == ["Paolo, desk 2"]
 }
+
+test "each kind of piece answers to a button's keys, however it was let go" {
+  set_time_limit(120s)
+  tab = open_page()
+  for piece in ["Desk 5", "Partition 1", "Screen 1"] {
+    tab.press_in(piece, "escape")
+    tab.press("space")
+    expect tab.attribute(piece, "aria-pressed") == "true" and tab.is_focused(piece)
+
+    // The next in line takes over a removed barrier's number, and its focus.
+    tab.press(if piece == "Desk 5" { "escape" } else { "delete" })
+    tab.press("enter")
+    expect tab.texts(css("#inspector h2")) == [piece] and tab.is_focused(css("#inspector"))
+  }
+}
