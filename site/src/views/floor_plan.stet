@@ -100,6 +100,12 @@ view Furniture() {
   }
 }
 
+// A piece can have the focus and not be selected, as after Escape.
+fn show_details(piece: Piece) {
+  viewing.select(piece)
+  Window.focus("inspector")
+}
+
 view Movable(piece: Piece, label: Str, children: view(), ...g) {
   <g
     class="movable"
@@ -107,7 +113,8 @@ view Movable(piece: Piece, label: Str, children: view(), ...g) {
     tabindex="0"
     aria-label={label}
     aria-pressed={viewing.selected == piece}
-    on.keydown.enter={Window.focus("inspector")}
+    on.keydown.enter={show_details(piece)}
+    on.keydown.space.prevent={viewing.select(piece)}
     on.focus={viewing.select(piece)}
     on.pointerdown={dragging.take_hold(:body(piece))}
     ...
