@@ -43,14 +43,26 @@ test "a file that's damaged, or breaks a rule, is refused" {
     file.replace(`"seats":[[1,1],`, `"seats":[`),
     file.replace(`"seats":[[1,1],`, `"seats":[[1,2],`),
     file.replace(`"seats":[[1,1],`, `"seats":[[1,99],`),
-    file.replace(`"Bea"`, `"Paolo"`),
-    file.replace(`"Vince"`, `" paolo"`),
-    file.replace(`"Bea"`, `" "`),
   ]
 
   for text in broken {
     open_file(tab, text)
     expect notices(tab).contains("isn't a floor plan") and tab.is_disabled("Undo")
+    wait(10s)
+  }
+}
+
+test "a file that's refused only for a name says which one" {
+  set_time_limit(120s)
+  tab = open_page()
+  file = saved_file(tab)
+  for (right, wrong, notice) in [
+    (`"Bea"`, `"Paolo"`, "That file has a second agent called “Paolo”."),
+    (`"Vince"`, `" paolo"`, "That file has a second agent called “ paolo”."),
+    (`"Bea"`, `" "`, "That file has an agent with no name."),
+  ] {
+    open_file(tab, file.replace(right, wrong))
+    expect notices(tab).contains(notice) and tab.is_disabled("Undo")
     wait(10s)
   }
 }
