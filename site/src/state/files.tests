@@ -1,4 +1,5 @@
 import test_tabs { BrowserTab, css, wait }
+import ../rules/roster { Agent, Roster }
 import ../views/helpers { desk_place, drag, names, notices, open_page }
 
 with test_tabs
@@ -63,6 +64,26 @@ test "a file that's refused only for a name says which one" {
   ] {
     open_file(tab, file.replace(right, wrong))
     expect notices(tab).contains(notice) and tab.is_disabled("Undo")
+    wait(10s)
+  }
+}
+
+test "any name that the roster would refuse is given as a file's fault, and no other is" {
+  set_time_limit(120s)
+  tab = open_page()
+  file = saved_file(tab).replace(`"Paolo"`, `"Ana Lyn"`)
+  for name in ["", "\u{200b}", "Ana  Lyn", "ana\u{a0}lyn", "Ana Lyn\u{feff}", "Analyn", "Ána Lyn"] {
+    var roster = Roster()
+    roster.add(Agent { name: "Ana Lyn", shift: none })
+    expected = {
+      roster.add(Agent { name, shift: none })
+      "Opened the file."
+    } catch problem {
+      if problem == :blank { "an agent with no name" } else { "a second agent called" }
+    }
+
+    open_file(tab, file.replace("Bea", name))
+    expect notices(tab).contains(expected)
     wait(10s)
   }
 }
