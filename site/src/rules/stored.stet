@@ -16,6 +16,17 @@ pub fn read_plan(text: Str) -> Plan? {
   json.try_decode<Plan>(json.encode(loose))
 }
 
+// The first name that's blank or repeated, if only such names keep this from being a plan.
+pub fn bad_name_in(text: Str) -> Text? {
+  mended = try read_plan(text)
+  loose = try json.try_decode<LoosePlan>(text)
+  for id, agent in loose.roster.agents {
+    if agent.name != mended.roster.agents[id].name { return agent.name }
+  }
+
+  none
+}
+
 fn number_bad_names(edit agents: Map<Int, Agent>) {
   var in_use = Set.of(agents.values().map(agent => name_key(agent.name))), seen = Set<Text>()
   for id in agents.keys() {

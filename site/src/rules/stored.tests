@@ -33,3 +33,10 @@ test "a plan that breaks another rule too is still refused" {
   text = sample_with("Paolo", "Carlo", "Enzo").replace(`"seats":[[1,1],`, `"seats":[[1,2],`)
   expect read_plan(text) is none
 }
+
+test "a name is blamed just when mending the names would make a plan" (bea: Text, is_sound: Bool) {
+  var text = json.encode(sample.plan()).replace(`"Bea"`, json.encode(bea))
+  if not is_sound { text = text.replace(`"seats":[[1,1],`, `"seats":[[1,2],`) }
+  is_refused = json.try_decode<Plan>(text) is none
+  expect (bad_name_in(text) is not none) == (is_refused and is_sound)
+}

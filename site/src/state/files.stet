@@ -3,7 +3,9 @@ import browser
 import json
 import widgets/toasts
 import ../rules/plan { Plan }
+import ../rules/roster { name_key }
 import ../rules/sample
+import ../rules/stored
 import ./document
 import ./notices
 import ./viewing
@@ -19,8 +21,21 @@ pub action open(file: File) {
   text = await Files.read_text(file) else ""
   match json.try_decode<Plan>(text) {
     some(plan) => replace_plan(plan, "Opened the file.")
-    none => notices.refuse("That file isn't a floor plan from this page, so nothing was changed.")
+    none => notices.refuse(why_refused(text))
   }
+}
+
+fn why_refused(text: Str) -> Text {
+  name = stored.bad_name_in(text)
+    else return "That file isn't a floor plan from this page, so nothing was changed."
+
+  who = if name_key(name) == "" {
+    "an agent with no name"
+  } else {
+    "a second agent called “{name}”"
+  }
+
+  "That file has {who}. Change the name in a text editor, and open it again."
 }
 
 pub fn start_empty() { replace_plan(sample.empty_plan(), "Started an empty floor.") }
