@@ -1,4 +1,5 @@
 import ./helpers { plan_of, row_of, scattered }
+import ./roster { Roster }
 import ./sample
 
 test "a plan reads back as it was" (seed: u32) {
@@ -39,4 +40,19 @@ test "a name is blamed just when mending the names would make a plan" (bea: Text
   if not is_sound { text = text.replace(`"seats":[[1,1],`, `"seats":[[1,2],`) }
   is_refused = json.try_decode<Plan>(text) is none
   expect (bad_name_in(text) is not none) == (is_refused and is_sound)
+}
+
+// One agent at one desk, under whatever numbers a file gives them.
+fn numbered(agent: Int, desk: Int) -> Plan {
+  text = json.encode(plan_of(row_of(1), [:day]))
+    .replace(`"desks":[[1,`, "\"desks\":[[{desk},")
+    .replace(`"agents":[[1,`, "\"agents\":[[{agent},")
+    .replace(`"seats":[[1,1]]`, "\"seats\":[[{agent},{desk}]]")
+  json.decode<Plan>(text)
+}
+
+test "an agent can be added to a file that has used the last number" {
+  var roster = copy numbered(Int.max_value(), 1).roster
+  roster.add(Agent { name: "Bea", shift: :day })
+  expect roster.crew(:day).size == 2
 }
