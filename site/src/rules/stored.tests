@@ -1,3 +1,5 @@
+import ./adding
+import ./advice
 import ./helpers { plan_of, row_of, scattered }
 import ./roster { Roster }
 import ./sample
@@ -55,4 +57,14 @@ test "an agent can be added to a file that has used the last number" {
   var roster = copy numbered(Int.max_value(), 1).roster
   roster.add(Agent { name: "Bea", shift: :day })
   expect roster.crew(:day).size == 2
+}
+
+test "a plan can be built on and advised, however its file numbers things" (agent: Int, desk: Int) {
+  plan = numbered(agent, desk)
+  var floor = copy plan.floor, roster = copy plan.roster
+  for _ in 0..2 { _ = adding.desk(edit floor, :desk(desk)) }
+  roster.add(Agent { name: "Bea", shift: :day })
+  next = plan.with_floor(floor).with_roster(roster)
+  expect next.seats.size == 2 and next.seats[agent] == desk and next.floor.desks.size == 3
+  expect advice.advise(next, :day).base == next
 }
