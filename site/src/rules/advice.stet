@@ -17,6 +17,9 @@ pub data Advice {
 }
 
 pub fn advise(base: Plan, shift: Shift) -> Advice {
+  // The page goes by these to tell whether the advice is out of date.
+  claim result.base == base and result.shift == shift
+
   // Taking the desks changes only that shift's seats.
   claim if result.desks is some(proposal) {
     proposal.plan.floor == base.floor
@@ -31,6 +34,11 @@ pub fn advise(base: Plan, shift: Shift) -> Advice {
     screen_advice.adds_only(result.placements, base, proposal.plan)
   } else {
     result.placements.is_empty()
+  }
+
+  // The page only lists a screen as between two agents who are at work together.
+  claim every it in result.placements {
+    it.talker != it.listener and base.roster.ever_meet(it.talker, it.listener)
   }
 
   desks = desk_advice.suggest(base, shift).map(plan => Proposal {

@@ -15,6 +15,17 @@ pub fn turn_handle(pose: Pose) -> Vector { pose.offset(-70, 0) }
 
 // `by` is the whole way from where the drag began, and `plan` is as it was then.
 pub fn drag(plan: Plan, grip: Grip, by: Vector) -> Plan {
+  claim if succeeds { result.roster == plan.roster }
+
+  // Dragging a head moves no furniture, and dragging furniture reseats nobody.
+  claim if succeeds {
+    if grip is :sitter(_) {
+      result.floor == plan.floor
+    } else {
+      every id, desk in plan.seats { result.seats.get(id) == desk }
+    }
+  }
+
   var floor = copy plan.floor
   match grip {
     :body(piece) => pieces.slide(edit floor, piece, by)
