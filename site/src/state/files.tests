@@ -105,6 +105,12 @@ test "a saved plan that can't be read is owned up to" {
   tab.reload()
   expect tab.is_visible("The plan that was saved here can't be read, so this is the sample.")
   expect tab.count(css(".desk")) == 28
+
+  // The next edit is saved, and what was there is put aside.
+  tab.press_in("Desk 2", "up")
+  tab.reload()
+  expect desk_place(tab, 2) == "translate(310 120) rotate(180)"
+  expect tab.stored(:local, "plan.unread") == "nonsense"
 }
 
 test "a plan that an earlier version kept with a name used twice isn't lost" {
