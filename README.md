@@ -11,19 +11,45 @@ been tried only in Chromium.
     stet test           # needs Chromium for the page's tests
     stet prove
 
+## Questions for the owner
+
+The brief doesn't settle these. Each says what the page does today.
+
+1. **Should a replaced plan outlast a reload?** Open, "Start an empty floor" and "Load the sample
+   floor" don't ask first, and only Undo brings the last plan back. After a reload it's gone, unless
+   it was saved to a file. The page could ask, or keep a copy.
+2. **May new hours move a shift whose own hours are the same?** They don't. With the sample's seven
+   desks that are empty at 13:00 removed, starting Day at 05:00 is refused, though Night could move
+   to Mid's desks. Ending Night at 07:00 makes that very move.
+3. **Should sound bend round a screen's ends?** It doesn't, which flatters screens. One between two
+   desks in a row counts as 9.6 dB, and the same formula over its top and both ends gives 6.5.
+4. **Should furniture be kept from overlapping?** Only chairs are. A partition through the very
+   middle of a chair stops nothing for that seat, and 10 cm away it can stop 7 dB. Desks that
+   overlap by even 2 cm get no screen suggested between them, and nor do chairs back to back.
+5. **How much room must a suggested screen leave to walk in?** The page knows of no aisles or doors.
+   In rows that face one way, 180 cm apart, screens can close a seat in but for gaps of 40 cm.
+6. **Which comes first, the total noise or the number overheard?** The total does. So a desk
+   suggestion may leave more agents overheard, as 1 of 260 generated ones did. Both are shown.
+7. **How large is the floor?** With 96 desks, an edit took about 0.1 s and suggestions 1.5 s. With
+   210 that was 0.4 s and 14 s, and with 324, 0.5 s and 47 s. Those reseated the day shift, with
+   agents facing every way.
+
 ## Using it
 
 - **Choose a time** in the tabs on top. There's one for each shift, and one for each handover. The
   number on a head is what that headset picks up, and an arrow comes from its worst neighbor.
 - **Drag** a desk, a partition or a screen to move it, or a head to change that agent's desk.
+  A finger works too, so scroll the page from outside the plan.
 - **Click a seat** to see whose voices reach it and by what path, and to turn the desk or the agent.
 - **Take a suggestion** from beside the plan. Any shift can be reseated. Click the bare floor to get
   the suggestions back after selecting something.
 - **Below the plan** are the worst neighbors, the roster with the shifts' hours, and the room's
   size, its stock of screens and the level that counts as overheard.
 
-Every change can be undone, and is saved in the browser. The Plan menu saves a file or starts an
-empty floor, and "How it works" lists the keys.
+Every change is saved in the browser, though one that crashes may lose the last minute's. The last
+200 can be undone, until the page is reloaded or another tab changes the plan. What's typed in a
+form isn't kept until it's submitted. The Plan menu saves a file or starts an empty floor, and "How
+it works" lists the keys.
 
 ## The estimate
 
@@ -43,7 +69,9 @@ against measurements, and the limit of 58 dB is only a starting point.
 
 Both suggestions lower the sound power at all the headsets, added up over the hours worked. The
 desks come from a search by swaps, from many starting points. The screens are placed one at a time,
-along the desks' fronts and sides. Neither is sure to find the best arrangement.
+along the desks' fronts and sides. Neither is sure to find the best arrangement. New desks are only
+suggested if they cut what that shift hears and spills by 2%. The figures beside them are for
+everyone who's at work during its hours, so they include a shift that it overlaps.
 
 ## The rules that it keeps
 
@@ -56,13 +84,14 @@ These are proved, for every plan:
 - **Everyone who's at work has a reading,** taken at their own desk. It lists just the others who
   are at work then, and its worst neighbor is the loudest of those. Each figure is the estimate for
   that neighbor's voice, chair and facing, at this chair, past every partition and screen. The
-  estimate's own arithmetic is only tested.
+  estimate's own arithmetic, and adding the figures up, are only tested.
 - **Empty desks add no noise.** While the barriers and those at work stay as they are, nothing else
   changes a reading for that time: no other desk, and nobody who's off shift or on leave. The same
   goes for the voices and barriers that the noise map is drawn from. Drawing it is only tested.
 - **A change moves only those whom it has to.** After a change to the floor, that's anyone whose
   desk has gone. After one to the roster, it's anyone whose own new hours overlap those of someone
   who keeps their shared desk. An agent who's sent to a desk gets it, and only those in the way move.
+  Dragging furniture reseats nobody, and dragging a head moves no furniture.
 - **A change to the floor or the roster is only refused for want of a desk if someone needs one,**
   and either none is free for their whole shift, or a colleague needs one too. Sending an agent to a
   desk is only refused if someone is in the way, and two agents on one shift can always swap.
@@ -73,7 +102,8 @@ These are proved, for every plan:
   taken. Which spellings count as blank, or as the same, is only tested.
 
 The proofs are about site/src/rules/, and about calls that return. They don't rule out a panic, or
-say that the page passes those rules the right plan and time.
+say that the page passes those rules the right plan and time. They share the lookup of a shift's
+hours with the code, so that's only tested. They'd also allow suggesting nothing at all.
 
 These are checked at run time: a file or a saved plan isn't opened if it breaks the rule about desks
 or the one about screens.
@@ -85,12 +115,13 @@ These are only tested:
 - That the tabs cut the day wherever someone comes or goes, and the ratings and averages.
 - That when someone is in the way, or several colleagues need desks at once, a change is only
   refused if they can't all be seated without moving anyone else. That's compared with a search of
-  every seating.
+  every seating, and for new hours, of every choice of who gives way.
 - That furniture which fits isn't refused, and that a saved plan reads back as it was.
 - That the suggestions are good. On small generated floors, the desks are compared with every
-  possible seating, and each screen with every other site. Suggested screens stand clear of the
-  furniture.
+  possible seating, and each screen with every other site. Suggested screens stand inside the
+  walls, and clear of the furniture but for 4 cm at each end, where they may meet it.
 - All that the page draws and does: its tables, arrows and noise map, dragging, undo and saving.
+  That includes refusing an edit if another tab has saved a plan that this one hasn't yet heard of.
 
 ## Where the brief was silent
 
@@ -98,13 +129,15 @@ These are only tested:
   overlap it, so the two can share desks.
 - A change that takes someone's desk sends them to a free one, and says so. If none is free for
   their whole shift, it's refused. The page doesn't reshuffle the other shifts to make room.
+- If two who share a desk both get new hours and now meet, it's kept by the one whose shift overlaps
+  more of the others, and then by the one who's earlier on the roster.
 - Screens are all 140 cm wide and 160 cm high, and stay put between shifts. Partitions are built
   in, and don't count against the stock.
 - Two chairs stay 60 cm apart. Other furniture may be dragged so that it overlaps.
 - If two neighbors are equally loud, the one who's earlier on the roster is named as the worst.
 - Names that differ only in capitals, spacing or invisible characters are the same. A file with a
-  blank or repeated name is refused. If an earlier version left such a plan in the browser, it opens
-  with those names numbered, as in "Paolo 2" or "Agent 1".
+  blank or repeated name is refused, with a notice that says which. If an earlier version left such
+  a plan in the browser, it opens with those names numbered, as in "Paolo 2" or "Agent 1".
 
 ## The code
 

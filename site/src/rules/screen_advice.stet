@@ -107,8 +107,7 @@ fn sites_of(plan: Plan, links: [Link]) -> List<Site> {
   })
 }
 
-// Along a desk's front and its two sides. None goes behind the chair, where it would shut someone
-// in.
+// Along a desk's front and its two sides. The back is left open, as the way to its chair.
 fn around(desk: Pose) -> List<Pose> {
   [(90, 0, 0), (20, -70, 90), (20, 70, 90)].filter_map(((ahead, right, turn)) => {
     Pose { at: try desk.offset(ahead, right).point(), facing: bearing(desk.facing + turn) }
