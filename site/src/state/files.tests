@@ -119,3 +119,31 @@ test "a plan that an earlier version kept with a name used twice isn't lost" {
   tab.reload()
   expect names(tab, [2, 3]) == ["Paolo", "Paolo 2"]
 }
+
+fn is_asking(tab: BrowserTab) -> Bool { tab.count(css("dialog")) == 1 }
+
+test "an empty floor doesn't replace my plan unless I agree, and I can save it first" {
+  tab = open_page()
+  drag(tab, (310, 190), (570, 470))
+  choose(tab, "Start an empty floor")
+  expect is_asking(tab)
+  tab.click("Cancel")
+  tab.reload()
+  expect tab.count(css(".desk")) == 28 and desk_place(tab, 2) == "translate(570 410) rotate(180)"
+
+  choose(tab, "Start an empty floor")
+  tab.click("Save to a file and replace")
+  wait(1s)
+  expect tab.count(css(".desk")) == 0 and tab.downloads().size == 1
+  open_file(tab, tab.downloads()[0].text())
+  expect not is_asking(tab)
+  expect tab.count(css(".desk")) == 28 and desk_place(tab, 2) == "translate(570 410) rotate(180)"
+}
+
+test "a file that's refused asks nothing" {
+  tab = open_page()
+  drag(tab, (310, 190), (570, 470))
+  open_file(tab, "nonsense")
+  expect notices(tab).contains("isn't a floor plan") and not is_asking(tab)
+  expect tab.count(css(".desk")) == 28 and desk_place(tab, 2) == "translate(570 410) rotate(180)"
+}
