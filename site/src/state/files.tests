@@ -1,4 +1,4 @@
-import test_tabs { BrowserTab, css, wait }
+import test_tabs { BrowserTab, css, open_blank_tab, wait }
 import ../rules/roster { Agent, Roster }
 import ../views/helpers { desk_place, drag, names, notices, open_page }
 
@@ -146,4 +146,80 @@ test "a file that's refused asks nothing" {
   open_file(tab, "nonsense")
   expect notices(tab).contains("isn't a floor plan") and not is_asking(tab)
   expect tab.count(css(".desk")) == 28 and desk_place(tab, 2) == "translate(570 410) rotate(180)"
+}
+
+// A plan that differs from another in nothing but its limit.
+fn with_limit(plan: Plan, limit: Int) -> Plan {
+  var floor = copy plan.floor
+  floor.limit = limit
+  plan.with_floor(floor)
+}
+
+fn open_with(plan: Plan) -> BrowserTab {
+  tab = open_blank_tab()
+  tab.store(:local, "plan", json.encode(plan))
+  tab.visit("/")
+  tab
+}
+
+fn kept_plan(tab: BrowserTab) -> Plan? { json.try_decode<Plan>(try tab.stored(:local, "plan")) }
+
+// Each way to replace the plan, with the plan that it brings.
+fn ways() -> List<(Text, Plan)> {
+  [
+    ("Start an empty floor", sample.empty_plan()),
+    ("Load the sample floor", sample.plan()),
+    ("Open", with_limit(sample.empty_plan(), 50)),
+  ]
+}
+
+fn ask_for(tab: BrowserTab, way: Str, incoming: Plan) {
+  if way == "Open" { open_file(tab, json.encode(incoming)) } else { choose(tab, way) }
+}
+
+test "whatever would replace a plan asks first, unless nothing would be lost" {
+  set_time_limit(120s)
+  (way, incoming) = ways()[each(0..3)]
+  (present, is_own_work) = each(
+    (sample.plan(), false),
+    (sample.empty_plan(), false),
+    (with_limit(sample.plan(), 50), true),
+    (with_limit(sample.empty_plan(), 50), true),
+  )
+
+  tab = open_with(present)
+  ask_for(tab, way, incoming)
+  expect is_asking(tab) == (is_own_work and present != incoming)
+  expect kept_plan(tab) == if is_asking(tab) { present } else { incoming }
+}
+
+test "each answer does just what it says, whatever would replace the plan" {
+  set_time_limit(120s)
+  (way, incoming) = ways()[each(0..3)]
+  mine = with_limit(sample.empty_plan(), 61)
+  tab = open_with(mine)
+  for answer in ["Cancel", "Escape", "Replace", "Save to a file and replace"] {
+    ask_for(tab, way, incoming)
+    if answer == "Escape" { tab.press("escape") } else { tab.click(answer) }
+    wait(10s)
+    expect not is_asking(tab)
+    files = tab.downloads().filter_map(file => json.try_decode<Plan>(file.text()))
+    expect files == if answer.starts_with("Save") { [mine] } else { [] }
+    if answer is not ("Cancel" | "Escape") {
+      expect kept_plan(tab) == incoming
+      tab.click("Undo")
+    }
+
+    expect kept_plan(tab) == mine and tab.is_disabled("Undo")
+  }
+}
+
+test "the file has what another tab saved while the question was open" {
+  tab = open_with(with_limit(sample.empty_plan(), 61))
+  choose(tab, "Load the sample floor")
+  newer = with_limit(sample.empty_plan(), 62)
+  tab.store(:local, "plan", json.encode(newer))
+  tab.click("Save to a file and replace")
+  wait(1s)
+  expect json.try_decode<Plan>(tab.downloads()[0].text()) == newer
 }
