@@ -51,6 +51,10 @@ Every change is saved in the browser, though one that crashes may lose the last 
 form isn't kept until it's submitted. The Plan menu saves a file or starts an empty floor, and "How
 it works" lists the keys.
 
+Open, "Start an empty floor" and "Load the sample floor" ask before they replace the plan, and offer
+to save it to a file first. They don't ask if it's the unchanged sample, the unchanged empty floor
+or the same as the one coming in. Undo brings a replaced plan back.
+
 ## The estimate
 
 A voice is 54, 60 or 66 dB(A) a meter ahead of the mouth. On its way to a headset, it loses:

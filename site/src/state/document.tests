@@ -33,6 +33,7 @@ fn make(tab: BrowserTab, change: Edit) {
     :whole_plan => {
       tab.click("Plan")
       tab.click("Start an empty floor")
+      tab.click("Replace")
     }
     :undo => tab.click("Undo")
     :redo => tab.click("Redo")

@@ -10,6 +10,12 @@ import ./document
 import ./notices
 import ./viewing
 
+// A plan that would take the place of the present one, and what the page says before and after.
+pub data Replacement { plan: Plan, question: Text, notice: Text }
+
+// The replacement that's waiting for an answer.
+pub var asked: Replacement? = none
+
 pub fn download() {
   Files.download(File([json.encode(document.saved)], "call-floor.json"))
 }
@@ -20,7 +26,7 @@ pub action open(file: File) {
 
   text = await Files.read_text(file) else ""
   match json.try_decode<Plan>(text) {
-    some(plan) => replace_plan(plan, "Opened the file.")
+    some(plan) => offer(plan, "Open this file?", "Opened the file.")
     none => notices.refuse(why_refused(text))
   }
 }
@@ -38,8 +44,30 @@ fn why_refused(text: Str) -> Text {
   "That file has {who}. Change the name in a text editor, and open it again."
 }
 
-pub fn start_empty() { replace_plan(sample.empty_plan(), "Started an empty floor.") }
-pub fn load_sample() { replace_plan(sample.plan(), "Loaded the sample floor.") }
+pub fn start_empty() {
+  offer(sample.empty_plan(), "Start an empty floor?", "Started an empty floor.")
+}
+
+pub fn load_sample() {
+  offer(sample.plan(), "Load the sample floor?", "Loaded the sample floor.")
+}
+
+// Undo doesn't outlast a reload, so this asks first, unless the present plan can be had again.
+fn offer(plan: Plan, question: Str, notice: Str) {
+  if [plan, sample.plan(), sample.empty_plan()].has(document.saved) {
+    replace_plan(plan, notice)
+  } else {
+    @asked = Replacement { plan, question, notice }
+  }
+}
+
+pub fn cancel() { @asked = none }
+
+pub fn agree(saves_first: Bool = false) {
+  replacement = @asked.take() else return
+  if saves_first { download() }
+  replace_plan(replacement.plan, replacement.notice)
+}
 
 fn replace_plan(plan: Plan, notice: Str) {
   is_same = plan == document.saved

@@ -27,6 +27,7 @@ test "a plan that's saved to a file opens as it was" {
   levels = tab.texts(css(".sitter .level"))
   file = saved_file(tab)
   choose(tab, "Start an empty floor")
+  tab.click("Replace")
   expect tab.count(css(".desk")) == 0
   open_file(tab, file)
   expect desk_place(tab, 2) == "translate(570 410) rotate(180)"
@@ -84,6 +85,7 @@ test "any name that the roster would refuse is given as a file's fault, and no o
 
     open_file(tab, file.replace("Bea", name))
     expect notices(tab).contains(expected)
+    if expected == "Opened the file." { tab.click("Undo") }
     wait(10s)
   }
 }

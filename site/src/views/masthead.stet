@@ -42,6 +42,23 @@ pub view Masthead() {
       <Help on.close={@is_helping = false}/>
     </dialog.Dialog>
   }
+  if files.asked is some(replacement) { <ReplaceDialog question={replacement.question}/> }
+}
+
+view ReplaceDialog(question: Str) {
+  <dialog.AlertDialog aria-label={question} aria-describedby="loss" on.close={files.cancel()}>
+    <h2>{question}</h2>
+    <p id="loss">
+      "This replaces your plan. Undo can bring it back, but only until the page is reloaded or closed."
+    </p>
+    <footer>
+      <button on.click={files.cancel()}>"Cancel"</button>
+      <button class="danger" on.click={files.agree()}>"Replace"</button>
+      <button class="primary" on.click={files.agree(saves_first: true)}>
+        "Save to a file and replace"
+      </button>
+    </footer>
+  </dialog.AlertDialog>
 }
 
 view IconButton(label: Str, children: view(), ...button) {
