@@ -1,5 +1,6 @@
 import ./exposure
 import ./helpers { Sketch, desks_of, plan_of, pose, row_of, scattered }
+import ./roster { Roster }
 import ./sample
 import ./shifts { Hours, Timetable }
 
@@ -92,4 +93,33 @@ test "on a cluttered floor, a suggestion is quieter and moves no other shift" (
   for agent, desk in plan.seats {
     if plan.roster.shift_of(agent) != shift { expect next.seats[agent] == desk }
   }
+}
+
+// Five desks side by side, with a night agent at each that has a voice.
+fn night_row(voices: [Voice?]) -> Plan {
+  var roster = Roster(), wishes = List<Wish>()
+  for i, voice in voices {
+    agent = roster.add(Agent { name: "Agent {i + 1}", shift: :night, voice: voice else continue })
+    wishes.push(Wish { agent, desk: i + 1 })
+  }
+
+  Plan(plan_of(List.filled_by(5, i => pose(100 + 140 * i, 200)), []).floor, roster, wishes)
+}
+
+fn figures(plan: Plan) -> (Int, Text?) {
+  night = exposure.during(plan, :night)
+  (night.overheard, night.average()?.to_fixed(1))
+}
+
+test "the quietest seating is passed over if it leaves someone overheard" {
+  plan = night_row([:normal, :normal, :normal, :normal, :soft])
+  next = suggest(plan, :night) else panic("none")
+  expect next.seats[5] is 2 | 4
+  expect figures(plan) == (0, "56.1") and figures(next) == (0, "55.8")
+}
+
+test "nothing is suggested if every quieter seating leaves more overheard" {
+  plan = night_row([:loud, :loud, :loud, none, :loud])
+  expect figures(plan).0 == 3
+  expect suggest(plan, :night) is none
 }
