@@ -29,6 +29,12 @@ pub fn advise(base: Plan, shift: Shift) -> Advice {
       }
   }
 
+  // Taking the desks never leaves more agents overheard, in the figure beside them or over the day.
+  claim if result.desks is some(proposal) {
+    proposal.after.overheard <= proposal.before.overheard
+      and exposure.all_day(proposal.plan).overheard <= exposure.all_day(base).overheard
+  }
+
   // Taking the screens puts out just those that were listed, from the stock that the center has.
   claim if result.screens is some(proposal) {
     screen_advice.adds_only(result.placements, base, proposal.plan)

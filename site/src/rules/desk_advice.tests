@@ -1,5 +1,7 @@
 import ./exposure
-import ./helpers { Sketch, desks_of, plan_of, pose, row_of, scattered }
+import ./floor { Limit }
+import ./helpers { Sketch, desks_of, plan_of, pose, row_of, scattered, with_limit }
+import ./rating
 import ./roster { Roster }
 import ./sample
 import ./shifts { Hours, Timetable }
@@ -37,16 +39,28 @@ test "a suggestion that's been taken isn't followed by another" {
   expect suggest(next, shift) is none
 }
 
-// The least exposure of any seating, found by trying every one.
-fn quietest(plan: Plan, shift: Shift, placed: [Wish]) -> Int {
+// Every way to seat a shift while the others stay where they are.
+fn seatings(plan: Plan, shift: Shift, placed: [Wish]) -> List<Plan> {
   crew = plan.roster.crew(shift)
-  agent = crew.get(placed.size) else return exposure.during(plan.with_moves(placed), shift).power
+  agent = crew.get(placed.size) else return [plan.with_moves(placed)]
   free = plan.floor.desks.keys().filter(desk => {
     placed.all(wish => wish.desk != desk)
       and plan.users_of(desk).all(user => crew.has(user) or not plan.roster.ever_meet(agent, user))
   })
 
-  free.map(desk => quietest(plan, shift, placed + [Wish { agent, desk }])).min() else panic("none")
+  free.flat_map(desk => seatings(plan, shift, placed + [Wish { agent, desk }]))
+}
+
+fn is_no_worse(next: Plan, plan: Plan, shift: Shift) -> Bool {
+  exposure.during(next, shift).overheard <= exposure.during(plan, shift).overheard
+    and exposure.all_day(next).overheard <= exposure.all_day(plan).overheard
+}
+
+// The least exposure of any seating that leaves no more overheard, found by trying every one.
+fn quietest(plan: Plan, shift: Shift) -> Int {
+  by_power = seatings(plan, shift, []).sorted_by(it => exposure.during(it, shift).power)
+  best = by_power.first_where(it => is_no_worse(it, plan, shift)) else panic("none")
+  exposure.during(best, shift).power
 }
 
 test "the search gets past a seating that no single swap improves" {
@@ -59,7 +73,7 @@ test "the search gets past a seating that no single swap improves" {
   }.plan()
 
   next = suggest(plan, :night) else plan
-  expect exposure.during(next, :night).power == quietest(plan, :night, [])
+  expect exposure.during(next, :night).power == quietest(plan, :night)
 }
 
 // What a shift hears and is heard to say, which is all that would go if it stayed at home.
@@ -69,7 +83,7 @@ fn own_power(plan: Plan, shift: Shift) -> Int {
   exposure.during(plan, shift).power - exposure.during(plan.with_roster(roster), shift).power
 }
 
-test "on a small floor, it's as quiet as any seating, and moves no other shift" (
+test "on a small floor, it's as quiet as any allowed seating, and moves no other shift" (
   sketch: Sketch,
   shift: Shift,
 ) {
@@ -80,7 +94,7 @@ test "on a small floor, it's as quiet as any seating, and moves no other shift" 
   }
 
   power = exposure.during(next, shift).power
-  expect power - quietest(plan, shift, []) <= own_power(next, shift) / 50
+  expect power - quietest(plan, shift) <= own_power(next, shift) / 50
 }
 
 test "on a cluttered floor, a suggestion is quieter and moves no other shift" (
@@ -122,4 +136,34 @@ test "nothing is suggested if every quieter seating leaves more overheard" {
   plan = night_row([:loud, :loud, :loud, none, :loud])
   expect figures(plan).0 == 3
   expect suggest(plan, :night) is none
+}
+
+// The plan with each limit that one of its seats is just under, where a move could tip it over.
+fn at_close_limits(plan: Plan) -> List<Plan> {
+  times = plan.roster.timetable.periods().map(period => period.hours.start)
+  readings = times.flat_map(time => spill.readings(plan, time))
+  limits = readings.filter_map(it => Limit.of((try rating.level_of(it.total())) + 1))
+  Set.of(limits).keys().map(limit => with_limit(plan, limit))
+}
+
+test "at any limit, a small floor gets the quietest seating that leaves no more overheard" (
+  sketch: Sketch,
+  shift: Shift,
+) {
+  set_time_limit(120s)
+  for plan in at_close_limits(sketch.plan()) {
+    next = suggest(plan, shift) else plan
+    expect is_no_worse(next, plan, shift)
+    expect exposure.during(next, shift).power - quietest(plan, shift) <= own_power(next, shift) / 50
+  }
+}
+
+test "at any limit, a suggestion for a cluttered floor leaves no more overheard" (
+  seed: u32,
+  shift: Shift,
+) {
+  set_time_limit(120s)
+  for plan in at_close_limits(scattered(seed)) {
+    expect is_no_worse(suggest(plan, shift) else plan, plan, shift)
+  }
 }

@@ -22,6 +22,12 @@ pub fn row_of(count: Int) -> List<Pose> { List.filled_by(count, i => pose(100 + 
 
 pub fn desks_of(plan: Plan) -> List<Int> { plan.seats.keys().sorted().map(id => plan.seats[id]) }
 
+pub fn with_limit(plan: Plan, limit: Int) -> Plan {
+  var floor = copy plan.floor
+  floor.limit = limit
+  plan.with_floor(floor)
+}
+
 pub type Few = Int where 0 <= it <= 5
 pub type Jitter = Int where 0 <= it <= 100
 

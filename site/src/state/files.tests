@@ -1,4 +1,5 @@
 import test_tabs { BrowserTab, css, open_blank_tab, wait }
+import ../rules/helpers as plans { with_limit }
 import ../rules/roster { Agent, Roster }
 import ../views/helpers { desk_place, drag, names, notices, open_page }
 
@@ -148,13 +149,6 @@ test "a file that's refused asks nothing" {
   open_file(tab, "nonsense")
   expect notices(tab).contains("isn't a floor plan") and not is_asking(tab)
   expect tab.count(css(".desk")) == 28 and desk_place(tab, 2) == "translate(570 410) rotate(180)"
-}
-
-// A plan that differs from another in nothing but its limit.
-fn with_limit(plan: Plan, limit: Int) -> Plan {
-  var floor = copy plan.floor
-  floor.limit = limit
-  plan.with_floor(floor)
 }
 
 fn open_with(plan: Plan) -> BrowserTab {
