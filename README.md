@@ -77,6 +77,9 @@ along the desks' fronts and sides. Neither is sure to find the best arrangement.
 suggested if they cut what that shift hears and spills by 2%. The figures beside them are for
 everyone who's at work during its hours, so they include a shift that it overlaps.
 
+The desk search passes over any seating that would leave more agents overheard, either in that
+figure or over the whole day. The count on a single tab may still rise, if another's falls.
+
 ## The rules that it keeps
 
 These are proved, for every plan:

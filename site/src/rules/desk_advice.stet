@@ -1,6 +1,8 @@
 // Suggests the desks that one shift should use, while everyone else stays where they are.
 import random
+import ./exposure
 import ./geometry { Pose }
+import ./overhearing { Tally }
 import ./plan { Plan }
 import ./roster { Agent, Swivel, Voice }
 import ./seating { Wish }
@@ -15,7 +17,8 @@ const effort = 400_000
 // of a decibel. What the other shifts hear from each other is left out, since no move changes it.
 const least_gain_percent = 2
 
-// Returns the plan with the shift reseated, or none if nothing much quieter was found.
+// Returns the plan with the shift reseated, or none if nothing much quieter was found that leaves
+// no more agents overheard.
 pub fn suggest(plan: Plan, shift: Shift) -> Plan? {
   claim if result is some(next) { next.floor == plan.floor and next.roster == plan.roster }
 
@@ -26,12 +29,23 @@ pub fn suggest(plan: Plan, shift: Shift) -> Plan? {
     }
   }
 
+  claim if result is some(next) { overhears_no_more(next, plan, shift) }
+
+  // Counting who's overheard slows the search, so it's first tried without.
   search = Search(plan, shift)
   present = search.present_places(plan)
-  best = search.best_places(present)
-  (before, after) = (search.cost(present), search.cost(best))
-  if after >= before - before / 100 * least_gain_percent { return none }
-  plan.with_moves(search.moves(best)) catch _ { panic("the search only uses free desks") }
+  quietest = try search.quieter_plan(plan, present, none)
+  if overhears_no_more(quietest, plan, shift) { return quietest }
+
+  next = try search.quieter_plan(plan, present, Tally(plan, shift, search.desks, present))
+  if not overhears_no_more(next, plan, shift) { panic("the tally counts as the page does") }
+  next
+}
+
+// The page shows both figures. They can part ways if the shift meets two others.
+pub fn overhears_no_more(next: Plan, plan: Plan, shift: Shift) -> Bool {
+  exposure.during(next, shift).overheard <= exposure.during(plan, shift).overheard
+    and exposure.all_day(next).overheard <= exposure.all_day(plan).overheard
 }
 
 // A `member` is a position in `crew`, and a `place` is a position in `desks`. A seating is a list
@@ -94,6 +108,14 @@ fn traded_at(plan: Plan, agent: Int, desk: Pose, others: [Int]) -> Int {
   })
 }
 
+// With a tally, it keeps to seatings that leave no more agents overheard.
+fn Search.quieter_plan(self, plan: Plan, present: [Int], take tally: Tally?) -> Plan? {
+  best = @best_places(present, edit tally)
+  (before, after) = (@cost(present), @cost(best))
+  if after >= before - before / 100 * least_gain_percent { return none }
+  plan.with_moves(@moves(best)) catch _ { panic("the search only uses free desks") }
+}
+
 fn Search.moves(self, places: [Int]) -> List<Wish> {
   claim every move in result { @crew.has(move.agent) and @desks.has(move.desk) }
 
@@ -106,21 +128,23 @@ fn Search.present_places(self, plan: Plan) -> List<Int> {
 }
 
 // The shuffles are the same each time, so a suggestion that's been taken isn't followed by another.
-fn Search.best_places(self, present: [Int]) -> List<Int> {
+fn Search.best_places(self, present: [Int], edit tally: Tally?) -> List<Int> {
   var shuffled = List.filled_by(@desks.size, place => place), shuffler = random.new(1)
-  var best = @improved(present)
+  var best = @improved(present, edit tally)
   restarts = (effort / max(@crew.size * @crew.size * @desks.size, 1)).clamp(4, 300)
   for _ in 0..restarts {
     shuffler.shuffle(edit shuffled)
-    found = @improved(shuffled)
-    if @cost(found) < @cost(best) { best = found }
+    found = @improved(shuffled, edit tally)
+    is_allowed = tally is none or tally?.excess == 0
+    if is_allowed and @cost(found) < @cost(best) { best = found }
   }
 
   best
 }
 
 // Swaps a member with a colleague or a vacant place, for as long as any such swap helps.
-fn Search.improved(self, take places: List<Int>) -> List<Int> {
+fn Search.improved(self, take places: List<Int>, edit tally: Tally?) -> List<Int> {
+  if edit tally is some(it) { it.start_from(places) }
   var is_improving = true
   while is_improving {
     is_improving = false
@@ -128,11 +152,9 @@ fn Search.improved(self, take places: List<Int>) -> List<Int> {
       for other in member + 1..places.size {
         before = @cost_of_pair(places, member, other)
         places.swap(member, other)
-        if @cost_of_pair(places, member, other) < before {
-          is_improving = true
-        } else {
-          places.swap(member, other)
-        }
+        var helps = @cost_of_pair(places, member, other) < before
+        if edit tally is some(it) { helps = it.keeps_swap(places, member, other, helps) }
+        if helps { is_improving = true } else { places.swap(member, other) }
       }
     }
   }

@@ -1,8 +1,7 @@
 import ./exposure
 import ./floor { Limit }
-import ./helpers { Sketch, desks_of, plan_of, pose, row_of, scattered, with_limit }
+import ./helpers { Sketch, desks_of, night_row, plan_of, pose, row_of, scattered, with_limit }
 import ./rating
-import ./roster { Roster }
 import ./sample
 import ./shifts { Hours, Timetable }
 
@@ -109,17 +108,6 @@ test "on a cluttered floor, a suggestion is quieter and moves no other shift" (
   }
 }
 
-// Five desks side by side, with a night agent at each that has a voice.
-fn night_row(voices: [Voice?]) -> Plan {
-  var roster = Roster(), wishes = List<Wish>()
-  for i, voice in voices {
-    agent = roster.add(Agent { name: "Agent {i + 1}", shift: :night, voice: voice else continue })
-    wishes.push(Wish { agent, desk: i + 1 })
-  }
-
-  Plan(plan_of(List.filled_by(5, i => pose(100 + 140 * i, 200)), []).floor, roster, wishes)
-}
-
 fn figures(plan: Plan) -> (Int, Text?) {
   night = exposure.during(plan, :night)
   (night.overheard, night.average()?.to_fixed(1))
@@ -166,4 +154,13 @@ test "at any limit, a suggestion for a cluttered floor leaves no more overheard"
   for plan in at_close_limits(scattered(seed)) {
     expect is_no_worse(suggest(plan, shift) else plan, plan, shift)
   }
+}
+
+test "a seating is passed over if only the whole day's figure shows more overheard" {
+  plan = with_limit(scattered(17), 53)
+  search = Search(plan, :mid)
+  found = search.quieter_plan(plan, search.present_places(plan), none) else panic("none")
+  expect exposure.during(found, :mid).overheard <= exposure.during(plan, :mid).overheard
+  expect exposure.all_day(found).overheard > exposure.all_day(plan).overheard
+  expect is_no_worse(suggest(plan, :mid) else plan, plan, :mid)
 }

@@ -20,6 +20,17 @@ pub fn plan_of(desks: [Pose], shifts: [Shift], screens_owned: Int = 0) -> Plan {
 // Desks that face north, two meters apart from west to east.
 pub fn row_of(count: Int) -> List<Pose> { List.filled_by(count, i => pose(100 + 200 * i, 200)) }
 
+// Five desks side by side, with a night agent at each that has a voice.
+pub fn night_row(voices: [Voice?]) -> Plan {
+  var roster = Roster(), wishes = List<Wish>()
+  for i, voice in voices {
+    agent = roster.add(Agent { name: "Agent {i + 1}", shift: :night, voice: voice else continue })
+    wishes.push(Wish { agent, desk: i + 1 })
+  }
+
+  Plan(plan_of(List.filled_by(5, i => pose(100 + 140 * i, 200)), []).floor, roster, wishes)
+}
+
 pub fn desks_of(plan: Plan) -> List<Int> { plan.seats.keys().sorted().map(id => plan.seats[id]) }
 
 pub fn with_limit(plan: Plan, limit: Int) -> Plan {

@@ -22,3 +22,8 @@ pub fn rate(reading: Reading, limit: Limit) -> Rating {
   level = level_of(reading.total()) else return :quiet
   if level >= limit { :overheard } else if level >= limit - margin { :borderline } else { :quiet }
 }
+
+// The least power that's rated as overheard.
+pub fn least_overheard(limit: Limit) -> Int {
+  (10.0).pow((F64(limit) - 0.5) / 10.0).ceil().to_int_clamped()
+}

@@ -14,3 +14,10 @@ test "voices add up to a rating, and nobody at all is quiet" {
   expect rate(hearing([55.0, 55.0]), 58) == :overheard
   expect rate(hearing([]), 58) == :quiet
 }
+
+test "at every limit, the least power that's overheard is the first to be shown as the limit" {
+  for limit in 30..=80 {
+    power = least_overheard(limit)
+    expect level_of(power) == limit and level_of(power - 1) == limit - 1
+  }
+}

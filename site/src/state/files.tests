@@ -1,7 +1,7 @@
-import test_tabs { BrowserTab, css, open_blank_tab, wait }
+import test_tabs { BrowserTab, css, wait }
 import ../rules/helpers as plans { with_limit }
 import ../rules/roster { Agent, Roster }
-import ../views/helpers { desk_place, drag, names, notices, open_page }
+import ../views/helpers { desk_place, drag, kept_plan, names, notices, open_page, open_with }
 
 with test_tabs
 
@@ -150,15 +150,6 @@ test "a file that's refused asks nothing" {
   expect notices(tab).contains("isn't a floor plan") and not is_asking(tab)
   expect tab.count(css(".desk")) == 28 and desk_place(tab, 2) == "translate(570 410) rotate(180)"
 }
-
-fn open_with(plan: Plan) -> BrowserTab {
-  tab = open_blank_tab()
-  tab.store(:local, "plan", json.encode(plan))
-  tab.visit("/")
-  tab
-}
-
-fn kept_plan(tab: BrowserTab) -> Plan? { json.try_decode<Plan>(try tab.stored(:local, "plan")) }
 
 // Each way to replace the plan, with the plan that it brings.
 fn ways() -> List<(Text, Plan)> {

@@ -1,5 +1,7 @@
 // What the page tests share.
-import test_tabs { BrowserTab, css, open_tab }
+import json
+import test_tabs { BrowserTab, css, open_blank_tab, open_tab }
+import ../rules/plan { Plan }
 
 pub fn show_period(tab: BrowserTab, words: Str) {
   tab.click(css("#periods [role=tab]", showing: words))
@@ -38,5 +40,14 @@ pub fn open_page() -> BrowserTab {
   tab.resize(1366, 900)
   tab
 }
+
+pub fn open_with(plan: Plan) -> BrowserTab {
+  tab = open_blank_tab()
+  tab.store(:local, "plan", json.encode(plan))
+  tab.visit("/")
+  tab
+}
+
+pub fn kept_plan(tab: BrowserTab) -> Plan? { json.try_decode<Plan>(try tab.stored(:local, "plan")) }
 
 pub fn notices(tab: BrowserTab) -> Text { tab.texts(css(".toast")).join(" ").replace(" ×", "") }

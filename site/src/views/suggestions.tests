@@ -1,5 +1,6 @@
 import test_tabs { BrowserTab, css, wait }
-import ./helpers { names, open_page, show_period }
+import ../rules/helpers as plans { night_row }
+import ./helpers { names, open_page, open_with, show_period }
 
 with test_tabs
 
@@ -79,4 +80,16 @@ test "a suggestion for an older plan can't be taken" {
   wait(1s)
   tab.click("Place 5 screens")
   expect tab.count(css(".movable.screen")) == 8
+}
+
+test "the desks on offer leave no more agents overheard" {
+  tab = open_with(night_row([:normal, :normal, :normal, :normal, :soft]))
+  wait(1s)
+  expect tab.texts(css("#desk-advice dd")) == ["0 → 0", "56.1 → 55.8"]
+}
+
+test "no desks are offered if the quieter ones would leave more agents overheard" {
+  tab = open_with(night_row([:loud, :loud, :loud, none, :loud]))
+  wait(1s)
+  expect tab.has_text(css("#desk-advice"), "found no seating that's noticeably quieter")
 }
