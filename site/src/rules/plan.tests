@@ -62,6 +62,19 @@ test "when both who share a desk get new hours, it's kept by the one who has now
   expect desks_of(plan.with_roster(roster)) == [2, 2, 1]
 }
 
+test "two who never meet share a desk, to leave one for a new agent who meets both" {
+  var plan = plan_of(row_of(2), [:day, :night]), roster = copy plan.roster
+  roster.timetable.night.start = at_hour(21)
+  plan = plan.with_roster(roster)
+  expect desks_of(plan) == [1, 2]
+
+  roster.add(Agent { name: "Cora", shift: :mid })
+  plan = plan.with_roster(roster)
+  expect desks_of(plan) is [1, 1, 2] | [2, 2, 1]
+  dan = roster.add(Agent { name: "Dan", shift: :mid })
+  expect plan.with_roster(roster) fails NoFreeDesk { agent: dan }
+}
+
 test "an agent on leave has no desk" {
   expect with_shift(plan_of(row_of(2), [:day, :day]), 1, none).seats.keys() == [2]
 }
