@@ -71,6 +71,7 @@ pub fn Plan.with_floor(self, take floor: Floor) -> Plan {
   }
 
   claim if fails NoFreeDesk { agent } { @floor_strands(floor, agent) }
+  claim if fails { not seating.has_room(@roster, floor.desks) }
 
   wishes = @wishes()
   proof a_refused_floor_lacks_a_desk(self, floor, wishes)
@@ -120,6 +121,7 @@ pub fn Plan.with_roster(self, take roster: Roster) -> Plan {
   }
 
   claim if fails NoFreeDesk { agent } { @roster_strands(roster, agent) }
+  claim if fails { not seating.has_room(roster, @floor.desks) }
 
   // However many need desks at once, there's one for anyone who has fewer colleagues than desks.
   claim if fails NoFreeDesk { agent } {

@@ -127,23 +127,38 @@ test "a desk for each agent is always enough" (timetable: Timetable, shifts: [Sh
   expect plan.with_roster(roster).seats.size == 5
 }
 
-// Whether new hours can be met by moving only agents who have them, each to leave a shared desk to
-// a colleague. It tries every seating, and knows nothing of the order that the code works in.
-fn can_reseat(before: Plan, roster: Roster, seats: Seats) -> Bool {
-  agent = roster.agents.keys().first_where(id => not seats.has(id))
-    else return before.seats.all((id, desk) => {
-      is_kept_by_a_colleague = before.users_of(desk)
-        .any(other => { seats[other] == desk and roster.time_together(id, other) > 0 })
+// Every way to seat everyone. It knows nothing of the order that the code works in.
+fn seatings(roster: Roster, desks: [Int], seats: Seats) -> List<Seats> {
+  agent = roster.agents.keys()
+      .first_where(id => roster.shift_of(id) is not none and not seats.has(id))
+    else return [seats]
 
-      has_new_hours = roster.hours_of(id) != before.roster.hours_of(id)
-      seats[id] == desk or (has_new_hours and is_kept_by_a_colleague)
-    })
+  free = desks.filter(desk => {
+    seats.all((other, taken) => taken != desk or roster.time_together(agent, other) == 0)
+  })
 
-  before.floor.desks.keys().any(desk => {
+  free.flat_map(desk => {
     var more = copy seats
     more[agent] = desk
-    seats.all((other, taken) => taken != desk or roster.time_together(agent, other) == 0)
-      and can_reseat(before, roster, more)
+    seatings(roster, desks, more)
+  })
+}
+
+fn moved(before: Plan, seats: Seats) -> List<Int> {
+  before.seats.keys().filter(id => seats.has(id) and seats[id] != before.seats[id])
+}
+
+// The only ones to move are those whose desk has gone, and those who have new hours and leave a
+// shared desk to a colleague.
+fn is_gentle(before: Plan, floor: Floor, roster: Roster, seats: Seats) -> Bool {
+  moved(before, seats).all(id => {
+    desk = before.seats[id]
+    is_kept_by_a_colleague = before.users_of(desk).any(other => {
+      seats.get(other) == desk and roster.time_together(id, other) > 0
+    })
+
+    has_new_hours = roster.hours_of(id) != before.roster.hours_of(id)
+    not floor.desks.has(desk) or (has_new_hours and is_kept_by_a_colleague)
   })
 }
 
@@ -156,24 +171,91 @@ fn any_timetable(edit dice: random.Rng) -> Timetable {
   }
 }
 
-test "new hours are refused only if no choice of who gives way seats everyone" (seed: u32) {
-  var dice = random.new(seed)
-  floor = plan_of(row_of(3), []).floor
-  for _ in 0..20 {
+// Three or four desks, and about as many agents as they hold. Some may be on leave.
+fn any_full_plan(edit dice: random.Rng) -> Plan {
+  floor = plan_of(row_of(3 + dice.below(2)), []).floor
+  loop {
     var roster = Roster(timetable: any_timetable(edit dice))
-    for i in 0..3 + dice.below(3) {
-      roster.add(Agent { name: "{i}", shift: Shift.all[dice.below(3)] })
+    for i in 0..3 + dice.below(4) {
+      roster.add(Agent { name: "{i}", shift: Shift.all.get(dice.below(10) / 3) })
     }
 
-    var wishes = roster.agents.keys().map(agent => Wish { agent, desk: 1 + dice.below(3) })
+    var wishes = roster.agents.keys().map(agent => Wish { agent, desk: 1 + dice.below(4) })
     dice.shuffle(edit wishes)
-    plan = Plan(floor, roster, wishes) catch _ { continue }
-    roster.timetable = any_timetable(edit dice)
-    after = some(plan.with_roster(roster).seats) catch _ { none }
-    expect (after is not none) == can_reseat(plan, roster, Seats())
+    return Plan(floor, roster, wishes) catch _ { continue }
+  }
+}
 
-    // Who moves doesn't depend on the order in which they came to their desks.
-    same = Plan(floor, plan.roster, plan.wishes().reversed())
-    expect after == (some(same.with_roster(roster).seats) catch _ { none })
+type Change = hire(Shift) | set_shift(Int, Shift?) | set_hours(Timetable) | remove_desk(Int)
+
+fn changes_to_try(edit dice: random.Rng) -> List<Change> {
+  [
+    :hire(Shift.all[dice.below(3)]),
+    :set_shift(1 + dice.below(3), Shift.all.get(dice.below(4))),
+    :set_hours(any_timetable(edit dice)),
+    :set_hours(any_timetable(edit dice)),
+    :remove_desk(1 + dice.below(3)),
+  ]
+}
+
+// The floor and the roster that a change asks for, and the seats that it gets unless it's refused.
+fn outcome(plan: Plan, change: Change) -> (Floor, Roster, Seats?) {
+  var floor = copy plan.floor, roster = copy plan.roster
+  match change {
+    :hire(shift) => roster.add(Agent { name: "New", shift })
+    :set_shift(agent, shift) => roster.set_shift(agent, shift)
+    :set_hours(timetable) => roster.timetable = timetable
+    :remove_desk(desk) => floor.remove_desk(desk)
+  }
+
+  next = some(
+    if change is :remove_desk(_) { plan.with_floor(floor) } else { plan.with_roster(roster) }
+  ) catch _ {
+    none
+  }
+
+  (floor, roster, next?.seats)
+}
+
+test "a change is refused only if no seating exists, and moves as few as it can" (seed: u32) {
+  set_time_limit(120s)
+  var dice = random.new(seed)
+  for _ in 0..20 {
+    plan = any_full_plan(edit dice)
+    for change in changes_to_try(edit dice) {
+      (floor, roster, after) = outcome(plan, change)
+      possible = seatings(roster, floor.desks.keys(), Seats())
+      expect (after is none) == possible.is_empty()
+      seats = after else continue
+      expect possible.has(seats)
+      if possible.any(it => is_gentle(plan, floor, roster, it)) {
+        expect is_gentle(plan, floor, roster, seats)
+      } else {
+        expect moved(plan, seats).size == possible.map(it => moved(plan, it).size).min()
+      }
+    }
+  }
+}
+
+test "new hours move nobody but those who'd meet at their desk" (seed: u32) {
+  var dice = random.new(seed)
+  for _ in 0..50 {
+    plan = any_full_plan(edit dice)
+    (_, roster, some(seats)) = outcome(plan, :set_hours(any_timetable(edit dice))) else continue
+    for id in moved(plan, seats) {
+      users = plan.users_of(plan.seats[id])
+      expect users.any(other => other != id and roster.time_together(id, other) > 0)
+    }
+  }
+}
+
+test "who moves doesn't depend on the order in which they came to their desks" (seed: u32) {
+  var dice = random.new(seed)
+  for _ in 0..20 {
+    plan = any_full_plan(edit dice)
+    same = Plan(plan.floor, plan.roster, plan.wishes().reversed())
+    for change in changes_to_try(edit dice) {
+      expect outcome(plan, change) == outcome(same, change)
+    }
   }
 }

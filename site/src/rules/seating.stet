@@ -20,6 +20,16 @@ pub fn is_free(seats: Seats, roster: Roster, agent: Int, desk: Int) -> Bool {
   seats.all((other, taken) => other == agent or taken != desk or not roster.ever_meet(agent, other))
 }
 
+// Every agent on a shift has a desk, which nobody else needs while they do.
+pub spec fn seats_everyone(seats: Seats, roster: Roster, desks: Map<Int, Pose>) -> Bool {
+  is_sound(seats, roster, desks)
+    and every id, agent in roster.agents { agent.shift is none or seats.has(id) }
+}
+
+pub spec fn has_room(roster: Roster, desks: Map<Int, Pose>) -> Bool {
+  any seats: Seats { seats_everyone(seats, roster, desks) }
+}
+
 // The others whom an agent is ever at work with.
 pub spec fn colleagues(roster: Roster, agent: Int) -> [Int] {
   roster.agents.keys().filter(other => other != agent and roster.ever_meet(agent, other))
