@@ -134,8 +134,9 @@ These are only tested:
 
 - There are three shifts, with the same hours every day. One that starts as another ends doesn't
   overlap it, so the two can share desks.
-- A change that takes someone's desk sends them to a free one, and says so. If none is free for
-  their whole shift, it's refused. The page doesn't reshuffle the other shifts to make room.
+- A change that takes someone's desk sends them to one that's free for their whole shift. If there's
+  none, as few agents as possible move to make room, from any shift. The notice names all who moved.
+  Sending an agent to a chosen desk never makes room in that way.
 - If two who share a desk both get new hours and now meet, it's kept by the one whose shift overlaps
   more of the others, and then by the one who's earlier on the roster.
 - Screens are all 140 cm wide and 160 cm high, and stay put between shifts. Partitions are built

@@ -1,6 +1,7 @@
 // A whole plan: the floor, the roster, and who sits where.
 import json { Json }
 import ./floor { Floor }
+import ./reshuffle
 import ./roster { Roster }
 import ./seating { NoFreeDesk, Seats, Wish }
 import ./shifts { Time }
@@ -21,7 +22,7 @@ pub type Plan { pub readonly floor: Floor, pub readonly roster: Roster, pub read
 
 pub Plan is Json
 
-// Every change makes a new plan through here, and fails if it would leave someone standing.
+// Grants the wishes in order, and fails if that leaves someone standing.
 pub fn Plan.new(take floor: Floor, take roster: Roster, wishes: [Wish]) -> Plan {
   claim if succeeds {
     identical(result.floor, floor) and identical(result.roster, roster)
@@ -59,15 +60,22 @@ pub spec fn Plan.floor_strands(self, floor: Floor, agent: Int) -> Bool {
   @seats.get(agent) is some(lost) and not floor.desks.has(lost) and (is_full or has_rival)
 }
 
-// Anyone whose desk has gone is given another.
+// Everyone whose desk is still on a new floor has kept it.
+pub spec fn Plan.keeps_desks_on(self, floor: Floor, seats: Seats) -> Bool {
+  every id, desk in @seats { not floor.desks.has(desk) or seats.get(id) == desk }
+}
+
+// Anyone whose desk has gone is given another. If none is free, others move to make room.
 pub fn Plan.with_floor(self, take floor: Floor) -> Plan {
   claim if succeeds {
     identical(result.floor, floor) and identical(result.roster, @roster)
   }
 
-  // Nobody else moves.
-  claim if succeeds {
-    every id, desk in @seats { not floor.desks.has(desk) or result.seats.get(id) == desk }
+  // Nobody else moves, unless someone is stranded and there's no other way to seat everyone.
+  claim if succeeds and not @keeps_desks_on(floor, result.seats) {
+    (any agent: Int { @floor_strands(floor, agent) }) and not any seats: Seats {
+      seating.seats_everyone(seats, @roster, floor.desks) and @keeps_desks_on(floor, seats)
+    }
   }
 
   claim if fails NoFreeDesk { agent } { @floor_strands(floor, agent) }
@@ -75,7 +83,8 @@ pub fn Plan.with_floor(self, take floor: Floor) -> Plan {
 
   wishes = @wishes()
   proof a_refused_floor_lacks_a_desk(self, floor, wishes)
-  Plan(floor, @roster, wishes)
+  seats = reshuffle.arrange(@roster, floor.desks, wishes)
+  Plan { floor, roster: @roster, seats }
 }
 
 pub spec fn Plan.has_new_hours(self, roster: Roster, agent: Int) -> Bool {
@@ -109,15 +118,38 @@ pub spec fn Plan.roster_strands(self, roster: Roster, agent: Int) -> Bool {
   @would_need_a_desk(roster, agent) and (is_full or has_rival)
 }
 
+// Everyone else who's still on a shift has kept their desk.
+pub spec fn Plan.spares_all_but(self, agent: Int, roster: Roster, seats: Seats) -> Bool {
+  every id, desk in @seats {
+    id == agent or roster.shift_of(id) is none or seats.get(id) == desk
+  }
+}
+
+// Nobody else would need a desk, and everyone could be seated without moving anyone else.
+pub spec fn Plan.could_spare_all_but(self, agent: Int, roster: Roster) -> Bool {
+  (every id: Int { id == agent or not @would_need_a_desk(roster, id) }) and any seats: Seats {
+    seating.seats_everyone(seats, roster, @floor.desks) and @spares_all_but(agent, roster, seats)
+  }
+}
+
 // If new hours make two agents need one desk, the one whose hours didn't change keeps it. If
-// both did, it's the one who's harder to seat, and then the one who's earlier on the roster.
+// both did, it's the one who's harder to seat, and then the one who's earlier on the roster. If
+// that leaves someone standing, as few as possible move, whichever shift they're on.
 pub fn Plan.with_roster(self, take roster: Roster) -> Plan {
   claim if succeeds {
     identical(result.floor, @floor) and identical(result.roster, roster)
   }
 
   claim if succeeds {
-    every id, _ in @seats { @stays_or_gives_way(roster, result.seats, id) }
+    (every id, _ in @seats { @stays_or_gives_way(roster, result.seats, id) })
+      or any agent: Int { @roster_strands(roster, agent) }
+  }
+
+  // Nobody is moved needlessly for the sake of one agent.
+  claim if succeeds {
+    every agent: Int {
+      if @could_spare_all_but(agent, roster) { @spares_all_but(agent, roster, result.seats) }
+    }
   }
 
   claim if fails NoFreeDesk { agent } { @roster_strands(roster, agent) }
@@ -134,7 +166,9 @@ pub fn Plan.with_roster(self, take roster: Roster) -> Plan {
   })
 
   proof a_new_roster_keeps_what_it_can(self, roster, wishes)
-  Plan(@floor, roster, wishes)
+  proof one_agent_is_seated_alone(self, roster, wishes)
+  seats = reshuffle.arrange(roster, @floor.desks, wishes)
+  Plan { floor: @floor, roster, seats }
 }
 
 // A colleague is sent to this agent's desk.

@@ -1,6 +1,6 @@
 import random
 import ./helpers { desks_of, plan_of, row_of }
-import ./roster { Agent }
+import ./roster { Agent, LooseRoster }
 import ./shifts { Hours, Shift, Timetable, at_hour, day_length }
 
 fn with_shift(plan: Plan, agent: Int, shift: Shift?) -> Plan {
@@ -73,6 +73,37 @@ test "two who never meet share a desk, to leave one for a new agent who meets bo
   expect desks_of(plan) is [1, 1, 2] | [2, 2, 1]
   dan = roster.add(Agent { name: "Dan", shift: :mid })
   expect plan.with_roster(roster) fails NoFreeDesk { agent: dan }
+}
+
+// Mid meets both of the other shifts, which never meet each other. A desk of 0 is for leave.
+fn bridged(desks: Int, posts: [(Shift, Int)]) -> Plan {
+  var roster = Roster(), wishes = List<Wish>()
+  roster.timetable.night.start = at_hour(21)
+  for i, (shift, desk) in posts {
+    agent = roster.add(Agent { name: "{i}", shift: if desk == 0 { none } else { shift } })
+    wishes.push(Wish { agent, desk })
+  }
+
+  Plan(plan_of(row_of(desks), []).floor, roster, wishes)
+}
+
+test "a desk is cleared for someone who's back from leave, changes shift or loses their desk" {
+  expect desks_of(with_shift(bridged(2, [(:day, 1), (:night, 2), (:mid, 0)]), 3, :mid)) == [2, 2, 1]
+  expect desks_of(without_desk(bridged(3, [(:day, 1), (:night, 2), (:mid, 3)]), 3)) == [2, 2, 1]
+
+  // It's one move if agent 3 stays and the one they shared with leaves, and two any other way.
+  shared = bridged(2, [(:day, 1), (:night, 2), (:day, 2)])
+  expect desks_of(with_shift(shared, 3, :mid)) == [1, 1, 2]
+}
+
+test "where the displaced go doesn't depend on the roster's order, which a removal changes" {
+  plan = bridged(4, [(:mid, 0), (:day, 1), (:day, 2), (:night, 3), (:night, 4), (:day, 0)])
+  var roster = copy plan.roster
+  roster.set_shift(1, :mid)
+  roster.set_shift(6, :mid)
+  agents = Map.of(roster.agents.keys().reversed(), id => (id, roster.agents[id]))
+  reversed = Roster.from_stand_in(LooseRoster { timetable: roster.timetable, agents })
+  expect plan.with_roster(reversed else panic("none")).seats == plan.with_roster(roster).seats
 }
 
 test "an agent on leave has no desk" {

@@ -3,6 +3,8 @@ import ./geometry { Pose }
 import ./roster { Roster }
 import ./shifts { Shift }
 
+part proofs/seating
+
 // Each agent's desk number, by the agent's id.
 pub type Seats = Map<Int, Int>
 
@@ -28,6 +30,13 @@ pub spec fn seats_everyone(seats: Seats, roster: Roster, desks: Map<Int, Pose>) 
 
 pub spec fn has_room(roster: Roster, desks: Map<Int, Pose>) -> Bool {
   any seats: Seats { seats_everyone(seats, roster, desks) }
+}
+
+// Everyone who's standing could sit down, while those in `kept` stay where they are.
+pub spec fn has_room_around(kept: Seats, roster: Roster, desks: Map<Int, Pose>) -> Bool {
+  any seats: Seats {
+    seats_everyone(seats, roster, desks) and every id, desk in kept { seats.get(id) == desk }
+  }
 }
 
 // The others whom an agent is ever at work with.
@@ -60,13 +69,14 @@ pub spec fn answers_all(
   }
 }
 
-// Answering the wishes, and doing no more, leaves this agent standing.
+// Answering the wishes leaves this agent standing, and no way to seat all who are.
 pub spec fn may_refuse(roster: Roster, desks: Map<Int, Pose>, wishes: [Wish], agent: Int) -> Bool {
   any kept: Seats {
     is_sound(kept, roster, desks)
       and answers_all(kept, roster, desks, wishes)
       and (every id, desk in kept { wishes.has(Wish { agent: id, desk }) })
       and is_left_standing(kept, roster, desks, agent)
+      and not has_room_around(kept, roster, desks)
   }
 }
 
@@ -102,13 +112,21 @@ pub fn arrange(roster: Roster, desks: Map<Int, Pose>, wishes: [Wish]) -> Seats {
 
   var seats = granted(roster, desks, wishes)
   spec kept = seats
-  for id in hardest_to_seat_first(roster) {
+  queue = hardest_to_seat_first(roster)
+  for at, id in queue {
     invariant is_sound(seats, roster, desks)
     invariant every other, desk in kept { seats.get(other) == desk }
+    invariant every other, _ in seats {
+      kept.has(other) or any i in 0..at { queue[i] == other }
+    }
 
     if seats.has(id) { continue }
     free = desks.keys().filter(desk => is_free(seats, roster, id, desk))
-    proof if free.is_empty() { every_desk_is_taken(kept, seats, roster, desks, id) }
+    proof if free.is_empty() {
+      every_desk_is_taken(kept, seats, roster, desks, id)
+      no_other_order_would_do(kept, seats, roster, desks, id)
+    }
+
     seats[id] = free.min() else fail NoFreeDesk { agent: id }
   }
 
@@ -143,34 +161,22 @@ fn granted(roster: Roster, desks: Map<Int, Pose>, wishes: [Wish]) -> Seats {
 
 // How many shifts an agent could share a desk with. Whoever has the fewest chooses first.
 pub fn sharing_shifts(roster: Roster, agent: Int) -> Int {
+  claim if roster.shift_of(agent) is some(own) {
+    (result <= 0) == every other: Shift { roster.timetable.overlap(own, other) }
+  }
+
   own = roster.shift_of(agent) else return 0
   Shift.all.count(other => not roster.timetable.overlap(own, other))
 }
 
 fn hardest_to_seat_first(roster: Roster) -> List<Int> {
   claim every id: Int { result.has(id) == (roster.shift_of(id) is not none) }
+  claim every later in 0..result.size {
+    every earlier in 0..later {
+      sharing_shifts(roster, result[earlier]) <= sharing_shifts(roster, result[later])
+    }
+  }
 
   on_a_shift = roster.agents.keys().filter(id => roster.shift_of(id) is not none)
   on_a_shift.sorted_by(id => sharing_shifts(roster, id))
-}
-
-proof fn every_desk_is_taken(
-  kept: Seats,
-  seats: Seats,
-  roster: Roster,
-  desks: Map<Int, Pose>,
-  agent: Int,
-) {
-  require every desk, _ in desks { not is_free(seats, roster, agent, desk) }
-  require every other, desk in kept { seats.get(other) == desk }
-  require roster.shift_of(agent) is not none and not seats.has(agent)
-
-  claim is_left_standing(kept, roster, desks, agent)
-  claim colleagues(roster, agent).size >= desks.size
-
-  pigeonhole(
-    desks.keys(),
-    desk => desk,
-    colleagues(roster, agent).map(other => seats.get(other) else 0),
-  )
 }

@@ -1,5 +1,6 @@
 import test_tabs { BrowserTab, css, wait }
-import ./helpers { kept_plan, names, notices, open_page, show_period }
+import ../rules/helpers as plans { plan_of, row_of }
+import ./helpers { kept_plan, names, notices, open_page, open_with, show_period }
 
 with test_tabs
 
@@ -104,4 +105,18 @@ test "on a full floor, an earlier day moves three of the night shift, as one ste
 
   tab.click("Undo")
   expect kept_plan(tab) == before
+}
+
+test "a new agent's notice names whoever made room, and one too many changes nothing" {
+  tab = open_with(plan_of(row_of(2), [:day, :night]))
+  tab.click("Roster and shifts")
+  tab.type("Night starts", "21:00")
+  tab.click("Save hours")
+  tab.type(css(".pair select"), "Mid")
+  add_agent(tab, "Cora")
+  expect notices(tab) == "Sent Cora to desk 1, Agent 1 to desk 2."
+
+  full = kept_plan(tab)
+  add_agent(tab, "Dan")
+  expect notices(tab).contains("Dan would have no desk") and kept_plan(tab) == full
 }

@@ -17,7 +17,10 @@ proof fn a_refused_floor_lacks_a_desk(plan: Plan, floor: Floor, wishes: [Wish]) 
 
   claim every agent: Int {
     if seating.may_refuse(plan.roster, floor.desks, wishes, agent) {
-      plan.floor_strands(floor, agent)
+      plan.floor_strands(floor, agent) and not any seats: Seats {
+        seating.seats_everyone(seats, plan.roster, floor.desks)
+          and plan.keeps_desks_on(floor, seats)
+      }
     }
   }
 
@@ -92,6 +95,25 @@ proof fn a_new_roster_keeps_what_it_can(plan: Plan, roster: Roster, wishes: [Wis
       only_a_clash_takes_a_desk(plan, roster, wishes, seats, id)
     }
   }
+}
+
+proof fn one_agent_is_seated_alone(plan: Plan, roster: Roster, wishes: [Wish]) {
+  require plan.is_wished_by(wishes) and plan.puts_the_unchanged_first(roster, wishes)
+
+  claim every agent: Int {
+    if plan.could_spare_all_but(agent, roster) {
+      (every standing: Int {
+        not seating.may_refuse(roster, plan.floor.desks, wishes, standing)
+      })
+        and every seats: Seats {
+          if seating.answers_all(seats, roster, plan.floor.desks, wishes) {
+            plan.spares_all_but(agent, roster, seats)
+          }
+        }
+    }
+  }
+
+  a_new_roster_keeps_what_it_can(plan, roster, wishes)
 }
 
 proof fn only_the_displaced_stand(plan: Plan, moves: [Wish], stays: [Wish], wishes: [Wish]) {
