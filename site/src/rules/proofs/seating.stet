@@ -81,8 +81,6 @@ proof fn no_other_order_would_do(
 
   only_a_shift_that_meets_both_is_stuck(roster, desks, agent)
   if sharing_shifts(roster, agent) == 0 {
-    prove meets_everyone(roster, agent)
-    prove every id, _ in seats { kept.has(id) or meets_everyone(roster, id) }
     prove every better: Seats {
       if seats_everyone(better, roster, desks) {
         any id, desk in kept { better.get(id) != desk }
@@ -124,9 +122,7 @@ proof fn the_late_outnumber_their_desks(
     if one == agent or late.has(one) { taken.has(desk) }
   } by {
     prove meets_everyone(roster, one) and not kept.has(one)
-    prove desks.has(desk) and is_free(better, roster, one, desk)
     prove every id, own in kept { own != desk or not roster.ever_meet(one, id) }
-    prove every _, own in kept { own != desk }
     prove not is_free(seats, roster, agent, desk)
   }
 
