@@ -1,6 +1,7 @@
 import test_tabs { BrowserTab, css, wait }
 import ../rules/helpers as plans { plan_of, row_of }
 import ./helpers { kept_plan, names, notices, open_page, open_with, show_period }
+import ../rules/sample
 
 with test_tabs
 
@@ -119,4 +120,17 @@ test "a new agent's notice names whoever made room, and one too many changes not
   full = kept_plan(tab)
   add_agent(tab, "Dan")
   expect notices(tab).contains("Dan would have no desk") and kept_plan(tab) == full
+}
+
+fn desks_shown(tab: BrowserTab) -> List<Text> {
+  ["Amihan", "Paolo", "Bea", "Carlo"].map(name => tab.value("Desk of {name}"))
+}
+
+test "arrow keys in a closed Desk menu swap only with the desk that they stop at" {
+  tab = open_roster()
+  tab.focus("Desk of Amihan")
+  for key in ["down", "down", "down", "tab"] { tab.press(key) }
+  expect desks_shown(tab) == ["4", "2", "3", "1"]
+  tab.click("Undo")
+  expect kept_plan(tab) == sample.plan() and tab.is_disabled("Undo")
 }
