@@ -41,8 +41,8 @@ pub fn open_page() -> BrowserTab {
   tab
 }
 
-pub fn open_with(plan: Plan) -> BrowserTab {
-  tab = open_blank_tab()
+pub fn open_with(plan: Plan, browser: Str = "tab") -> BrowserTab {
+  tab = open_blank_tab(browser: browser)
   tab.store(:local, "plan", json.encode(plan))
   tab.visit("/")
   tab

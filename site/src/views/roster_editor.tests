@@ -134,3 +134,62 @@ test "arrow keys in a closed Desk menu swap only with the desk that they stop at
   tab.click("Undo")
   expect kept_plan(tab) == sample.plan() and tab.is_disabled("Undo")
 }
+
+// Every desk is taken at 13:00, so that a choice on the way would be refused or move someone.
+fn open_full_roster(browser: Str = "tab") -> BrowserTab {
+  tab = open_with(plan_of(row_of(4), [:day, :day, :mid, :mid, :night]), browser: browser)
+  tab.click("Roster and shifts")
+  tab
+}
+
+test "any keys that reach a choice give the plan that a mouse does, as one step to undo" {
+  set_time_limit(180s)
+  by_mouse = open_full_roster(browser: "laptop")
+  tab = open_full_roster()
+  start = kept_plan(tab)
+  way_to_settle = each("enter", "tab", "click")
+  for (menu, keys, choice) in [
+    ("Desk of Agent 1", "down down down", "Desk 4"),
+    ("Desk of Agent 4", "home down", "Desk 2"),
+    ("Desk of Agent 2", "end up", "Desk 3"),
+    ("Shift of Agent 5", "up up", "Day"),
+    ("Shift of Agent 2", "end up", "Night"),
+    ("Shift of Agent 2", "o up up", "Mid"),
+    ("Shift of Agent 1", "down down down", "On leave"),
+  ] {
+    by_mouse.type(menu, choice)
+    tab.focus(menu)
+    for key in keys.words() { tab.press(key) }
+    if way_to_settle == "click" { tab.click(css("h1")) } else { tab.press(way_to_settle) }
+    expect kept_plan(tab) == kept_plan(by_mouse) and tab.value(menu) == by_mouse.value(menu)
+
+    for it in [tab, by_mouse] {
+      if it.is_enabled("Undo") { it.click("Undo") }
+      expect kept_plan(it) == start and it.is_disabled("Undo")
+    }
+  }
+}
+
+test "keys that come back to the present choice, or are taken back, change nothing" {
+  set_time_limit(120s)
+  tab = open_roster()
+  tab.type("Voice of Bea", "Soft")
+  start = kept_plan(tab)
+  for menu in ["Desk of Paolo", "Shift of Paolo"] {
+    shown = tab.value(menu)
+    for keys in ["down down up up", "down down escape", "down down ctrl+z"] {
+      tab.focus(menu)
+      for key in keys.words() { tab.press(key) }
+      expect tab.value(menu) == shown
+      tab.press("tab")
+      expect kept_plan(tab) == start
+    }
+  }
+}
+
+test "a pick with the mouse is made at once, even after keys" {
+  tab = open_roster()
+  tab.press_in("Desk of Amihan", "down")
+  tab.type("Desk of Amihan", "Desk 4")
+  expect names(tab, [1, 2, 3, 4]) == ["Carlo", "Paolo", "Bea", "Amihan"]
+}
