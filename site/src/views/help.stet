@@ -20,6 +20,7 @@ pub view Help(on.close) {
   </p>
   <h3>"Keys"</h3>
   <p>"Tab goes from one piece of furniture to the next, and Enter goes to its details."</p>
+  <p>"In the roster's Desk and Shift menus, Enter or Tab settles a choice, and Escape drops it."</p>
   <shortcuts.Sheet commands={keys.anywhere + keys.on_plan}/>
   <footer><button class="primary" on.click={on.close()}>"Close"</button></footer>
 }

@@ -7,6 +7,7 @@ import ../rules/shifts { Shift }
 import ../state/document
 import ../state/staffing
 import ./hours_form { HoursForm }
+import ./settling_select { SettlingSelect }
 
 data AgentRow { id: Int, name: Text, shift: Shift?, voice: Voice, desk: Int? }
 AgentRow is fields.Fields
@@ -89,14 +90,14 @@ view AgentTable() {
 }
 
 view ShiftField(row: AgentRow) {
-  <select
+  <SettlingSelect
     aria-label="Shift of {row.name}"
-    value={row.shift}
-    on.change={staffing.set_shift(row.id, value)}
+    chosen={row.shift?.name else ""}
+    on.settle={staffing.set_shift(row.id, Shift.from_name(value))}
   >
     for shift in Shift.all { <option value={shift.name}>{shift.label}</option> }
     <option value="">"On leave"</option>
-  </select>
+  </SettlingSelect>
 }
 
 view VoiceField(row: AgentRow) {
@@ -113,9 +114,13 @@ live desk_numbers = document.saved.floor.desks.keys().sorted()
 
 view DeskField(row: AgentRow) {
   if row.desk is some(desk) {
-    <select aria-label="Desk of {row.name}" value={desk} on.change={staffing.seat(row.id, value)}>
+    <SettlingSelect
+      aria-label="Desk of {row.name}"
+      chosen="{desk}"
+      on.settle={staffing.seat(row.id, value.to_int() else panic("each option is a number"))}
+    >
       for number in @desk_numbers { <option value="{number}">"Desk {number}"</option> }
-    </select>
+    </SettlingSelect>
   } else {
     <span class="muted">"No desk"</span>
   }

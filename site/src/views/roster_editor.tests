@@ -193,3 +193,10 @@ test "a pick with the mouse is made at once, even after keys" {
   tab.type("Desk of Amihan", "Desk 4")
   expect names(tab, [1, 2, 3, 4]) == ["Carlo", "Paolo", "Bea", "Amihan"]
 }
+
+test "a choice from a list that a key has opened takes just one Enter" {
+  tab = open_roster()
+  tab.focus("Desk of Amihan")
+  for key in [each("space", "alt+down"), "down", "down", "down", "enter"] { tab.press(key) }
+  expect desks_shown(tab) == ["4", "2", "3", "1"]
+}

@@ -1,0 +1,43 @@
+// A menu for a choice that can move other people. A closed <select> sends a change for each option
+// that the keys pass, so this holds those back until Enter is pressed or the menu is left.
+
+pub view SettlingSelect(chosen: Str, on.settle: Text, children: view(), ...select) {
+  // Whether a key is down that may step to another option.
+  var is_stepping = false
+  var reached: Text? = none
+
+  fn settle() {
+    if @reached.take() is some(choice) and choice != chosen { on.settle(choice) }
+  }
+
+  fn press(event: KeyEvent) {
+    // An open list takes the keys for itself, and sends just the final choice.
+    opens_list = event.key is " " | "Enter" | "F4" or (event.alt and event.key.starts_with("Arrow"))
+    @is_stepping = not opens_list
+    is_undo = (event.ctrl or event.meta) and event.key == "z"
+    if @reached is none or not (is_undo or event.key is "Enter" | "Escape") { return }
+
+    // The key is used up here, or it would also open the list or undo an earlier change.
+    event.prevent_default()
+    event.stop_propagation()
+    if event.key == "Enter" { settle() } else { @reached = none }
+  }
+
+  <select
+    value={@reached else chosen}
+    on.keydown={press(event)}
+    on.keyup={@is_stepping = false}
+    on.pointerdown={@is_stepping = false}
+    on.change={
+      @reached = value
+      if not @is_stepping { settle() }
+    }
+    on.blur={
+      @is_stepping = false
+      settle()
+    }
+    ...
+  >
+    children()
+  </select>
+}
