@@ -1,4 +1,4 @@
-import test_tabs { BrowserTab, css, wait }
+import test_tabs { BoundingBox, BrowserTab, css, wait }
 import ../views/helpers { desk_place, open_page }
 
 with test_tabs
@@ -53,4 +53,34 @@ test "a piece stays selected when a move is undone" {
   tab = open_page()
   for key in ["up", "ctrl+z", "down"] { tab.press_in("Desk 2", key) }
   expect desk_place(tab, 2) == "translate(310 140) rotate(180)"
+}
+
+fn zoom_in(tab: BrowserTab, times: Int) {
+  for _ in 0..times { tab.press_in("Zoom and pan", "+") }
+  wait(1s)
+}
+
+fn holds(outer: BoundingBox, inner: BoundingBox) -> Bool {
+  outer.x - 1.0 <= inner.x
+    and inner.x + inner.width <= outer.x + outer.width + 1.0
+    and outer.y - 1.0 <= inner.y
+    and inner.y + inner.height <= outer.y + outer.height + 1.0
+}
+
+fn frame(tab: BrowserTab) -> BoundingBox { tab.bounding_box(css(".zoomable-frame")) }
+
+fn scale(tab: BrowserTab) -> Text {
+  (tab.bounding_box(css("#plan")).width / frame(tab).width).to_fixed(2)
+}
+
+test "a desk that Tab reaches comes into view, at the same zoom" {
+  set_time_limit(120s)
+  tab = open_page()
+  zoom_in(tab, 3)
+  before = scale(tab)
+  expect not holds(frame(tab), tab.bounding_box("Desk 28"))
+  for _ in 0..28 { tab.press("tab") }
+  wait(1s)
+  expect tab.is_focused("Desk 28") and holds(frame(tab), tab.bounding_box("Desk 28"))
+  expect scale(tab) == before
 }
