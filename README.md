@@ -41,6 +41,8 @@ The brief doesn't settle these. Each says what the page does today.
 - **Drag** a desk, a partition or a screen to move it, or a head to change that agent's desk.
   A finger works too, so scroll the page from outside the plan.
 - **Click a seat** to see whose voices reach it and by what path, and to turn the desk or the agent.
+- **Zoom** with the buttons above the plan. A piece that Tab reaches, that's added, or whose agent
+  is chosen in the table comes into view, at the same zoom. One that's pressed stays where it is.
 - **Take a suggestion** from beside the plan. Any shift can be reseated. Click the bare floor to get
   the suggestions back after selecting something.
 - **Below the plan** are the worst neighbors, the roster with the shifts' hours, and the room's

@@ -25,7 +25,7 @@ view Page() {
     }
     <PeriodTabs/>
     <tabs.Panel id="periods" class="workspace">
-      <section class="board"><Toolbar/><FloorPlan/><Legend/></section>
+      <section id="board" class="board"><Toolbar/><FloorPlan/><Legend/></section>
       <aside>
         if viewing.selected is some(piece) { <Inspector piece={piece}/> } else { <Suggestions/> }
       </aside>

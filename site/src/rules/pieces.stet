@@ -31,6 +31,17 @@ pub fn pose_of(floor: Floor, piece: Piece) -> Pose? {
   }
 }
 
+// A desk's corners, or a barrier's two ends.
+pub fn outline(floor: Floor, piece: Piece) -> List<Vector> {
+  line = match piece {
+    :desk(number) => return desk_shape.corners(floor.desks[number])
+    :partition(index) => floor.partitions[index].barrier().line
+    :screen(index) => screen_barrier(floor.screens[index]).line
+  }
+
+  [line.from, line.to]
+}
+
 pub fn end_of(partition: Partition, end: End) -> Point {
   if end == :from { partition.from } else { partition.to }
 }

@@ -26,10 +26,17 @@ var drag: Drag? = none
 
 pub live is_dragging = @drag is some(it) and it.has_moved
 
+// A finger only gives a piece the focus once it has lifted, so a press counts until the next key.
+var was_pressed_last = false
+pub live is_pointer_in_use = @was_pressed_last or @drag is not none
+
 pub fn take_hold(grip: Grip) { @pressed = grip }
+
+pub fn note_key() { @was_pressed_last = false }
 
 // Returns false if the press was on the bare floor. `place` is in the plan's centimeters.
 pub fn begin(event: PointerEvent, place: Vector) -> Bool {
+  @was_pressed_last = true
   grip = replace(edit @pressed, none) else return false
   if event.button != 0 or (@drag is some(other) and other.pointer != event.id) { return true }
   @drag = Drag { grip, pointer: event.id, base: document.saved, start: place }

@@ -24,15 +24,15 @@ fn change_floor(change: fn(edit Floor) fails Misfit) -> ignorable Bool {
 }
 
 pub fn add_desk() {
-  change_floor(floor => viewing.select(adding.desk(edit floor, viewing.selected)))
+  change_floor(floor => viewing.reach(adding.desk(edit floor, viewing.selected)))
 }
 
 pub fn add_partition() {
-  change_floor(floor => viewing.select(adding.partition(edit floor)))
+  change_floor(floor => viewing.reach(adding.partition(edit floor)))
 }
 
 pub fn add_screen() {
-  change_floor(floor => viewing.select(adding.screen(edit floor)))
+  change_floor(floor => viewing.reach(adding.screen(edit floor)))
 }
 
 fn grid_steps(east: Int, south: Int) -> Vector {

@@ -32,6 +32,7 @@ pub const on_plan: List<Command<Shortcut>> = [
 var listener = shortcuts.Listener()
 
 pub fn press_anywhere(event: KeyEvent) {
+  dragging.note_key()
   if @listener.press(event, anywhere) is some(shortcut) { run(shortcut) }
 }
 

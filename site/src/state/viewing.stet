@@ -9,6 +9,9 @@ import ./document
 var chosen_time: Time = at_hour(13)
 var chosen_piece: Piece? = none
 
+// The plan pans to the selected piece each time that this goes up.
+pub var times_reached = 0
+
 pub live periods = document.plan.roster.timetable.periods()
 pub live period = @periods.first_where(it => it.hours.covers(@chosen_time)) else @periods[0]
 pub live time = @period.hours.start
@@ -33,6 +36,12 @@ pub fn show_shift(shift: Shift) {
 }
 
 pub fn select(piece: Piece?) { @chosen_piece = piece }
+
+// Selects a piece that may be out of view, which one under a pointer never is.
+pub fn reach(piece: Piece) {
+  @chosen_piece = piece
+  @times_reached += 1
+}
 
 // When pieces come or go, a desk keeps its number, but a barrier's may pass to another.
 pub fn drop_unsure_selection() {

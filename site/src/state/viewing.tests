@@ -127,10 +127,10 @@ test "a piece comes into view however else the keys select it" {
     expect shows_selection(tab, window)
   }
 
-  // With nothing selected, the arrows pan away from the piece that has the focus.
+  // The wheel can pan away from the piece that has the focus.
   for key in ["space", "enter"] {
     tab.press_in("Desk 28", "escape")
-    for _ in 0..8 { tab.press("left") }
+    tab.scroll_by(css(".zoomable-frame"), -900.0, 0.0)
     wait(1s)
     expect not holds(frame(tab), tab.bounding_box("Desk 28"))
     tab.press(key)

@@ -1,6 +1,7 @@
 // The room from above, at the time that's being shown.
-import extra/zoomable { Zoomable }
+import extra/zoomable { Zoom, Zoomable }
 import ../rules/floor { Barrier, screen_barrier }
+import ../rules/framing
 import ../rules/geometry { Pose, Vector }
 import ../rules/pieces { Piece }
 import ../state/document
@@ -18,6 +19,11 @@ const border = 30
 
 // The most of the window's height that the plan takes, in percent.
 const tallest = 78
+
+// The space that's shown round a piece when it's brought into view.
+const surround = 20.0
+
+var zoom = Zoom.new()
 
 live room = document.plan.floor.room
 live full_width = @room.width + 2 * border
@@ -37,8 +43,32 @@ fn press(event: PointerEvent) {
   }
 }
 
+task show_what_was_reached {
+  restart on viewing.times_reached
+
+  piece = viewing.selected else return
+  if @zoom.scale <= 1.0 { return }
+  corners = pieces.outline(document.plan.floor, piece)
+  x = middle_showing(corners.map(it => it.x), @zoom.x, @full_width)
+  y = middle_showing(corners.map(it => it.y), @zoom.y, @full_depth)
+  @zoom = Zoom.new(scale: @zoom.scale, x: x, y: y)
+
+  // The browser may have scrolled the page toward where the piece was hidden. In a low window, the
+  // frame fits where the whole board doesn't.
+  Window.scroll_into_view("board")
+  Window.scroll_into_view("frame")
+}
+
+fn middle_showing(places: [F64], middle: F64, length: Int) -> F64 {
+  shares = places.flat_map(it => [it - surround, it + surround])
+    .map(it => (it + F64(border)) / F64(length))
+  framing.middle_showing(middle, 1.0 / @zoom.scale, shares.min() else 0.0, shares.max() else 1.0)
+}
+
 pub view FloorPlan() {
   <Zoomable
+    id="frame"
+    zoom={edit @zoom}
     label="Zoom and pan"
     most={4.0}
     class="frame"
@@ -102,8 +132,13 @@ view Furniture() {
 
 // A piece can have the focus and not be selected, as after Escape.
 fn show_details(piece: Piece) {
-  viewing.select(piece)
+  viewing.reach(piece)
   Window.focus("inspector")
+}
+
+// The plan mustn't shift under a pointer that takes hold of a piece.
+fn take_focus(piece: Piece) {
+  if dragging.is_pointer_in_use { viewing.select(piece) } else { viewing.reach(piece) }
 }
 
 view Movable(piece: Piece, label: Str, children: view(), ...g) {
@@ -114,8 +149,8 @@ view Movable(piece: Piece, label: Str, children: view(), ...g) {
     aria-label={label}
     aria-pressed={viewing.selected == piece}
     on.keydown.enter={show_details(piece)}
-    on.keydown.space.prevent={viewing.select(piece)}
-    on.focus={viewing.select(piece)}
+    on.keydown.space.prevent={viewing.reach(piece)}
+    on.focus={take_focus(piece)}
     on.pointerdown={dragging.take_hold(:body(piece))}
     ...
   >

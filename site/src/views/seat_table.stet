@@ -31,7 +31,7 @@ fn row_of(reading: Reading) -> SeatRow {
 }
 
 fn show_on_plan(desk: Int) {
-  viewing.select(:desk(desk))
+  viewing.reach(:desk(desk))
   Window.focus("plan")
   Window.scroll_into_view("plan")
 }
