@@ -67,6 +67,9 @@ view ScreenAdvice(advice: Advice) {
         </li>
       }
     </ol>
+    <p class="hint">
+      "Check that everyone can still get out. The page knows of no aisles or doors."
+    </p>
     if @count < @spare {
       <p class="hint muted">"Any more would make little difference."</p>
     }

@@ -52,6 +52,7 @@ test "the screens go where they were marked, and do what was promised" {
   expect tab.texts(css("#screen-advice dd")) == ["17 → 3", "57.9 → 54.0"]
   expect tallies(tab) == ["3 of 13", "11 of 21", "3 of 8", "6 of 7"].map(it => "{it} overheard")
   expect tab.texts(css(".sites li"))[0] == "A Between Vince and Ysa (Night)"
+  expect tab.has_text(css("#screen-advice"), "Check that everyone can still get out.")
   tab.click("Show screens")
   expect tab.count(css(".marks .site")) == 6
   ends = ["x1", "y1", "x2", "y2"]
@@ -70,6 +71,7 @@ test "the screens go where they were marked, and do what was promised" {
   expect overheard.size == 3
   wait(1s)
   expect tab.has_text(css("#screen-advice"), "There are no spare screens.")
+  expect not tab.has_text(css("#screen-advice"), "Check that everyone can still get out.")
 }
 
 test "a suggestion for an older plan can't be taken" {
