@@ -11,29 +11,6 @@ been tried only in Chromium.
     stet test           # needs Chromium for the page's tests
     stet prove
 
-## Questions for the owner
-
-The brief doesn't settle these. Each says what the page does today.
-
-1. **Should a replaced plan outlast a reload?** Open, "Start an empty floor" and "Load the sample
-   floor" don't ask first, and only Undo brings the last plan back. After a reload it's gone, unless
-   it was saved to a file. The page could ask, or keep a copy.
-2. **May new hours move a shift whose own hours are the same?** They don't. With the sample's seven
-   desks that are empty at 13:00 removed, starting Day at 05:00 is refused, though Night could move
-   to Mid's desks. Ending Night at 07:00 makes that very move.
-3. **Should sound bend round a screen's ends?** It doesn't, which flatters screens. One between two
-   desks in a row counts as 9.6 dB, and the same formula over its top and both ends gives 6.5.
-4. **Should furniture be kept from overlapping?** Only chairs are. A partition through the very
-   middle of a chair stops nothing for that seat, and 10 cm away it can stop 7 dB. Desks that
-   overlap by even 2 cm get no screen suggested between them, and nor do chairs back to back.
-5. **How much room must a suggested screen leave to walk in?** The page knows of no aisles or doors.
-   In rows that face one way, 180 cm apart, screens can close a seat in but for gaps of 40 cm.
-6. **Which comes first, the total noise or the number overheard?** The total does. So a desk
-   suggestion may leave more agents overheard, as 1 of 260 generated ones did. Both are shown.
-7. **How large is the floor?** With 96 desks, an edit took about 0.1 s and suggestions 1.5 s. With
-   210 that was 0.4 s and 14 s, and with 324, 0.5 s and 47 s. Those reseated the day shift, with
-   agents facing every way.
-
 ## Using it
 
 - **Choose a time** in the tabs on top. There's one for each shift, and one for each handover. The
@@ -83,6 +60,21 @@ everyone who's at work during its hours, so they include a shift that it overlap
 The desk search passes over any seating that would leave more agents overheard, either in that
 figure or over the whole day. The count on a single tab may still rise, if another's falls.
 
+## Its limits
+
+- **Sound doesn't bend round a screen's ends,** which flatters screens. One between two desks in a
+  row counts as 9.6 dB, and the same formula over its top and both ends gives 6.5.
+- **Furniture may overlap,** except for chairs. A partition through the very middle of a chair stops
+  nothing for that seat, and 10 cm away it can stop 7 dB. Desks that overlap by even 2 cm get no
+  screen suggested between them, and nor do chairs back to back.
+- **The page knows of no aisles or doors.** In rows that face one way, 180 cm apart, screens can
+  close a seat in but for gaps of 40 cm. So beside suggested screens, it says to check that everyone
+  can still get out.
+- **A large floor is slow.** With 96 desks, an edit took about 0.1 s and suggestions 1.5 s. With 210
+  that was 0.4 s and 14 s, and with 324, 0.5 s and 47 s. Those reseated the day shift, with agents
+  facing every way. When the quietest desks would leave more overheard, a second search is needed,
+  and it takes up to twice as long.
+
 ## The rules that it keeps
 
 These are proved, for every plan:
@@ -98,13 +90,16 @@ These are proved, for every plan:
 - **Empty desks add no noise.** While the barriers and those at work stay as they are, nothing else
   changes a reading for that time: no other desk, and nobody who's off shift or on leave. The same
   goes for the voices and barriers that the noise map is drawn from. Drawing it is only tested.
-- **A change moves only those whom it has to.** After a change to the floor, that's anyone whose
-  desk has gone. After one to the roster, it's anyone whose own new hours overlap those of someone
-  who keeps their shared desk. An agent who's sent to a desk gets it, and only those in the way move.
-  Dragging furniture reseats nobody, and dragging a head moves no furniture.
-- **A change to the floor or the roster is only refused for want of a desk if someone needs one,**
-  and either none is free for their whole shift, or a colleague needs one too. Sending an agent to a
-  desk is only refused if someone is in the way, and two agents on one shift can always swap.
+- **A change of the roster, the hours or the desks is only refused for want of a desk if no seating
+  of everyone exists.**
+- **Nobody is moved needlessly.** If a change to the floor can be made by moving just those whose
+  desk has gone, it moves nobody else. If a change to the roster leaves at most one agent in need of
+  a desk, and can be made by moving nobody else, it is. Other changes to the roster move just those
+  whose own new hours overlap those of someone who keeps their shared desk, unless one of them has
+  no free desk or a colleague needs one too. How few move then is only tested. Dragging furniture
+  reseats nobody, and dragging a head moves no furniture.
+- **An agent who's sent to a desk gets it,** and only those in the way move. It's only refused if
+  someone is in the way, and two agents on one shift can always swap.
 - **Suggestions never use more screens than the center owns,** counting those already out, and the
   floor never has more on it than that. The suggested plan has just the listed screens added.
 - **A desk suggestion moves no other shift,** and leaves the floor and the roster alone.
@@ -115,23 +110,30 @@ The proofs are about site/src/rules/, and about calls that return. They don't ru
 say that the page passes those rules the right plan and time. They share the lookup of a shift's
 hours with the code, so that's only tested. They'd also allow suggesting nothing at all.
 
-These are checked at run time: a file or a saved plan isn't opened if it breaks the rule about desks
-or the one about screens.
+These are checked at run time:
+
+- **A desk suggestion never raises the number of agents overheard,** during that shift or over the
+  day. Each one is counted again, as the page counts, before it's offered, and it's proved that none
+  skips that check. The counting itself is only tested.
+- A file or a saved plan isn't opened if it breaks the rule about desks or the one about screens.
 
 These are only tested:
 
 - The levels themselves. They're compared with figures that were worked out by hand, and both the
   readings and the map's levels with a slow model, on generated floors with barriers at any angle.
 - That the tabs cut the day wherever someone comes or goes, and the ratings and averages.
-- That when someone is in the way, or several colleagues need desks at once, a change is only
-  refused if they can't all be seated without moving anyone else. That's compared with a search of
-  every seating, and for new hours, of every choice of who gives way.
+- That a change which has to make room moves as few agents as possible, and always the same ones,
+  and that new hours move only those who'd meet at their desk. That's tried on small generated
+  floors, against a search of every seating. So is that sending an agent to a desk is only refused
+  if those in the way can't all be seated without moving anyone else.
 - That furniture which fits isn't refused, and that a saved plan reads back as it was.
 - That the suggestions are good. On small generated floors, the desks are compared with every
-  possible seating, and each screen with every other site. Suggested screens stand inside the
-  walls, and clear of the furniture but for 4 cm at each end, where they may meet it.
-- All that the page draws and does: its tables, arrows and noise map, dragging, undo and saving.
-  That includes refusing an edit if another tab has saved a plan that this one hasn't yet heard of.
+  seating that leaves no more overheard, and each screen with every other site. Suggested screens
+  stand inside the walls, and clear of the furniture but for 4 cm at each end, where they may meet
+  it.
+- All that the page draws and does: its tables, arrows and noise map, dragging, panning, the keys,
+  undo and saving. That includes asking before a plan is replaced, and refusing an edit if another
+  tab has saved a plan that this one hasn't yet heard of.
 
 ## Where the brief was silent
 
@@ -159,4 +161,5 @@ site/src/views/ draws it.
 The page uses Stet's look, data_table, zoomable, undo, uploads, icons, tabs, menus, dialog, toasts,
 tooltips and shortcuts. It leaves extra/sortable, since furniture is placed freely and not put in
 order, extra/panes, since the side column has one good width and stacks on a phone, and
-range_slider, since a shift's hours can run past midnight.
+range_slider, since a shift's hours can run past midnight. The roster's menus are the browser's own
+and not menus.Select, in which Tab closes the list without picking.
