@@ -23,8 +23,8 @@ been tried only in Chromium.
 - **Take a suggestion** from beside the plan. Any shift can be reseated. Click the bare floor to get
   the suggestions back after selecting something.
 - **Below the plan** are the worst neighbors, the roster with the shifts' hours, and the room's
-  size, its stock of screens and the level that counts as overheard. In a Desk or Shift menu, a choice
-  that's reached by keys is made on Enter or on leaving the menu, and Escape or Ctrl+Z drops it.
+  size, its stock of screens and the level that counts as overheard. In a Desk or Shift menu, a
+  choice that's reached by keys is made on Enter or on leaving the menu. Escape or Ctrl+Z drops it.
 
 Every change is saved in the browser, though one that crashes may lose the last minute's. The last
 200 can be undone, until the page is reloaded or another tab changes the plan. What's typed in a
