@@ -14,7 +14,7 @@ pub view SettlingSelect(chosen: Str, on.settle: Text, children: view(), ...selec
     // An open list takes the keys for itself, and sends just the final choice.
     opens_list = event.key is " " | "Enter" | "F4" or (event.alt and event.key.starts_with("Arrow"))
     @is_stepping = not opens_list
-    is_undo = (event.ctrl or event.meta) and event.key == "z"
+    is_undo = (event.ctrl or event.meta) and event.key is "z" | "Z"
     if @reached is none or not (is_undo or event.key is "Enter" | "Escape") { return }
 
     // The key is used up here, or it would also open the list or undo an earlier change.
