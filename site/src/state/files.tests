@@ -210,3 +210,11 @@ test "the file has what another tab saved while the question was open" {
   wait(1s)
   expect json.try_decode<Plan>(tab.downloads()[0].text()) == newer
 }
+
+test "a sample that's been changed and changed back asks nothing" {
+  tab = open_page()
+  tab.click("Roster and shifts")
+  for desk in ["Desk 4", "Desk 1"] { tab.type("Desk of Amihan", desk) }
+  choose(tab, "Start an empty floor")
+  expect not is_asking(tab) and tab.count(css(".desk")) == 0
+}
