@@ -60,7 +60,8 @@ task show_what_was_reached {
 }
 
 fn middle_showing(places: [F64], middle: F64, length: Int) -> F64 {
-  shares = places.flat_map(it => [it - surround, it + surround])
+  shares = places
+    .flat_map(it => [it - surround, it + surround])
     .map(it => (it + F64(border)) / F64(length))
   framing.middle_showing(middle, 1.0 / @zoom.scale, shares.min() else 0.0, shares.max() else 1.0)
 }
