@@ -35,6 +35,25 @@ Open, "Start an empty floor" and "Load the sample floor" ask before they replace
 to save it to a file first. They don't ask if it's the unchanged sample, the unchanged empty floor
 or the same as the one coming in. Undo brings a replaced plan back.
 
+## The roster as a spreadsheet
+
+Under "Roster and shifts", **Save as CSV** writes Name, Shift, Voice and Desk, in roster order.
+**Bring in a sheet** takes pasted cells or a CSV file.
+
+- The first row that isn't blank has the headings: Name and Shift, and optionally Voice and Desk, in
+  any order. Tabs separate cells if the headings have one, and otherwise commas. Other columns,
+  blank rows, capitals and outer spaces don't count.
+- Shift is Day, Mid, Night or On leave. A blank Voice stays as it is, or is Normal for someone new.
+  A known agent keeps their spelling, facing and place on the roster, and new ones go last. Agents
+  who are missing from the sheet stay as they are, unless you choose leave or removal.
+- The sheet is one change, so only where it ends has to fit. An agent gets the desk that their row
+  names, unless they're on leave. Of the others, as few as possible move, and then as few as
+  possible whose shift didn't change. A refusal says whether it would fit without the named desks.
+- Every wrong row is listed at once, by its number in the spreadsheet, and the text stays to be
+  corrected.
+- Nothing changes until the preview is applied, and one Undo takes it all back. If the plan changes
+  meanwhile, the preview is worked out again.
+
 ## The estimate
 
 A voice is 54, 60 or 66 dB(A) a meter ahead of the mouth. On its way to a headset, it loses:
@@ -58,7 +77,9 @@ suggested if they cut what that shift hears and spills by 2%. The figures beside
 everyone who's at work during its hours, so they include a shift that it overlaps.
 
 The desk search passes over any seating that would leave more agents overheard, either in that
-figure or over the whole day. The count on a single tab may still rise, if another's falls.
+figure or over the whole day. The count on a single tab may still rise, if another's falls. It
+lists just those who move, and moves nobody from a desk that it would give to someone with the same
+voice and facing.
 
 ## Its limits
 
