@@ -110,10 +110,21 @@ fn traded_at(plan: Plan, agent: Int, desk: Pose, others: [Int]) -> Int {
 
 // With a tally, it keeps to seatings that leave no more agents overheard.
 fn Search.quieter_plan(self, plan: Plan, present: [Int], take tally: Tally?) -> Plan? {
-  best = @best_places(present, edit tally)
+  best = @without_needless_moves(@best_places(present, edit tally), present)
   (before, after) = (@cost(present), @cost(best))
   if after >= before - before / 100 * least_gain_percent { return none }
   plan.with_moves(@moves(best)) catch _ { panic("the search only uses free desks") }
+}
+
+// Two members of one kind can trade places without changing what any headset picks up. So a member
+// stays where they are, if their place would go to one of their own kind.
+fn Search.without_needless_moves(self, take places: List<Int>, present: [Int]) -> List<Int> {
+  for member, kind in @kind {
+    heir = places.find(present[member]) else panic("a seating has every place")
+    if @kind.get(heir) == kind { places.swap(member, heir) }
+  }
+
+  places
 }
 
 fn Search.moves(self, places: [Int]) -> List<Wish> {

@@ -1,3 +1,4 @@
+import ./changes
 import ./exposure
 import ./floor { Limit }
 import ./helpers { Sketch, desks_of, night_row, plan_of, pose, row_of, scattered, with_limit }
@@ -163,4 +164,31 @@ test "a seating is passed over if only the whole day's figure shows more overhea
   expect exposure.during(found, :mid).overheard <= exposure.during(plan, :mid).overheard
   expect exposure.all_day(found).overheard > exposure.all_day(plan).overheard
   expect is_no_worse(suggest(plan, :mid) else plan, plan, :mid)
+}
+
+test "the sample's day shift is as quiet with six moves as it was with ten" {
+  plan = sample.plan()
+  next = suggest(plan, :day) else panic("none")
+  moved = changes.moves(plan, next).map(move => plan.roster.agents[move.agent].name)
+  expect moved == ["Paolo", "Bea", "Enzo", "Iñigo", "Kiko", "Liza"]
+  day = exposure.during(next, :day)
+  expect (day.overheard, day.average()?.to_fixed(1)) == (4, "53.8")
+}
+
+// The second search, which counts who's overheard, is reached at the close limits.
+test "nobody is moved from a desk that goes to someone with the same voice and facing" (
+  seed: u32,
+  shift: Shift,
+) {
+  set_time_limit(120s)
+  for plan in at_close_limits(scattered(seed)) {
+    next = suggest(plan, shift) else continue
+    for move in changes.moves(plan, next) {
+      heir =
+        next.users_of(move.from).first_where(id => plan.roster.shift_of(id) == shift) else continue
+
+      (leaving, coming) = (plan.roster.agents[move.agent], plan.roster.agents[heir])
+      expect (leaving.voice, leaving.swivel) != (coming.voice, coming.swivel)
+    }
+  }
 }
