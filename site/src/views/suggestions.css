@@ -8,9 +8,8 @@ footer [aria-pressed="true"] { box-shadow: inset 0 0 0 2px var(--primary); }
 .outcome dd { margin: 0; font-size: 1.25rem; font-weight: 700; color: var(--primary-text); }
 .outcome dd span { font-weight: 400; color: var(--muted-foreground); }
 
-.posts, .sites { margin: 0; padding: 0; max-height: 11rem; overflow-y: auto; list-style: none; }
-.posts { display: flex; flex-wrap: wrap; gap: 0.3rem 0.75rem; }
-.sites { display: grid; gap: 0.3rem; }
+.sites, .panel :global(.changes ul) { max-height: 11rem; overflow-y: auto; }
+.sites { display: grid; gap: 0.3rem; margin: 0; padding: 0; list-style: none; }
 .hint { font-size: 0.8125rem; }
 li { margin: 0; font-size: 0.8125rem; overflow-wrap: anywhere; }
 
@@ -18,8 +17,7 @@ li b {
   display: inline-block;
   min-width: 1.5rem;
   border-radius: 6px;
-  background: var(--muted);
+  background: var(--screen);
+  color: var(--background);
   text-align: center;
 }
-
-.sites b { background: var(--screen); color: var(--background); }

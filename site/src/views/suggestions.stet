@@ -1,10 +1,12 @@
 // The two suggestions, which stand beside the plan while nothing is selected.
 import ../rules/advice { Advice, Proposal }
+import ../rules/changes
 import ../rules/exposure { Exposure }
 import ../rules/roster { Roster }
 import ../rules/screen_advice { Placement }
 import ../rules/shifts { Shift }
 import ../state/advising { Topic }
+import ./move_list { MoveList }
 
 pub view Suggestions() {
   <section id="desk-advice" class="panel" class.stale={not advising.is_current}>
@@ -38,11 +40,7 @@ view DeskAdvice(advice: Advice) {
 
   if advice.desks is some(proposal) {
     <Outcome proposal={proposal} span="that shift"/>
-    <ul class="posts">
-      for agent in @crew.sorted_by(agent => proposal.plan.seats[agent]) {
-        <li><b>{proposal.plan.seats[agent]}</b>" {@roster.agents[agent].name}"</li>
-      }
-    </ul>
+    <MoveList moves={changes.moves(advice.base, proposal.plan)} roster={@roster}/>
     <Actions topic={:desks} accept="Use these desks"/>
   } else if @crew.is_empty() {
     <p class="muted">"Nobody works this shift. Add agents in the roster below."</p>

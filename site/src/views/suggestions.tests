@@ -1,6 +1,8 @@
 import test_tabs { BrowserTab, css, wait }
 import ../rules/helpers as plans { night_row }
-import ./helpers { names, open_page, open_with, show_period }
+import ../rules/sample
+import ../rules/shifts { Shift }
+import ./helpers { kept_plan, names, open_page, open_with, show_period }
 
 with test_tabs
 
@@ -12,19 +14,25 @@ fn open_advised() -> BrowserTab {
 
 fn tallies(tab: BrowserTab) -> List<Text> { tab.texts(css(".tally")) }
 
+// How a shift's desks now differ from the sample's.
+fn moves_made(tab: BrowserTab, shift: Shift) -> List<Text> {
+  (before, after) = (sample.plan(), kept_plan(tab) else panic("nothing is saved"))
+  moved = before.roster.crew(shift).filter(id => before.seats[id] != after.seats[id])
+  moved.map(id => "{before.roster.agents[id].name} desk {before.seats[id]} → {after.seats[id]}")
+}
+
 test "the night shift gets the desks that were listed and marked, and nobody else moves" {
   tab = open_advised()
   before = tallies(tab)
   expect tab.texts(css("#desk-advice dd")) == ["6 → 0", "60.8 → 43.7"]
-  posts = tab.texts(css(".posts li"))
-  desks = tab.texts(css(".posts b")).filter_map(number => number.to_int())
-  expect posts.size == 7
+  listed = tab.texts(css("#desk-advice li"))
+  expect listed.size == 7
 
   tab.click("Show desks")
-  expect tab.texts(css(".marks .desk-number")).filter_map(it => it.to_int()).sorted() == desks
+  marked = tab.texts(css(".marks .desk-number")).filter_map(it => it.to_int())
   tab.click("Use these desks")
-  seated = names(tab, desks)
-  expect List.filled_by(7, i => "{desks[i]} {seated[i]}") == posts
+  expect moves_made(tab, :night) == listed
+  expect names(tab, marked) == ["Tala", "Vince", "Wena", "Xander", "Ysa", "Zeny", "Bayani"]
   expect tab.count(css(".marks .post")) == 0
   expect tallies(tab) == before[..3] + ["0 of 7 overheard"]
 
@@ -39,10 +47,23 @@ test "another shift can be reseated" {
   tab.type("Shift to reseat", "Mid shift")
   expect tab.is_disabled("Use these desks")
   wait(1s)
-  expect tab.count(css(".posts li")) == 8
+  listed = tab.texts(css("#desk-advice li"))
   tab.click("Use these desks")
+  expect listed.size == 4 and moves_made(tab, :mid) == listed
   expect tab.texts(css("#periods [aria-selected=true] strong")) == ["Mid"]
   expect tab.count(css(".sitter")) == 8
+}
+
+test "only those who move are listed, with their count and both desks" {
+  tab = open_advised()
+  tab.type("Shift to reseat", "Day shift")
+  wait(1s)
+  expect tab.texts(css("#desk-advice dd")) == ["11 → 4", "56.5 → 53.8"]
+  expect tab.texts(css("#desk-advice h3")) == ["6 agents move"]
+  expect tab.texts(css("#desk-advice li b")) == ["Paolo", "Bea", "Enzo", "Iñigo", "Kiko", "Liza"]
+  listed = tab.texts(css("#desk-advice li"))
+  tab.click("Use these desks")
+  expect listed[0] == "Paolo desk 2 → 25" and moves_made(tab, :day) == listed
 }
 
 test "the screens go where they were marked, and do what was promised" {
