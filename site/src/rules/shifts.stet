@@ -34,6 +34,9 @@ pub table Shift | label: Str {
   night         | "Night"
 }
 
+// An agent who has no shift is on leave.
+pub fn shift_label(shift: Shift?) -> Text { shift?.label else "On leave" }
+
 pub data Timetable {
   day: Hours = Hours { start: 12, end: 30 },
   mid: Hours = Hours { start: 26, end: 44 },

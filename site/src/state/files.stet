@@ -5,6 +5,7 @@ import widgets/toasts
 import ../rules/plan { Plan }
 import ../rules/roster { name_key }
 import ../rules/sample
+import ../rules/sheet
 import ../rules/stored
 import ./document
 import ./notices
@@ -19,6 +20,8 @@ pub var asked: Replacement? = none
 pub fn download() {
   Files.download(File([json.encode(document.saved)], "call-floor.json"))
 }
+
+pub fn download_roster() { Files.download(File([sheet.write(document.saved)], "roster.csv")) }
 
 // Reading a plan checks its rules, so a file that breaks one is refused like any other bad file.
 pub action open(file: File) {

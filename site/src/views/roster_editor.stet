@@ -8,6 +8,7 @@ import ../state/document
 import ../state/staffing
 import ./hours_form { HoursForm }
 import ./settling_select { SettlingSelect }
+import ./sheet_panel { SheetPanel }
 
 data AgentRow { id: Int, name: Text, shift: Shift?, voice: Voice, desk: Int? }
 AgentRow is fields.Fields
@@ -15,6 +16,7 @@ AgentRow is fields.Fields
 pub view RosterEditor() {
   <div class="roster">
     <div class="forms">
+      <SheetPanel/>
       <NewAgentForm/>
       <HoursForm key={document.saved.roster.timetable}/>
     </div>

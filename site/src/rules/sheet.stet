@@ -1,0 +1,27 @@
+// The roster as a spreadsheet has it.
+import csv
+import ./plan { Plan }
+import ./shifts { shift_label }
+
+pub table Column | heading: Str {
+  name           | "Name"
+  shift          | "Shift"
+  voice          | "Voice"
+  desk           | "Desk"
+}
+
+// Without this mark, Excel doesn't take a file for UTF-8, and garbles Iñigo.
+const byte_order_mark = "\u{feff}"
+
+// A name that a spreadsheet would run as a formula, or turn into a number, gets a ' before it.
+pub fn write(plan: Plan) -> Text {
+  var writer = csv.Writer.for_people(',', [:words])
+  writer.write_row(Column.all.map(column => "{column.heading}"))
+  for id in plan.roster.agents.keys().sorted() {
+    agent = plan.roster.agents[id]
+    desk = plan.seats.get(id).map(number => "{number}") else ""
+    writer.write_row([agent.name, shift_label(agent.shift), agent.voice.label, desk])
+  }
+
+  "{byte_order_mark}{writer.take_text()}"
+}
