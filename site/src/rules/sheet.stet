@@ -1,5 +1,6 @@
 // The roster as a spreadsheet has it.
 import csv
+import ./cells
 import ./plan { Plan }
 import ./shifts { shift_label }
 
@@ -9,9 +10,6 @@ pub table Column | heading: Str {
   voice          | "Voice"
   desk           | "Desk"
 }
-
-// Without this mark, Excel doesn't take a file for UTF-8, and garbles Iñigo.
-const byte_order_mark = "\u{feff}"
 
 // A name that a spreadsheet would run as a formula, or turn into a number, gets a ' before it.
 pub fn write(plan: Plan) -> Text {
@@ -23,5 +21,5 @@ pub fn write(plan: Plan) -> Text {
     writer.write_row([agent.name, shift_label(agent.shift), agent.voice.label, desk])
   }
 
-  "{byte_order_mark}{writer.take_text()}"
+  "{cells.byte_order_mark}{writer.take_text()}"
 }
