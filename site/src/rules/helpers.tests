@@ -4,7 +4,7 @@ import ./floor { Floor, Partition, Room }
 import ./geometry { Bearing, Point, Pose }
 import ./plan { Plan }
 import ./roster { Agent, Roster, Swivel, Voice }
-import ./seating { Wish }
+import ./seating { Seats, Wish }
 import ./shifts { Hours, Shift, Timetable, day_length }
 
 pub fn pose(x: Int, y: Int, facing: Int = 0) -> Pose { Pose { at: Point { x, y }, facing } }
@@ -107,4 +107,45 @@ fn any_pose(edit dice: random.Rng, is_coarse: Bool) -> Pose {
   (step, turn) = if is_coarse { (100, 45) } else { (1, 1) }
   (x, y) = (dice.below(800 / step + 1) * step, dice.below(600 / step + 1) * step)
   pose(x, y, facing: dice.below(360 / turn) * turn)
+}
+
+// Every way to seat everyone. It knows nothing of the order that the code works in.
+pub fn seatings(roster: Roster, desks: [Int], seats: Seats) -> List<Seats> {
+  agent = roster.agents.keys()
+      .first_where(id => roster.shift_of(id) is not none and not seats.has(id))
+    else return [seats]
+
+  free = desks.filter(desk => {
+    seats.all((other, taken) => taken != desk or roster.time_together(agent, other) == 0)
+  })
+
+  free.flat_map(desk => {
+    var more = copy seats
+    more[agent] = desk
+    seatings(roster, desks, more)
+  })
+}
+
+// Each shift may start early or run on into the next.
+pub fn any_timetable(edit dice: random.Rng) -> Timetable {
+  Timetable {
+    day: Hours { start: 12 - dice.below(4) / 3, end: 28 + dice.below(4) / 3 },
+    mid: Hours { start: 28 - dice.below(4) / 3, end: 44 + dice.below(4) / 3 },
+    night: Hours { start: 44 - dice.below(4) / 3, end: 12 + dice.below(4) / 3 },
+  }
+}
+
+// Three or four desks, and about as many agents as they hold. Some may be on leave.
+pub fn any_full_plan(edit dice: random.Rng) -> Plan {
+  floor = plan_of(row_of(3 + dice.below(2)), []).floor
+  loop {
+    var roster = Roster(timetable: any_timetable(edit dice))
+    for i in 0..3 + dice.below(4) {
+      roster.add(Agent { name: "{i}", shift: Shift.all.get(dice.below(10) / 3) })
+    }
+
+    var wishes = roster.agents.keys().map(agent => Wish { agent, desk: 1 + dice.below(4) })
+    dice.shuffle(edit wishes)
+    return Plan(floor, roster, wishes) catch _ { continue }
+  }
 }

@@ -46,7 +46,7 @@ fn Plan.wishes(self) -> List<Wish> {
   claim every wish in result { @seats.get(wish.agent) == wish.desk }
   claim every agent, desk in @seats { result.has(Wish { agent, desk }) }
 
-  @seats.map((agent, desk) => Wish { agent, desk })
+  seating.wishes_for(@seats)
 }
 
 // An agent's desk isn't on a new floor, and either no other is free for them, or a colleague's desk

@@ -1,5 +1,5 @@
 import random
-import ./helpers { desks_of, plan_of, row_of }
+import ./helpers { any_full_plan, any_timetable, desks_of, plan_of, row_of, seatings }
 import ./roster { Agent, LooseRoster }
 import ./shifts { Hours, Shift, Timetable, at_hour, day_length }
 
@@ -158,23 +158,6 @@ test "a desk for each agent is always enough" (timetable: Timetable, shifts: [Sh
   expect plan.with_roster(roster).seats.size == 5
 }
 
-// Every way to seat everyone. It knows nothing of the order that the code works in.
-fn seatings(roster: Roster, desks: [Int], seats: Seats) -> List<Seats> {
-  agent = roster.agents.keys()
-      .first_where(id => roster.shift_of(id) is not none and not seats.has(id))
-    else return [seats]
-
-  free = desks.filter(desk => {
-    seats.all((other, taken) => taken != desk or roster.time_together(agent, other) == 0)
-  })
-
-  free.flat_map(desk => {
-    var more = copy seats
-    more[agent] = desk
-    seatings(roster, desks, more)
-  })
-}
-
 fn moved(before: Plan, seats: Seats) -> List<Int> {
   before.seats.keys().filter(id => seats.has(id) and seats[id] != before.seats[id])
 }
@@ -191,30 +174,6 @@ fn is_gentle(before: Plan, floor: Floor, roster: Roster, seats: Seats) -> Bool {
     has_new_hours = roster.hours_of(id) != before.roster.hours_of(id)
     not floor.desks.has(desk) or (has_new_hours and is_kept_by_a_colleague)
   })
-}
-
-// Each shift may start early or run on into the next.
-fn any_timetable(edit dice: random.Rng) -> Timetable {
-  Timetable {
-    day: Hours { start: 12 - dice.below(4) / 3, end: 28 + dice.below(4) / 3 },
-    mid: Hours { start: 28 - dice.below(4) / 3, end: 44 + dice.below(4) / 3 },
-    night: Hours { start: 44 - dice.below(4) / 3, end: 12 + dice.below(4) / 3 },
-  }
-}
-
-// Three or four desks, and about as many agents as they hold. Some may be on leave.
-fn any_full_plan(edit dice: random.Rng) -> Plan {
-  floor = plan_of(row_of(3 + dice.below(2)), []).floor
-  loop {
-    var roster = Roster(timetable: any_timetable(edit dice))
-    for i in 0..3 + dice.below(4) {
-      roster.add(Agent { name: "{i}", shift: Shift.all.get(dice.below(10) / 3) })
-    }
-
-    var wishes = roster.agents.keys().map(agent => Wish { agent, desk: 1 + dice.below(4) })
-    dice.shuffle(edit wishes)
-    return Plan(floor, roster, wishes) catch _ { continue }
-  }
 }
 
 type Change = hire(Shift) | set_shift(Int, Shift?) | set_hours(Timetable) | remove_desk(Int)

@@ -11,6 +11,14 @@ pub type Seats = Map<Int, Int>
 pub data Wish { agent: Int, desk: Int }
 pub data NoFreeDesk { agent: Int }
 
+// Each agent asks for the desk that they have in `seats`.
+pub fn wishes_for(seats: Seats) -> List<Wish> {
+  claim every wish in result { seats.get(wish.agent) == wish.desk }
+  claim every agent, desk in seats { result.has(Wish { agent, desk }) }
+
+  seats.map((agent, desk) => Wish { agent, desk })
+}
+
 // Only agents on a shift have desks, those desks exist, and no two agents need one at once.
 pub fn is_sound(seats: Seats, roster: Roster, desks: Map<Int, Pose>) -> Bool {
   seats.all((agent, desk) => roster.shift_of(agent) is not none and desks.has(desk))
