@@ -31,6 +31,21 @@ pub fn night_row(voices: [Voice?]) -> Plan {
   Plan(plan_of(List.filled_by(5, i => pose(100 + 140 * i, 200)), []).floor, roster, wishes)
 }
 
+// Ninety-six desks in eight rows, and no agents.
+pub fn large_floor() -> Plan {
+  plan_of(List.filled_by(96, i => pose(100 + i % 12 * 150, 80 + i / 12 * 120, facing: i / 12 % 2 * 180)), [])
+}
+
+// A sheet with this many names on Day, Mid, Night and leave.
+pub fn crews(sizes: [Int; 4]) -> Text {
+  var text = "Name,Shift"
+  for i, shift in ["Day", "Mid", "Night", "On leave"] {
+    for number in 1..=sizes[i] { text.add("\nAgent {i + 1}-{number},{shift}") }
+  }
+
+  text
+}
+
 pub fn desks_of(plan: Plan) -> List<Int> { plan.seats.keys().sorted().map(id => plan.seats[id]) }
 
 pub fn with_limit(plan: Plan, limit: Int) -> Plan {

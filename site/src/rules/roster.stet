@@ -110,11 +110,15 @@ pub fn Roster.add(edit self, agent: Agent) -> ignorable Int {
   claim every id, other in old @agents { @agents.get(id) == other }
 
   @check_name(none, agent.name)
-
-  // Someone new goes last, unless a file has used the very last number.
-  var id = (@agents.keys().max() else 0).checked_add(1) else 1
-  while @agents.has(id) { id += 1 }
+  id = unused_id(@agents)
   @agents[id] = agent
+  id
+}
+
+// Someone new goes last, unless a file has used the very last number.
+pub fn unused_id(agents: Map<Int, Agent>) -> Int {
+  var id = (agents.keys().max() else 0).checked_add(1) else 1
+  while agents.has(id) { id += 1 }
   id
 }
 
