@@ -33,7 +33,10 @@ pub fn night_row(voices: [Voice?]) -> Plan {
 
 // Ninety-six desks in eight rows, and no agents.
 pub fn large_floor() -> Plan {
-  plan_of(List.filled_by(96, i => pose(100 + i % 12 * 150, 80 + i / 12 * 120, facing: i / 12 % 2 * 180)), [])
+  plan_of(
+    List.filled_by(96, i => pose(100 + i % 12 * 150, 80 + i / 12 * 120, facing: i / 12 % 2 * 180)),
+    [],
+  )
 }
 
 // A sheet with this many names on Day, Mid, Night and leave.

@@ -21,7 +21,9 @@ pub fn download() {
   Files.download(File([json.encode(document.saved)], "call-floor.json"))
 }
 
-pub fn download_roster() { Files.download(File([sheet.write(document.saved)], "roster.csv")) }
+pub fn download_roster() {
+  Files.download(File([sheet.write(document.saved)], "roster.csv"))
+}
 
 // Reading a plan checks its rules, so a file that breaks one is refused like any other bad file.
 pub action open(file: File) {

@@ -1,5 +1,9 @@
-import test_tabs { BrowserTab, wait }
-import ./helpers { open_page }
+import json
+import test_tabs { BrowserTab, css, wait }
+import ../rules/helpers as plans { crews, large_floor, plan_of, row_of }
+import ../rules/plan { Plan }
+import ../rules/sample
+import ./helpers { kept_plan, notices, open_page, open_with }
 
 with test_tabs
 
@@ -21,4 +25,172 @@ test "the roster is saved as CSV, marked as UTF-8" {
   expect tab.downloads()[0].name == "roster.csv"
   expect file.starts_with("\u{feff}Name,Shift,Voice,Desk\r\nAmihan,Day,Normal,1\r\n")
   expect file.contains("\r\nIñigo,Day,Soft,15\r\n")
+}
+
+fn open_sheet(tab: BrowserTab) -> BrowserTab {
+  tab.click("Roster and shifts")
+  tab.click("Bring in a sheet")
+  tab
+}
+
+fn paste(tab: BrowserTab, rows: [Str]) {
+  tab.type("Cells", "")
+  tab.paste("Cells", rows.join("\n"))
+  wait(1s)
+}
+
+fn listed(tab: BrowserTab, topic: Str) -> List<Text> {
+  tab.texts(css("#verdict [data-topic={topic}] li"))
+}
+
+// Those overheard, and then how many are added, removed, have a new shift or voice, and move.
+fn totals(tab: BrowserTab) -> List<Text> { tab.texts(css("#verdict dd")) }
+
+fn says(tab: BrowserTab) -> Text { tab.texts(css("#verdict .alert")).join("") }
+
+fn plan_in(tab: BrowserTab) -> Plan { kept_plan(tab) else sample.plan() }
+
+test "pasted cells are previewed, and then applied just as they were shown" {
+  tab = open_sheet(open_page())
+  expect tab.is_disabled("Apply")
+  paste(tab, ["Emp no\tSHIFT\tName", "101\tnight\tPAOLO", "102\tMid\tCruz, Ana"])
+  expect totals(tab)[1..] == ["1", "0", "1", "0", "0"]
+  expect listed(tab, "added") == ["Cruz, Ana Mid, Normal, desk 2"]
+  expect listed(tab, "shifts") == ["Paolo Day → Night, desk 2"]
+  expect plan_in(tab) == sample.plan()
+
+  tab.click("Apply")
+  expect tab.count(css("dialog")) == 0
+  rows = saved_roster(tab).utf8_lossy().lines()
+  expect rows[2] == "Paolo,Night,Loud,2" and rows[29..] == [`"Cruz, Ana",Mid,Normal,2`]
+}
+
+test "a swap is shown as two moves, and Cancel leaves the plan as it was" {
+  tab = open_sheet(open_page())
+  paste(tab, ["Name,Shift,Desk", "Paolo,Day,25", "Kiko,Day,2"])
+  expect totals(tab) == ["17 → 13", "0", "0", "0", "0", "2"]
+  expect tab.texts(css("#verdict li")) == ["Paolo desk 2 → 25", "Kiko desk 25 → 2"]
+  tab.click("Cancel")
+  expect plan_in(tab) == sample.plan() and tab.is_disabled("Undo")
+
+  tab.click("Bring in a sheet")
+  expect tab.value("Cells") == "" and totals(tab) == [] and tab.is_disabled("Apply")
+}
+
+test "missing agents can be removed, and one Undo brings everything back" {
+  tab = open_sheet(open_page())
+  paste(tab, ["Name,Shift", "Amihan,Day", "Tala,On leave"])
+  expect listed(tab, "removed") == [] and listed(tab, "shifts") == ["Tala Night → On leave"]
+  tab.type("Agents missing from the sheet", "Go on leave")
+  wait(1s)
+  expect totals(tab) == ["17 → 0", "0", "0", "27", "0", "0"]
+
+  tab.type("Agents missing from the sheet", "Are removed")
+  expect tab.is_disabled("Apply")
+  wait(1s)
+  expect tab.texts(css("#verdict h3")) == ["26 agents are removed", "1 agent changes shift"]
+  expect listed(tab, "removed").size == 26 and listed(tab, "removed")[0] == "Paolo Day, desk 2"
+  tab.click("Apply")
+  expect saved_roster(tab).utf8_lossy().lines()[1..]
+    == ["Amihan,Day,Normal,1", "Tala,On leave,Normal,"]
+
+  tab.click("Undo")
+  expect plan_in(tab) == sample.plan() and tab.is_disabled("Undo")
+}
+
+test "mistakes are listed together, and the text stays to be corrected" {
+  tab = open_sheet(open_page())
+  rows = [
+    "Name,Shift,Voice,Desk",
+    "Amihan,Day,,5",
+    "",
+    "Bea,Graveyard,,",
+    ",Day,,",
+    "AMIHAN,Night,,",
+    "Marco,Mid,,5",
+    "Tala,Night,,5",
+    "Zeny,Night,,99",
+  ]
+
+  paste(tab, rows)
+  expect tab.texts(css("#verdict li")) == [
+    "Row 4 (Bea): “Graveyard” isn't a shift. Use Day, Mid, Night or On leave.",
+    "Row 5: The name is blank.",
+    "Row 6 (AMIHAN): The name repeats row 2's.",
+    "Row 7 (Marco): Desk 5 is also named in row 2, and the shifts overlap.",
+    "Row 9 (Zeny): There's no desk “99” on the floor.",
+  ]
+
+  expect tab.is_disabled("Apply") and tab.value("Cells") == rows.join("\n")
+  paste(tab, ["Name,Voice,name", "Bea,Shrill"])
+  expect tab.texts(css("#verdict li")) == [
+    "Row 1: The heading Name is repeated.",
+    "Row 1: The heading Shift is missing.",
+    "Row 2: “Shrill” isn't a voice. Use Soft, Normal or Loud.",
+  ]
+
+  paste(tab, ["Name,Shift,Voice", "Bea,Day,Soft"])
+  expect tab.texts(css("#verdict li")) == ["Bea Normal → Soft"] and tab.is_enabled("Apply")
+}
+
+test "a refusal says whether the sheet would fit without its named desks" {
+  plan = plan_of(row_of(2), [:day, :night])
+  var roster = copy plan.roster
+  roster.timetable.night.start = 42
+  tab = open_sheet(open_with(plan.with_roster(roster)))
+  paste(tab, ["Name,Shift,Desk", "Agent 1,Day,1", "Agent 2,Night,2", "Cora,Mid,"])
+  expect says(tab).contains("It would fit without them") and tab.is_disabled("Apply")
+  paste(tab, ["Name,Shift,Desk", "Agent 1,Day,1", "Cora,Mid,", "Dan,Mid,"])
+  expect says(tab).contains("It wouldn't fit even without") and tab.is_disabled("Apply")
+  paste(tab, ["Name,Shift,Desk", "Agent 1,Day,1", "Agent 2,Night,", "Cora,Mid,"])
+  expect tab.texts(css("#verdict li")) == ["Cora Mid, Normal, desk 2", "Agent 2 desk 2 → 1"]
+}
+
+test "a preview is worked out again when another tab changes the plan, heard of or not" {
+  tab = open_sheet(open_page())
+  paste(tab, ["Name,Shift,Desk", "Paolo,Day,25", "Kiko,Day,2"])
+  theirs = sample.plan().with_agent_at(2, 5)
+  is_heard = each(true, false)
+  tab.store(:local, "plan", json.encode(theirs), is_heard: is_heard)
+  if not is_heard {
+    tab.click("Apply")
+    expect notices(tab).starts_with("Another tab had changed the plan.")
+  }
+
+  expect tab.is_disabled("Apply") and plan_in(tab) == theirs
+  wait(1s)
+  expect listed(tab, "moves") == ["Paolo desk 5 → 25", "Kiko desk 25 → 2"]
+  tab.click("Apply")
+  tab.click("Undo")
+  expect plan_in(tab) == theirs
+}
+
+test "the keys can leave the text without losing it, and don't reach the plan behind" {
+  tab = open_roster()
+  tab.type("Voice of Bea", "Loud")
+  tab.click("Bring in a sheet")
+  expect tab.is_focused("Cells")
+  paste(tab, ["Name,Shift", "Bea,Night"])
+  for key in ["escape", "tab"] { tab.press(key) }
+  expect tab.is_focused("Agents missing from the sheet")
+  expect tab.value("Cells") == "Name,Shift\nBea,Night"
+  tab.press("ctrl+z")
+  expect plan_in(tab) != sample.plan()
+  tab.press_in("Cancel", "escape")
+  expect tab.count(css("dialog")) == 0
+}
+
+test "two hundred rows fit a phone, with Apply in reach" {
+  set_time_limit(120s)
+  tab = open_sheet(open_with(large_floor()))
+  tab.resize(390, 800)
+  paste(tab, [crews([50, 47, 96, 8])])
+  expect says(tab).starts_with("There aren't enough desks") and tab.is_disabled("Apply")
+  paste(tab, [crews([50, 46, 96, 8])])
+  expect listed(tab, "added").size == 200
+  expect not tab.overflows_horizontally(css("dialog .body"))
+  box = tab.bounding_box("Apply")
+  expect box.x + box.width <= 390 and box.y + box.height <= 800
+  tab.click("Apply")
+  expect plan_in(tab).seats.size == 192
 }

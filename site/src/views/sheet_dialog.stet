@@ -1,0 +1,64 @@
+// Takes a roster as pasted cells, and shows what it would do before it's applied.
+import extra/code_view
+import widgets/dialog
+import ../rules/merging { Missing }
+import ../state/importing
+import ./sheet_verdict { SheetVerdict }
+
+pub view SheetDialog(on.close) {
+  var text = ""
+  var missing = Missing.stay
+
+  task pass_on {
+    restart on @text, @missing
+
+    importing.look_at(@text, @missing)
+  }
+
+  fn close() {
+    importing.forget()
+    on.close()
+  }
+
+  // A stray click outside an AlertDialog doesn't close it, which would lose the text.
+  <dialog.AlertDialog class="sheet-dialog" aria-label="Bring in a sheet" on.close={close()}>
+    <h2>"Bring in a sheet"</h2>
+    <div class="body">
+      <div class="source">
+        <p class="muted">
+          "Paste cells with their headings: Name and Shift, and Voice and Desk if you like."
+        </p>
+        // Escape lets Tab leave the field, so here it mustn't close the dialog too.
+        <div class="cells" on.keydown.escape={event.prevent_default()}>
+          <code_view.CodeField aria-label="Cells" indent="\t" autofocus value={edit @text}/>
+        </div>
+        <small class="muted wide-only">"Tab types a tab. Escape and then Tab moves on."</small>
+        <label>
+          "Agents missing from the sheet"
+          <select value={edit @missing}>
+            for choice in Missing.all { <option value={choice.name}>{choice.label}</option> }
+          </select>
+        </label>
+      </div>
+      <section id="verdict" tabindex="0" aria-label="Preview" class.stale={not importing.is_current}>
+        if importing.latest is some(answer) {
+          <SheetVerdict answer={answer}/>
+        } else if @text.is_blank() {
+          <p class="muted">"What would change is shown here. Nothing does until you apply it."</p>
+        } else {
+          <p class="muted">"Working it out…"</p>
+        }
+      </section>
+    </div>
+    <footer>
+      <button on.click={close()}>"Cancel"</button>
+      <button
+        class="primary"
+        disabled={not importing.can_apply}
+        on.click={if importing.apply() { close() }}
+      >
+        "Apply"
+      </button>
+    </footer>
+  </dialog.AlertDialog>
+}
