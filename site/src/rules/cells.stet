@@ -14,9 +14,22 @@ pub data Cells { rows: List<Row>, broken_row: Int? = none }
 
 pub fn is_blank(cell: Str) -> Bool { name_key(cell).is_empty() }
 
+// Excel's plain "CSV" is Windows-1252 in the West, which is Latin-1 but for bytes 0x80 to 0x9f.
+// Those and zeros are also what gives away a Mac's encoding, UTF-16 or a workbook, so they're
+// refused.
+pub fn text_of(file: [u8]) -> Text? {
+  if file.utf8() is some(text) { return as_in_a_field(text) }
+  if file.any(byte => byte is 0 | 0x80..=0x9f) { return none }
+  as_in_a_field(Text.from_latin1(file))
+}
+
+fn as_in_a_field(text: Str) -> Text {
+  (text.strip_prefix(byte_order_mark) else text).replace("\r\n", "\n").replace("\r", "\n")
+}
+
 // Tabs separate the cells if the first row has one, and otherwise commas.
 pub fn split(text: Str) -> Cells {
-  plain = (text.strip_prefix(byte_order_mark) else text).replace("\r\n", "\n").replace("\r", "\n")
+  plain = as_in_a_field(text)
   tabbed = split_at(plain, '\t')
   if tabbed.rows.first() is some(row) and row.cells.size > 1 { return tabbed }
   split_at(plain, ',')

@@ -26,3 +26,10 @@ test "the rows stop at a quote that's never closed" {
   expect shown(text) == ["1: a|b"] and split(text).broken_row == 3
   expect split("a,b\n").broken_row is none
 }
+
+test "a file is read as UTF-8 or as Excel's Western encoding, and otherwise refused" {
+  expect text_of("\u{feff}Iñigo\r\nBea".bytes) == "Iñigo\nBea"
+  expect text_of(concat(["I", [u8(0xf1)], "igo\r\n"])) == "Iñigo\n"
+  expect text_of(concat(["I", [u8(0x96)], "igo"])) is none
+  expect text_of([0xff, 0xfe, 'N', 0]) is none
+}

@@ -8,7 +8,8 @@
   max-height: none;
 }
 
-h2, p, label, footer, .body { margin: 0; }
+header, h2, p, label, footer, .body { margin: 0; }
+header { display: flex; align-items: center; justify-content: space-between; gap: 0.5rem; }
 .body { display: grid; grid-template: minmax(0, 1fr) / minmax(0, 2fr) minmax(0, 3fr); gap: 1.5rem; }
 .source, #verdict { display: grid; grid-template-columns: minmax(0, 1fr); align-content: start; overflow-y: auto; }
 .source { gap: 0.5rem; padding: 2px; }

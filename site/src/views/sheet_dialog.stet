@@ -1,6 +1,8 @@
 // Takes a roster as pasted cells, and shows what it would do before it's applied.
+import uploads
 import extra/code_view
 import widgets/dialog
+import ../rules/cells
 import ../rules/merging { Missing }
 import ../state/importing
 import ./sheet_verdict { SheetVerdict }
@@ -8,11 +10,36 @@ import ./sheet_verdict { SheetVerdict }
 pub view SheetDialog(on.close) {
   var text = ""
   var missing = Missing.stay
+  var warning = ""
 
   task pass_on {
     restart on @text, @missing
 
     importing.look_at(@text, @missing)
+  }
+
+  // The file's text takes the place of what was pasted, so that it can be corrected in the same
+  // way.
+  action open(file: File) {
+    restart if running
+
+    bytes = await Files.read_bytes(file) else return warn_of_unreadable()
+    found = cells.text_of(bytes) else return warn_of_unreadable()
+    if found.is_blank() {
+      @warning = "That file is empty."
+      return
+    }
+
+    @text = found
+    @warning = if bytes.utf8() is none {
+      "That file isn't UTF-8, so check letters such as ñ."
+    } else {
+      ""
+    }
+  }
+
+  fn warn_of_unreadable() {
+    @warning = "That file can't be read. Save the sheet as “CSV UTF-8”, or paste its cells."
   }
 
   fn close() {
@@ -22,14 +49,24 @@ pub view SheetDialog(on.close) {
 
   // A stray click outside an AlertDialog doesn't close it, which would lose the text.
   <dialog.AlertDialog class="sheet-dialog" aria-label="Bring in a sheet" on.close={close()}>
-    <h2>"Bring in a sheet"</h2>
+    <header>
+      <h2>"Bring in a sheet"</h2>
+      <uploads.FileButton
+        accept=".csv,.tsv,.txt"
+        multiple={false}
+        on.files={for file in value { open(file) }}
+      >
+        "Open a CSV file"
+      </uploads.FileButton>
+    </header>
     <div class="body">
       <div class="source">
         <p class="muted">
           "Paste cells with their headings: Name and Shift, and Voice and Desk if you like."
         </p>
+        if @warning != "" { <p class="alert warning" role="alert">{@warning}</p> }
         // Escape lets Tab leave the field, so here it mustn't close the dialog too.
-        <div class="cells" on.keydown.escape={event.prevent_default()}>
+        <div class="cells" on.input={@warning = ""} on.keydown.escape={event.prevent_default()}>
           <code_view.CodeField aria-label="Cells" indent="\t" autofocus value={edit @text}/>
         </div>
         <small class="muted wide-only">"Tab types a tab. Escape and then Tab moves on."</small>
@@ -40,7 +77,12 @@ pub view SheetDialog(on.close) {
           </select>
         </label>
       </div>
-      <section id="verdict" tabindex="0" aria-label="Preview" class.stale={not importing.is_current}>
+      <section
+        id="verdict"
+        tabindex="0"
+        aria-label="Preview"
+        class.stale={not importing.is_current}
+      >
         if importing.latest is some(answer) {
           <SheetVerdict answer={answer}/>
         } else if @text.is_blank() {

@@ -194,3 +194,35 @@ test "two hundred rows fit a phone, with Apply in reach" {
   tab.click("Apply")
   expect plan_in(tab).seats.size == 192
 }
+
+fn open_file(tab: BrowserTab, bytes: [u8]) {
+  tab.add_file("roster.csv", "text/csv", bytes)
+  tab.type(css("dialog input[type=file]"), "roster.csv")
+  wait(1s)
+}
+
+test "opening a roster that was just saved changes nothing, and leaves nothing to undo" {
+  tab = open_roster()
+  file = saved_roster(tab)
+  tab.click("Bring in a sheet")
+  open_file(tab, file)
+  expect tab.value("Cells").lines()[10] == "Iñigo,Day,Soft,15"
+  expect says(tab) == "Nothing would change." and tab.is_disabled("Apply")
+  tab.click("Cancel")
+  expect tab.is_disabled("Undo")
+}
+
+test "a file that can't be read leaves the text alone, and a guessed encoding is pointed out" {
+  tab = open_sheet(open_page())
+  paste(tab, ["Name,Shift"])
+  for (file, warning) in [(concat(["PK", [u8(0), 0x90]]), "can't be read"), ([], "is empty")] {
+    open_file(tab, file)
+    expect tab.has_text(css("dialog [role=alert]"), warning) and tab.value("Cells") == "Name,Shift"
+  }
+
+  open_file(tab, concat(["Name,Shift\r\nI", [u8(0xf1)], "igo,On leave\r\n"]))
+  expect tab.has_text(css("dialog [role=alert]"), "check letters such as ñ")
+  expect tab.texts(css("#verdict li")) == ["Iñigo Day → On leave"]
+  paste(tab, ["Name,Shift"])
+  expect tab.count(css("dialog [role=alert]")) == 0
+}
