@@ -12,12 +12,52 @@ pub data Changes {
   moves: List<Move>,
 }
 
+pub spec fn Changes.mentions(self, agent: Int) -> Bool {
+  @added.has(agent)
+    or @removed.has(agent)
+    or @new_shifts.has(agent)
+    or @new_voices.has(agent)
+    or any move in @moves { move.agent == agent }
+}
+
 pub fn between(before: Plan, after: Plan) -> Changes {
+  spec old_agents = before.roster.agents
+  spec new_agents = after.roster.agents
+  claim every id: Int {
+    result.added.has(id) == (new_agents.has(id) and not old_agents.has(id))
+  }
+
+  claim every id: Int {
+    result.removed.has(id) == (old_agents.has(id) and not new_agents.has(id))
+  }
+
+  claim every id: Int {
+    result.new_shifts.has(id)
+      == ((old_agents.get(id), new_agents.get(id)) is (some(a), some(b)) and a.shift != b.shift)
+  }
+
+  claim every id: Int {
+    result.new_voices.has(id)
+      == ((old_agents.get(id), new_agents.get(id)) is (some(a), some(b)) and a.voice != b.voice)
+  }
+
+  claim result.moves == moves(before, after)
+
+  // Anyone whose desk differs is listed, if only for going on leave or coming back.
+  claim every id: Int {
+    result.mentions(id) or after.seats.get(id) == before.seats.get(id)
+  }
+
+  prove every id: Int {
+    before.seats.has(id) == (before.roster.shift_of(id) is not none)
+      and after.seats.has(id) == (after.roster.shift_of(id) is not none)
+  }
+
   (was, now) = (before.roster.agents, after.roster.agents)
-  kept = was.keys().sorted().filter(id => now.has(id))
+  kept = before.roster.ids().filter(id => now.has(id))
   Changes {
-    added: now.keys().sorted().filter(id => not was.has(id)),
-    removed: was.keys().sorted().filter(id => not now.has(id)),
+    added: after.roster.ids().filter(id => not was.has(id)),
+    removed: before.roster.ids().filter(id => not now.has(id)),
     new_shifts: kept.filter(id => was[id].shift != now[id].shift),
     new_voices: kept.filter(id => was[id].voice != now[id].voice),
     moves: moves(before, after),
@@ -31,6 +71,10 @@ pub fn moves(before: Plan, after: Plan) -> List<Move> {
       == (before.seats.get(move.agent) == move.from
         and after.seats.get(move.agent) == move.to
         and move.from != move.to)
+  }
+
+  claim every agent, from in before.seats {
+    if after.seats.get(agent) is some(to) { from == to or result.has(Move { agent, from, to }) }
   }
 
   before.seats.keys().sorted().filter_map(agent => {

@@ -8,9 +8,7 @@ fn pasted(plan: Plan, rows: [Str], missing: Missing = :stay) -> Plan {
   merge(plan, sheets.read(rows.join("\n"), plan), missing)
 }
 
-fn in_order(plan: Plan) -> List<Agent> {
-  plan.roster.agents.keys().sorted().map(id => plan.roster.agents[id])
-}
+fn in_order(plan: Plan) -> List<Agent> { plan.roster.ids().map(id => plan.roster.agents[id]) }
 
 test "a known agent keeps their spelling, voice and desk, and someone new goes last" {
   plan = sample.plan()

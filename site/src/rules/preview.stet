@@ -15,6 +15,21 @@ pub data Preview { plan: Plan, changes: Changes, overheard_before: Int, overhear
 pub type Verdict = wrong(List<Mistake>) | refused(NoRoom) | no_change | ready(Preview)
 
 pub fn judge(request: Request) -> Verdict {
+  // Nothing is changed behind the manager's back: not the floor, the hours or anyone who's
+  // unlisted.
+  claim if result is :ready(it) {
+    it.plan.floor == request.base.floor
+      and it.plan.roster.timetable == request.base.roster.timetable
+  }
+
+  claim if result is :ready(it) {
+    every id: Int {
+      it.changes.mentions(id)
+        or (it.plan.roster.agents.get(id) == request.base.roster.agents.get(id)
+          and it.plan.seats.get(id) == request.base.seats.get(id))
+    }
+  }
+
   base = request.base
   entries = sheet.read(request.text, base) catch mistakes { return :wrong(mistakes.all) }
   plan = merging.merge(base, entries, request.missing) catch refusal { return :refused(refusal) }

@@ -34,6 +34,10 @@ pub Roster is StandIn {
   fn stand_in(self) -> LooseRoster { LooseRoster { timetable: @timetable, agents: @agents } }
 
   fn from_stand_in(take loose: LooseRoster) -> Roster? {
+    claim if result is some(roster) {
+      roster.timetable == loose.timetable and identical(roster.agents, loose.agents)
+    }
+
     var owners = Map<Text, Int>()
     for id, agent in loose.agents {
       invariant every done, it in loose.agents {
@@ -95,6 +99,13 @@ pub fn Roster.time_together(self, one: Int, other: Int) -> Int {
   together
 }
 
+// The agents in roster order, which is the order that they were added in.
+pub fn Roster.ids(self) -> List<Int> {
+  claim every id: Int { result.has(id) == @agents.has(id) }
+
+  @agents.keys().sorted()
+}
+
 pub fn Roster.crew(self, shift: Shift) -> List<Int> {
   claim every id: Int { result.has(id) == (@shift_of(id) == shift) }
 
@@ -117,6 +128,8 @@ pub fn Roster.add(edit self, agent: Agent) -> ignorable Int {
 
 // Someone new goes last, unless a file has used the very last number.
 pub fn unused_id(agents: Map<Int, Agent>) -> Int {
+  claim not agents.has(result)
+
   var id = (agents.keys().max() else 0).checked_add(1) else 1
   while agents.has(id) { id += 1 }
   id

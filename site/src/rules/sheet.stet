@@ -17,7 +17,7 @@ pub table Column | heading: Str | is_needed: Bool {
 pub fn write(plan: Plan) -> Text {
   var writer = csv.Writer.for_people(',', [:words])
   writer.write_row(Column.all.map(column => "{column.heading}"))
-  for id in plan.roster.agents.keys().sorted() {
+  for id in plan.roster.ids() {
     agent = plan.roster.agents[id]
     desk = plan.seats.get(id).map(number => "{number}") else ""
     writer.write_row([agent.name, shift_label(agent.shift), agent.voice.label, desk])
