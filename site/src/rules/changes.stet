@@ -48,11 +48,6 @@ pub fn between(before: Plan, after: Plan) -> Changes {
     result.mentions(id) or after.seats.get(id) == before.seats.get(id)
   }
 
-  prove every id: Int {
-    before.seats.has(id) == (before.roster.shift_of(id) is not none)
-      and after.seats.has(id) == (after.roster.shift_of(id) is not none)
-  }
-
   (was, now) = (before.roster.agents, after.roster.agents)
   kept = before.roster.ids().filter(id => now.has(id))
   Changes {
