@@ -1,4 +1,4 @@
-h3 { margin: 0 0 0.25rem; font-size: 0.875rem; }
+h3 { margin: 0; padding-bottom: 0.25rem; font-size: 0.875rem; }
 
 ul {
   display: grid;

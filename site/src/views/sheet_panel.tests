@@ -147,7 +147,9 @@ test "a refusal says whether the sheet would fit without its named desks" {
 }
 
 test "a preview is worked out again when another tab changes the plan, heard of or not" {
+  set_time_limit(120s)
   tab = open_sheet(open_page())
+  tab.resize(390, 800)
   paste(tab, ["Name,Shift,Desk", "Paolo,Day,25", "Kiko,Day,2"])
   theirs = sample.plan().with_agent_at(2, 5)
   is_heard = each(true, false)
@@ -155,6 +157,8 @@ test "a preview is worked out again when another tab changes the plan, heard of 
   if not is_heard {
     tab.click("Apply")
     expect notices(tab).starts_with("Another tab had changed the plan.")
+    notice = tab.bounding_box(css(".toast"))
+    expect notice.y + notice.height <= tab.bounding_box("Apply").y
   }
 
   expect tab.is_disabled("Apply") and plan_in(tab) == theirs
