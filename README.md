@@ -54,6 +54,16 @@ Under "Roster and shifts", **Save as CSV** writes Name, Shift, Voice and Desk, i
 - Nothing changes until the preview is applied, and one Undo takes it all back. If the plan changes
   meanwhile, the preview is worked out again.
 
+Where the ticket was silent:
+
+- A row that's blank in those four columns is ignored, whatever the others hold. A blank Shift
+  beside a name is a mistake. A line break in a new name becomes a space.
+- A quote that's never closed is a mistake too, and the rows below it can't be checked until it is.
+- A saved name that a spreadsheet would run or convert, such as `=1+1` or `007`, has a `'` before
+  it, which comes off again on the way in.
+- A file that isn't UTF-8 is read as Latin-1, with a warning, which suits most of Excel's plain
+  "CSV". One that can't be, such as a workbook or one with curly quotes, is refused with advice.
+
 ## The estimate
 
 A voice is 54, 60 or 66 dB(A) a meter ahead of the mouth. On its way to a headset, it loses:
@@ -94,14 +104,15 @@ voice and facing.
 - **A large floor is slow.** With 96 desks, an edit took about 0.1 s and suggestions 1.5 s. With 210
   that was 0.4 s and 14 s, and with 324, 0.5 s and 47 s. Those reseated the day shift, with agents
   facing every way. When the quietest desks would leave more overheard, a second search is needed,
-  and it takes up to twice as long.
+  and it takes up to twice as long. A sheet's preview took 0.3 s for 200 agents at 96 desks, and
+  0.8 s for 656 at 324.
 
 ## The rules that it keeps
 
 These are proved, for every plan:
 
 - **Every agent on a shift has exactly one desk.** It exists, and nobody whose hours overlap theirs
-  has it too. That holds after every edit and suggestion.
+  has it too. That holds after every edit, sheet and suggestion.
 - **Agents whose shifts never overlap are never reported as disturbing each other,** in a reading or
   as the pair that a suggested screen would part.
 - **Everyone who's at work has a reading,** taken at their own desk. It lists just the others who
@@ -113,12 +124,19 @@ These are proved, for every plan:
   goes for the voices and barriers that the noise map is drawn from. Drawing it is only tested.
 - **A change of the roster, the hours or the desks is only refused for want of a desk if no seating
   of everyone exists.**
-- **Nobody is moved needlessly.** If a change to the floor can be made by moving just those whose
-  desk has gone, it moves nobody else. If a change to the roster leaves at most one agent in need of
-  a desk, and can be made by moving nobody else, it is. Other changes to the roster move just those
-  whose own new hours overlap those of someone who keeps their shared desk, unless one of them has
-  no free desk or a colleague needs one too. How few move then is only tested. Dragging furniture
-  reseats nobody, and dragging a head moves no furniture.
+- **A sheet goes in whole.** Each row's agent has its shift, and its voice and desk if it gives
+  them. Known agents keep their spelling and facing, the missing ones stay, go on leave or go as was
+  chosen, and nobody else is added. Reading the text into rows is only tested.
+- **A sheet is only refused for want of desks if no seating has its named desks,** and it's told
+  truly whether it would fit without them.
+- **A sheet changes nothing that its preview leaves out.** The floor and the hours stay, and so does
+  everything about an agent who isn't listed.
+- **A single edit moves nobody needlessly.** If a change to the floor can be made by moving just
+  those whose desk has gone, it moves nobody else. If a change to the roster leaves at most one
+  agent in need of a desk, and can be made by moving nobody else, it is. Other changes to the roster
+  move just those whose own new hours overlap those of someone who keeps their shared desk, unless
+  one of them has no free desk or a colleague needs one too. How few move then is only tested.
+  Dragging furniture reseats nobody, and dragging a head moves no furniture.
 - **An agent who's sent to a desk gets it,** and only those in the way move. It's only refused if
   someone is in the way, and two agents on one shift can always swap.
 - **Suggestions never use more screens than the center owns,** counting those already out, and the
@@ -147,22 +165,27 @@ These are only tested:
   and that new hours move only those who'd meet at their desk. That's tried on small generated
   floors, against a search of every seating. So is that sending an agent to a desk is only refused
   if those in the way can't all be seated without moving anyone else.
+- That a sheet which fits gets its seats without a panic, with the fewest moves, and always the same
+  ones. That's tried against every seating in the same way.
+- That a sheet's mistakes are all found, that its new agents go last, and that a saved roster
+  changes nothing when it's brought back, which is tried with generated names.
+- That a desk suggestion moves nobody for the sake of someone with the same voice and facing.
 - That furniture which fits isn't refused, and that a saved plan reads back as it was.
 - That the suggestions are good. On small generated floors, the desks are compared with every
   seating that leaves no more overheard, and each screen with every other site. Suggested screens
   stand inside the walls, and clear of the furniture but for 4 cm at each end, where they may meet
   it.
 - All that the page draws and does: its tables, arrows and noise map, dragging, panning, the keys,
-  undo and saving. That includes asking before a plan is replaced, and refusing an edit if another
-  tab has saved a plan that this one hasn't yet heard of.
+  undo and saving. That includes asking before a plan is replaced, applying just the plan that was
+  previewed, and refusing an edit if another tab has saved a plan that this one hasn't yet heard of.
 
 ## Where the brief was silent
 
 - There are three shifts, with the same hours every day. One that starts as another ends doesn't
   overlap it, so the two can share desks.
-- A change that takes someone's desk sends them to one that's free for their whole shift. If there's
+- An edit that takes someone's desk sends them to one that's free for their whole shift. If there's
   none, as few agents as possible move to make room, from any shift. The notice names all who moved.
-  Sending an agent to a chosen desk never makes room in that way.
+  Sending an agent to a chosen desk never makes room in that way, except by a sheet.
 - If two who share a desk both get new hours and now meet, it's kept by the one whose shift overlaps
   more of the others, and then by the one who's earlier on the roster.
 - Screens are all 140 cm wide and 160 cm high, and stay put between shifts. Partitions are built
@@ -179,8 +202,10 @@ site/src/rules/ has the model, its claims and the searches, with no page in them
 has the lemmas about seating. site/src/state/ has what the page remembers and how that changes, and
 site/src/views/ draws it.
 
-The page uses Stet's look, data_table, zoomable, undo, uploads, icons, tabs, menus, dialog, toasts,
-tooltips and shortcuts. It leaves extra/sortable, since furniture is placed freely and not put in
-order, extra/panes, since the side column has one good width and stacks on a phone, and
-range_slider, since a shift's hours can run past midnight. The roster's menus are the browser's own
-and not menus.Select, in which Tab closes the list without picking.
+The page uses Stet's look, data_table, code_view, zoomable, undo, uploads, icons, tabs, menus,
+dialog, toasts, tooltips and shortcuts. It leaves extra/sortable, since furniture is placed freely
+and not put in order, extra/panes, since the side column has one good width and stacks on a phone,
+and range_slider, since a shift's hours can run past midnight. The roster's menus are the browser's
+own and not menus.Select, in which Tab closes the list without picking. A preview has plain lists
+and not data_table, whose cards would make 200 rows very long on a phone, or diff_view, which
+compares text and not agents.
