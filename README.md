@@ -35,6 +35,29 @@ Open, "Start an empty floor" and "Load the sample floor" ask before they replace
 to save it to a file first. They don't ask if it's the unchanged sample, the unchanged empty floor
 or the same as the one coming in. Undo brings a replaced plan back.
 
+## A desk that's out of service
+
+Select a desk and tick **Out of service**, or press O. The same puts it back in service. Either is
+one change, which Undo takes back.
+
+- The mark covers all shifts. Anyone who has the desk goes to another, and the notice says who went
+  where. Putting it back moves nobody.
+- It's still furniture, which keeps its number and can be moved, turned or removed. On every tab it's
+  crossed out and says "Out of service", as its name does for a screen reader.
+- No edit, sheet or suggestion gives it to anyone. It can't be chosen in a Desk menu, and a head
+  that's dropped on it goes back, with a notice that says why.
+- A sheet's row that names it is a mistake, unless that agent is on leave.
+- The mark is kept in the browser and in the plan file. Older plans open with every desk in service,
+  and a new desk starts in service.
+
+Where the ticket was silent:
+
+- Its agents are reseated just as if the desk had been removed. If no other is free, as few as
+  possible move to make room. If everyone can't be seated without it, the mark is refused, and the
+  notice says who'd have no desk.
+- A screen may still be suggested along it, since it's still furniture.
+- A file isn't opened if it seats someone at such a desk, or marks a desk that it doesn't have.
+
 ## The roster as a spreadsheet
 
 Under "Roster and shifts", **Save as CSV** writes Name, Shift, Voice and Desk, in roster order.
