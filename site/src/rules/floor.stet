@@ -56,7 +56,11 @@ pub type Floor {
   pub readonly screens: List<Pose> = [],
   pub readonly screens_owned: ScreenCount,
   pub limit: Limit = 58,
+  // The numbers of the desks that nobody may be given. They're still furniture.
+  pub readonly out_of_service: Set<Int> = Set(),
 }
+  // A mark goes when its desk does, so that a new desk with that number starts in service.
+  claim every number in @out_of_service { @desks.has(number) }
   // The floor never has more screens on it than the center owns.
   claim @screens.size <= @screens_owned
   // No chair is on top of another.
@@ -103,7 +107,25 @@ pub fn Floor.put_desk(edit self, number: Int, pose: Pose) {
   @desks[number] = pose
 }
 
-pub fn Floor.remove_desk(edit self, number: Int) { @desks.swap_remove(number) }
+pub fn Floor.remove_desk(edit self, number: Int) {
+  @desks.swap_remove(number)
+  @out_of_service.swap_remove(number)
+}
+
+pub fn Floor.is_in_service(self, desk: Int) -> Bool {
+  @desks.has(desk) and not @out_of_service.has(desk)
+}
+
+// The desks that agents may be given.
+pub fn Floor.desks_in_service(self) -> Map<Int, Pose> {
+  @desks.filter((number, _) => not @out_of_service.has(number))
+}
+
+pub fn Floor.set_out_of_service(edit self, desk: Int, is_out: Bool) {
+  require @desks.has(desk)
+
+  if is_out { @out_of_service.add(desk) } else { @out_of_service.swap_remove(desk) }
+}
 
 pub fn Floor.add_partition(edit self, partition: Partition) {
   if not (@room.holds(partition.from) and @room.holds(partition.to)) { fail Misfit.outside_room }

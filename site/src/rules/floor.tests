@@ -10,6 +10,18 @@ test "a new desk takes the lowest free number" {
   expect floor.add_desk(pose(500, 100)) == 4
 }
 
+test "a desk that's out of service keeps its number and mark, and a new one starts in service" {
+  var floor = small_floor()
+  for x in [100, 200] { _ = floor.add_desk(pose(x, 100)) }
+  floor.set_out_of_service(1, true)
+  floor.put_desk(1, pose(100, 200))
+  expect floor.add_desk(pose(300, 100)) == 3
+  expect floor.desks_in_service().keys() == [2, 3]
+
+  floor.remove_desk(1)
+  expect floor.add_desk(pose(400, 100)) == 1 and floor.is_in_service(1)
+}
+
 test "a chair can't be put on another, though a desk can be nudged" {
   var floor = small_floor()
   _ = floor.add_desk(pose(100, 100))

@@ -153,16 +153,27 @@ pub fn any_timetable(edit dice: random.Rng) -> Timetable {
   }
 }
 
-// Three or four desks, and about as many agents as they hold. Some may be on leave.
+// The desks that a slow model may use, worked out apart from the code's own list.
+pub fn usable_desks(floor: Floor) -> List<Int> {
+  Set.of(floor.desks.keys()).difference(floor.out_of_service).keys()
+}
+
+// Three or four desks in service, and about as many agents as they hold. Some may be on leave, and
+// half of the floors have one more desk, which is out of service.
 pub fn any_full_plan(edit dice: random.Rng) -> Plan {
-  floor = plan_of(row_of(3 + dice.below(2)), []).floor
+  has_dead_desk = dice.below(2) == 0
+  var floor = copy plan_of(row_of(3 + dice.below(2) + Int(has_dead_desk)), []).floor
+  if has_dead_desk {
+    floor.set_out_of_service(1 + dice.below(floor.desks.size), true)
+  }
+
   loop {
     var roster = Roster(timetable: any_timetable(edit dice))
     for i in 0..3 + dice.below(4) {
       roster.add(Agent { name: "{i}", shift: Shift.all.get(dice.below(10) / 3) })
     }
 
-    var wishes = roster.agents.keys().map(agent => Wish { agent, desk: 1 + dice.below(4) })
+    var wishes = roster.agents.keys().map(agent => Wish { agent, desk: 1 + dice.below(5) })
     dice.shuffle(edit wishes)
     return Plan(floor, roster, wishes) catch _ { continue }
   }

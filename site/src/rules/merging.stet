@@ -60,9 +60,9 @@ pub fn merge(plan: Plan, sheet: Sheet, missing: Missing) -> Plan {
   claim if fails NoRoom { fits_without_named_desks } {
     any roster: Roster {
       is_merged(roster, plan.roster, sheet, missing)
-        and fits_without_named_desks == seating.has_room(roster, plan.floor.desks)
+        and fits_without_named_desks == seating.has_room(roster, plan.floor.desks_in_service())
         and not any seats: Seats {
-          seating.seats_everyone(seats, roster, plan.floor.desks)
+          seating.seats_everyone(seats, roster, plan.floor.desks_in_service())
             and has_named_desks(seats, roster, sheet)
         }
     }

@@ -12,6 +12,8 @@ pub type Plan { pub readonly floor: Floor, pub readonly roster: Roster, pub read
   // Every agent on a shift has exactly one desk, since `seats` holds one for each of its keys.
   claim every id, agent in @roster.agents { @seats.has(id) == (agent.shift is not none) }
   claim every id, desk in @seats { @roster.agents.has(id) and @floor.desks.has(desk) }
+  // Nobody ever sits at a desk that's out of service.
+  claim every _, desk in @seats { not @floor.out_of_service.has(desk) }
   // Nobody ever arrives to find someone else at their desk.
   // allow(slow-guard): One room holds some hundreds of agents at the most.
   claim every one, desk in @seats {
@@ -29,15 +31,15 @@ pub fn Plan.new(take floor: Floor, take roster: Roster, wishes: [Wish]) -> Plan 
   }
 
   claim if succeeds {
-    seating.answers_all(result.seats, roster, floor.desks, wishes)
+    seating.answers_all(result.seats, roster, floor.desks_in_service(), wishes)
   }
 
   claim if fails NoFreeDesk { agent } {
-    seating.may_refuse(roster, floor.desks, wishes, agent)
-      and seating.colleagues(roster, agent).size >= floor.desks.size
+    seating.may_refuse(roster, floor.desks_in_service(), wishes, agent)
+      and seating.colleagues(roster, agent).size >= floor.desks_in_service().size
   }
 
-  seats = seating.arrange(roster, floor.desks, wishes)
+  seats = seating.arrange(roster, floor.desks_in_service(), wishes)
   Plan { floor, roster, seats }
 }
 
@@ -49,23 +51,27 @@ fn Plan.wishes(self) -> List<Wish> {
   seating.wishes_for(@seats)
 }
 
-// An agent's desk isn't on a new floor, and either no other is free for them, or a colleague's desk
-// has gone too.
+// An agent's desk isn't in service on a new floor, and either no other is free for them, or a
+// colleague has lost theirs too.
 pub spec fn Plan.floor_strands(self, floor: Floor, agent: Int) -> Bool {
   has_rival = any other, desk in @seats {
-    other != agent and @roster.ever_meet(agent, other) and not floor.desks.has(desk)
+    other != agent and @roster.ever_meet(agent, other) and not floor.is_in_service(desk)
   }
 
-  is_full = every desk, _ in floor.desks { not seating.is_free(@seats, @roster, agent, desk) }
-  @seats.get(agent) is some(lost) and not floor.desks.has(lost) and (is_full or has_rival)
+  is_full = every desk, _ in floor.desks_in_service() {
+    not seating.is_free(@seats, @roster, agent, desk)
+  }
+
+  @seats.get(agent) is some(lost) and not floor.is_in_service(lost) and (is_full or has_rival)
 }
 
-// Everyone whose desk is still on a new floor has kept it.
+// Everyone whose desk is still in service on a new floor has kept it.
 pub spec fn Plan.keeps_desks_on(self, floor: Floor, seats: Seats) -> Bool {
-  every id, desk in @seats { not floor.desks.has(desk) or seats.get(id) == desk }
+  every id, desk in @seats { not floor.is_in_service(desk) or seats.get(id) == desk }
 }
 
-// Anyone whose desk has gone is given another. If none is free, others move to make room.
+// Anyone whose desk has gone, or is out of service, is given another. If none is free, others move
+// to make room.
 pub fn Plan.with_floor(self, take floor: Floor) -> Plan {
   claim if succeeds {
     identical(result.floor, floor) and identical(result.roster, @roster)
@@ -74,17 +80,27 @@ pub fn Plan.with_floor(self, take floor: Floor) -> Plan {
   // Nobody else moves, unless someone is stranded and there's no other way to seat everyone.
   claim if succeeds and not @keeps_desks_on(floor, result.seats) {
     (any agent: Int { @floor_strands(floor, agent) }) and not any seats: Seats {
-      seating.seats_everyone(seats, @roster, floor.desks) and @keeps_desks_on(floor, seats)
+      seating.seats_everyone(seats, @roster, floor.desks_in_service())
+        and @keeps_desks_on(floor, seats)
     }
   }
 
   claim if fails NoFreeDesk { agent } { @floor_strands(floor, agent) }
-  claim if fails { not seating.has_room(@roster, floor.desks) }
+  claim if fails { not seating.has_room(@roster, floor.desks_in_service()) }
 
   wishes = @wishes()
   proof a_refused_floor_lacks_a_desk(self, floor, wishes)
-  seats = reshuffle.arrange(@roster, floor.desks, wishes)
+  seats = reshuffle.arrange(@roster, floor.desks_in_service(), wishes)
   Plan { floor, roster: @roster, seats }
+}
+
+// Marks a desk as out of service, or puts it back.
+pub fn Plan.with_desk_out(self, desk: Int, is_out: Bool) -> Plan {
+  require @floor.desks.has(desk)
+
+  var floor = copy @floor
+  floor.set_out_of_service(desk, is_out)
+  @with_floor(floor)
 }
 
 pub spec fn Plan.has_new_hours(self, roster: Roster, agent: Int) -> Bool {
@@ -114,7 +130,10 @@ pub spec fn Plan.roster_strands(self, roster: Roster, agent: Int) -> Bool {
     other != agent and roster.ever_meet(agent, other) and @would_need_a_desk(roster, other)
   }
 
-  is_full = every desk, _ in @floor.desks { not seating.is_free(@seats, roster, agent, desk) }
+  is_full = every desk, _ in @floor.desks_in_service() {
+    not seating.is_free(@seats, roster, agent, desk)
+  }
+
   @would_need_a_desk(roster, agent) and (is_full or has_rival)
 }
 
@@ -128,7 +147,8 @@ pub spec fn Plan.spares_all_but(self, agent: Int, roster: Roster, seats: Seats) 
 // Nobody else would need a desk, and everyone could be seated without moving anyone else.
 pub spec fn Plan.could_spare_all_but(self, agent: Int, roster: Roster) -> Bool {
   (every id: Int { id == agent or not @would_need_a_desk(roster, id) }) and any seats: Seats {
-    seating.seats_everyone(seats, roster, @floor.desks) and @spares_all_but(agent, roster, seats)
+    seating.seats_everyone(seats, roster, @floor.desks_in_service())
+      and @spares_all_but(agent, roster, seats)
   }
 }
 
@@ -153,11 +173,11 @@ pub fn Plan.with_roster(self, take roster: Roster) -> Plan {
   }
 
   claim if fails NoFreeDesk { agent } { @roster_strands(roster, agent) }
-  claim if fails { not seating.has_room(roster, @floor.desks) }
+  claim if fails { not seating.has_room(roster, @floor.desks_in_service()) }
 
   // However many need desks at once, there's one for anyone who has fewer colleagues than desks.
   claim if fails NoFreeDesk { agent } {
-    seating.colleagues(roster, agent).size >= @floor.desks.size
+    seating.colleagues(roster, agent).size >= @floor.desks_in_service().size
   }
 
   wishes = @wishes().sorted_by(wish => {
@@ -167,7 +187,7 @@ pub fn Plan.with_roster(self, take roster: Roster) -> Plan {
 
   proof a_new_roster_keeps_what_it_can(self, roster, wishes)
   proof one_agent_is_seated_alone(self, roster, wishes)
-  seats = reshuffle.arrange(roster, @floor.desks, wishes)
+  seats = reshuffle.arrange(roster, @floor.desks_in_service(), wishes)
   Plan { floor: @floor, roster, seats }
 }
 
@@ -195,7 +215,7 @@ pub fn Plan.with_moves(self, moves: [Wish]) -> Plan {
 
   // Each move is made, unless it can't be or an earlier one is in its way.
   claim if succeeds {
-    seating.answers_all(result.seats, @roster, @floor.desks, moves)
+    seating.answers_all(result.seats, @roster, @floor.desks_in_service(), moves)
   }
 
   claim if fails NoFreeDesk { agent } { @is_displaced(moves, agent) }
@@ -211,7 +231,7 @@ pub fn Plan.with_agent_at(self, agent: Int, desk: Int) -> Plan {
     identical(result.floor, @floor) and identical(result.roster, @roster)
   }
 
-  claim if succeeds and @seats.has(agent) and @floor.desks.has(desk) {
+  claim if succeeds and @seats.has(agent) and @floor.is_in_service(desk) {
     result.seats.get(agent) == desk
   }
 
@@ -239,8 +259,8 @@ pub fn Plan.with_agent_at(self, agent: Int, desk: Int) -> Plan {
   prove every id, own in @seats {
     if id != agent and own == desk and @roster.shift_of(id) == @roster.shift_of(agent) {
       every seats: Seats {
-        if seating.is_sound(seats, @roster, @floor.desks)
-            and seating.answers_all(seats, @roster, @floor.desks, wishes) {
+        if seating.is_sound(seats, @roster, @floor.desks_in_service())
+            and seating.answers_all(seats, @roster, @floor.desks_in_service(), wishes) {
           seats.get(id) == @seats.get(agent)
         }
       }

@@ -1,6 +1,7 @@
 import random
-import ./helpers { any_full_plan, any_timetable, desks_of, plan_of, row_of, seatings }
+import ./helpers { any_full_plan, any_timetable, desks_of, plan_of, row_of, seatings, usable_desks }
 import ./roster { Agent, LooseRoster }
+import ./sample
 import ./shifts { Hours, Shift, Timetable, at_hour, day_length }
 
 fn with_shift(plan: Plan, agent: Int, shift: Shift?) -> Plan {
@@ -23,6 +24,31 @@ test "shifts share a desk only if they don't overlap" {
 test "removing a desk moves its users, and nobody else" {
   expect desks_of(without_desk(plan_of(row_of(4), [:day, :day, :day]), 1)) == [4, 2, 3]
   expect without_desk(plan_of(row_of(2), [:day, :day]), 1) fails NoFreeDesk { agent: 1 }
+}
+
+test "marking a desk moves its users on every shift, and putting it back moves nobody" {
+  (plan, marked) = (sample.plan(), sample.plan().with_desk_out(15, true))
+  expect moved(plan, marked.seats).map(id => (plan.roster.agents[id].name, marked.seats[id]))
+    == [("Iñigo", 5), ("Bayani", 1)]
+  expect marked.floor.desks == plan.floor.desks
+
+  back = marked.with_desk_out(15, false)
+  expect back.seats == marked.seats and back.floor == plan.floor
+}
+
+test "a mark makes room if it has to, and is refused if there's none" {
+  expect desks_of(bridged(3, [(:day, 1), (:night, 2), (:mid, 3)]).with_desk_out(3, true))
+    == [2, 2, 1]
+  expect plan_of(row_of(2), [:day, :day]).with_desk_out(1, true) fails NoFreeDesk { agent: 1 }
+}
+
+test "a new agent passes over a desk that's out of service, even if it's the last" {
+  plan = plan_of(row_of(3), [:day]).with_desk_out(2, true)
+  var roster = copy plan.roster
+  roster.add(Agent { name: "Ana", shift: :day })
+  expect desks_of(plan.with_roster(roster)) == [1, 3]
+  ben = roster.add(Agent { name: "Ben", shift: :day })
+  expect plan.with_roster(roster) fails NoFreeDesk { agent: ben }
 }
 
 test "whoever changes shift is the one who gives up a shared desk" {
@@ -122,6 +148,7 @@ type Step =
   | set_hours(Shift, Hours)
   | move(Few, Few)
   | remove_desk(Few)
+  | mark(Few, is_out: Bool)
 
 fn take_step(plan: Plan, step: Step) -> Plan {
   var roster = copy plan.roster
@@ -131,6 +158,7 @@ fn take_step(plan: Plan, step: Step) -> Plan {
     :set_hours(shift, hours) => roster.timetable.hours(shift) = hours
     :move(agent, desk) => if plan.seats.has(agent) { return plan.with_agent_at(agent, desk) }
     :remove_desk(desk) => return without_desk(plan, desk)
+    :mark(desk, is_out) => if plan.floor.desks.has(desk) { return plan.with_desk_out(desk, is_out) }
   }
 
   plan.with_roster(roster)
@@ -142,7 +170,7 @@ test "after any changes, everyone at work has a desk to themselves" (steps: List
     plan = take_step(plan, step) catch _ { continue }
     for time in 0..day_length {
       working = plan.roster.agents.keys().filter(id => plan.roster.is_working(id, time))
-      sitting = plan.floor.desks.keys().filter_map(desk => plan.sitter_at(desk, time))
+      sitting = usable_desks(plan.floor).filter_map(desk => plan.sitter_at(desk, time))
       expect sitting.sorted() == working.sorted()
     }
 
@@ -162,8 +190,8 @@ fn moved(before: Plan, seats: Seats) -> List<Int> {
   before.seats.keys().filter(id => seats.has(id) and seats[id] != before.seats[id])
 }
 
-// The only ones to move are those whose desk has gone, and those who have new hours and leave a
-// shared desk to a colleague.
+// The only ones to move are those whose desk has gone or is out of service, and those who have new
+// hours and leave a shared desk to a colleague.
 fn is_gentle(before: Plan, floor: Floor, roster: Roster, seats: Seats) -> Bool {
   moved(before, seats).all(id => {
     desk = before.seats[id]
@@ -172,11 +200,16 @@ fn is_gentle(before: Plan, floor: Floor, roster: Roster, seats: Seats) -> Bool {
     })
 
     has_new_hours = roster.hours_of(id) != before.roster.hours_of(id)
-    not floor.desks.has(desk) or (has_new_hours and is_kept_by_a_colleague)
+    not usable_desks(floor).has(desk) or (has_new_hours and is_kept_by_a_colleague)
   })
 }
 
-type Change = hire(Shift) | set_shift(Int, Shift?) | set_hours(Timetable) | remove_desk(Int)
+type Change =
+  | hire(Shift)
+  | set_shift(Int, Shift?)
+  | set_hours(Timetable)
+  | remove_desk(Int)
+  | mark(Int, is_out: Bool)
 
 fn changes_to_try(edit dice: random.Rng) -> List<Change> {
   [
@@ -185,6 +218,8 @@ fn changes_to_try(edit dice: random.Rng) -> List<Change> {
     :set_hours(any_timetable(edit dice)),
     :set_hours(any_timetable(edit dice)),
     :remove_desk(1 + dice.below(3)),
+    :mark(1 + dice.below(3), true),
+    :mark(1 + dice.below(3), false),
   ]
 }
 
@@ -196,11 +231,14 @@ fn outcome(plan: Plan, change: Change) -> (Floor, Roster, Seats?) {
     :set_shift(agent, shift) => roster.set_shift(agent, shift)
     :set_hours(timetable) => roster.timetable = timetable
     :remove_desk(desk) => floor.remove_desk(desk)
+    :mark(desk, is_out) => floor.set_out_of_service(desk, is_out)
   }
 
-  next = some(
-    if change is :remove_desk(_) { plan.with_floor(floor) } else { plan.with_roster(roster) }
-  ) catch _ {
+  next = some(match change {
+    :remove_desk(_) => plan.with_floor(floor)
+    :mark(desk, is_out) => plan.with_desk_out(desk, is_out)
+    else => plan.with_roster(roster)
+  }) catch _ {
     none
   }
 
@@ -214,7 +252,7 @@ test "a change is refused only if no seating exists, and moves as few as it can"
     plan = any_full_plan(edit dice)
     for change in changes_to_try(edit dice) {
       (floor, roster, after) = outcome(plan, change)
-      possible = seatings(roster, floor.desks.keys(), Seats())
+      possible = seatings(roster, usable_desks(floor), Seats())
       expect (after is none) == possible.is_empty()
       seats = after else continue
       expect possible.has(seats)

@@ -22,9 +22,9 @@ pub fn reseat(plan: Plan, take roster: Roster, named: Seats) -> Plan {
   }
 
   // It's refused only if no seating has the named desks, and says truly whether any other would do.
-  claim fails == not seating.has_room_around(named, roster, plan.floor.desks)
+  claim fails == not seating.has_room_around(named, roster, plan.floor.desks_in_service())
   claim if fails NoRoom { fits_without_named_desks } {
-    fits_without_named_desks == seating.has_room(roster, plan.floor.desks)
+    fits_without_named_desks == seating.has_room(roster, plan.floor.desks_in_service())
   }
 
   if not has_room_for(named, roster, plan) {
@@ -37,16 +37,17 @@ pub fn reseat(plan: Plan, take roster: Roster, named: Seats) -> Plan {
 }
 
 fn has_room_for(named: Seats, roster: Roster, plan: Plan) -> Bool {
-  claim result == seating.has_room_around(named, roster, plan.floor.desks)
+  claim result == seating.has_room_around(named, roster, plan.floor.desks_in_service())
 
-  if not seating.is_sound(named, roster, plan.floor.desks) { return false }
-  _ = seating.arrange(roster, plan.floor.desks, seating.wishes_for(named)) catch _ { return false }
+  desks = plan.floor.desks_in_service()
+  if not seating.is_sound(named, roster, desks) { return false }
+  _ = seating.arrange(roster, desks, seating.wishes_for(named)) catch _ { return false }
   true
 }
 
 // Those who keep their desks. Anyone else can then take any desk that's free, loners first.
 fn stays(plan: Plan, roster: Roster, named: Seats) -> List<Wish> {
-  var offers = plan.floor.desks.keys().map(desk => offer(desk, plan, roster, named))
+  var offers = plan.floor.desks_in_service().keys().map(desk => offer(desk, plan, roster, named))
   offers.sort_by(it => (it.price(), it.desk))
   loners = roster.agents.count((id, _) => is_loner(roster, id))
 

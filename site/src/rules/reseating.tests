@@ -1,5 +1,5 @@
 import random
-import ./helpers { any_full_plan, desks_of, plan_of, row_of, seatings }
+import ./helpers { any_full_plan, desks_of, plan_of, row_of, seatings, usable_desks }
 import ./roster { Agent }
 import ./shifts { Shift, at_hour }
 
@@ -67,7 +67,7 @@ test "it's refused only if no seating has the named desks, and moves as few as a
     plan = any_full_plan(edit dice)
     roster = any_roster(plan, edit dice)
     named = any_named_desks(roster, plan.floor.desks.size, edit dice)
-    all = seatings(roster, plan.floor.desks.keys(), Seats())
+    all = seatings(roster, usable_desks(plan.floor), Seats())
     possible = all.filter(seats => named.all((id, desk) => seats[id] == desk))
     next = reseat(plan, roster, named) catch refusal {
       expect possible.is_empty() and refusal.fits_without_named_desks == not all.is_empty()

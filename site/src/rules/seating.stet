@@ -1,4 +1,5 @@
-// Gives every agent on a shift a desk. Agents who never meet may share one.
+// Gives every agent on a shift a desk. Agents who never meet may share one. Here, `desks` has just
+// those that are in service.
 import ./geometry { Pose }
 import ./roster { Roster }
 import ./shifts { Shift }

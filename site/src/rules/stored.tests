@@ -8,7 +8,7 @@ test "a plan reads back as it was" (seed: u32) {
   expect read_plan(json.encode(scattered(seed))) == scattered(seed)
 }
 
-test "a plan is read and written just as the first version wrote it" {
+test "the first version's plan opens with its desks in service, and is written with just that added" {
   text = [
     `{"floor":{"room":{"width":2000,"depth":1000},"desks":[[1,{"at":{"x":100,"y":200},`,
     `"facing":0}]],"partitions":[],"screens":[],"screens_owned":0,"limit":58},`,
@@ -19,7 +19,17 @@ test "a plan is read and written just as the first version wrote it" {
   ].join("")
 
   plan = plan_of(row_of(1), [:day, :night])
-  expect json.encode(plan) == text and json.decode<Plan>(text) == plan
+  expect json.decode<Plan>(text) == plan and plan.floor.is_in_service(1)
+  expect json.encode(plan) == text.replace(`"limit":58`, `"limit":58,"out_of_service":[]`)
+}
+
+test "a mark reads back, unless someone has that desk or it isn't on the floor" {
+  plan = sample.plan().with_desk_out(5, true)
+  text = json.encode(plan)
+  expect read_plan(text) == plan
+  for desk in [2, 99] {
+    expect read_plan(text.replace(`"out_of_service":[5]`, "\"out_of_service\":[{desk}]")) is none
+  }
 }
 
 fn sample_with(bea: Str, carlo: Str, enzo: Str) -> Text {

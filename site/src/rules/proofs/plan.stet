@@ -7,26 +7,27 @@ spec fn Plan.is_wished_by(self, wishes: [Wish]) -> Bool {
 }
 
 proof fn a_new_floor_keeps_its_desks(plan: Plan, floor: Floor, wishes: [Wish], seats: Seats) {
-  require plan.is_wished_by(wishes) and seating.answers_all(seats, plan.roster, floor.desks, wishes)
+  require plan.is_wished_by(wishes)
+    and seating.answers_all(seats, plan.roster, floor.desks_in_service(), wishes)
 
-  claim every id, desk in plan.seats { not floor.desks.has(desk) or seats.get(id) == desk }
+  claim every id, desk in plan.seats { not floor.is_in_service(desk) or seats.get(id) == desk }
 }
 
 proof fn a_refused_floor_lacks_a_desk(plan: Plan, floor: Floor, wishes: [Wish]) {
   require plan.is_wished_by(wishes)
 
   claim every agent: Int {
-    if seating.may_refuse(plan.roster, floor.desks, wishes, agent) {
+    if seating.may_refuse(plan.roster, floor.desks_in_service(), wishes, agent) {
       plan.floor_strands(floor, agent) and not any seats: Seats {
-        seating.seats_everyone(seats, plan.roster, floor.desks)
+        seating.seats_everyone(seats, plan.roster, floor.desks_in_service())
           and plan.keeps_desks_on(floor, seats)
       }
     }
   }
 
   prove every kept: Seats {
-    if seating.answers_all(kept, plan.roster, floor.desks, wishes) {
-      every id, desk in plan.seats { not floor.desks.has(desk) or kept.has(id) }
+    if seating.answers_all(kept, plan.roster, floor.desks_in_service(), wishes) {
+      every id, desk in plan.seats { not floor.is_in_service(desk) or kept.has(id) }
     }
   } by {
     a_new_floor_keeps_its_desks(plan, floor, wishes, kept)
@@ -58,7 +59,7 @@ proof fn only_a_clash_takes_a_desk(
   id: Int,
 ) {
   require plan.is_wished_by(wishes) and plan.puts_the_unchanged_first(roster, wishes)
-  require seating.answers_all(seats, roster, plan.floor.desks, wishes)
+  require seating.answers_all(seats, roster, plan.floor.desks_in_service(), wishes)
 
   claim plan.stays_or_gives_way(roster, seats, id)
 
@@ -75,19 +76,19 @@ proof fn a_new_roster_keeps_what_it_can(plan: Plan, roster: Roster, wishes: [Wis
   require plan.is_wished_by(wishes) and plan.puts_the_unchanged_first(roster, wishes)
 
   claim every seats: Seats {
-    if seating.answers_all(seats, roster, plan.floor.desks, wishes) {
+    if seating.answers_all(seats, roster, plan.floor.desks_in_service(), wishes) {
       every id: Int { plan.stays_or_gives_way(roster, seats, id) }
     }
   }
 
   claim every agent: Int {
-    if seating.may_refuse(roster, plan.floor.desks, wishes, agent) {
+    if seating.may_refuse(roster, plan.floor.desks_in_service(), wishes, agent) {
       plan.roster_strands(roster, agent)
     }
   }
 
   prove every seats: Seats {
-    if seating.answers_all(seats, roster, plan.floor.desks, wishes) {
+    if seating.answers_all(seats, roster, plan.floor.desks_in_service(), wishes) {
       every id: Int { plan.stays_or_gives_way(roster, seats, id) }
     }
   } by {
@@ -103,10 +104,10 @@ proof fn one_agent_is_seated_alone(plan: Plan, roster: Roster, wishes: [Wish]) {
   claim every agent: Int {
     if plan.could_spare_all_but(agent, roster) {
       (every standing: Int {
-        not seating.may_refuse(roster, plan.floor.desks, wishes, standing)
+        not seating.may_refuse(roster, plan.floor.desks_in_service(), wishes, standing)
       })
         and every seats: Seats {
-          if seating.answers_all(seats, roster, plan.floor.desks, wishes) {
+          if seating.answers_all(seats, roster, plan.floor.desks_in_service(), wishes) {
             plan.spares_all_but(agent, roster, seats)
           }
         }
@@ -120,7 +121,7 @@ proof fn only_the_displaced_stand(plan: Plan, moves: [Wish], stays: [Wish], wish
   require plan.is_wished_by(stays) and wishes == moves + stays
 
   claim every seats: Seats {
-    if seating.answers_all(seats, plan.roster, plan.floor.desks, wishes) {
+    if seating.answers_all(seats, plan.roster, plan.floor.desks_in_service(), wishes) {
       every id, _ in plan.seats { seats.has(id) or plan.is_displaced(moves, id) }
     }
   }
@@ -144,8 +145,8 @@ proof fn a_swap_is_granted(
   require wishes == [Wish { agent, desk: plan.seats[other] }] + stays + swaps
 
   claim every seats: Seats {
-    if seating.is_sound(seats, plan.roster, plan.floor.desks)
-        and seating.answers_all(seats, plan.roster, plan.floor.desks, wishes) {
+    if seating.is_sound(seats, plan.roster, plan.floor.desks_in_service())
+        and seating.answers_all(seats, plan.roster, plan.floor.desks_in_service(), wishes) {
       seats.get(other) == plan.seats[agent]
     }
   }
