@@ -71,7 +71,7 @@ fn Search.new(plan: Plan, shift: Shift) -> Search {
 
   crew = plan.roster.crew(shift)
   others = plan.seats.filter((agent, _) => not crew.has(agent))
-  desks = plan.floor.desks.keys().sorted().filter(desk => {
+  desks = plan.floor.desks_in_service().keys().sorted().filter(desk => {
     crew.all(agent => seating.is_free(others, plan.roster, agent, desk))
   })
 

@@ -1,7 +1,9 @@
 import ./changes
 import ./exposure
 import ./floor { Limit }
-import ./helpers { Sketch, desks_of, night_row, plan_of, pose, row_of, scattered, with_limit }
+import ./helpers {
+  Few, Sketch, desks_of, night_row, plan_of, pose, row_of, scattered, usable_desks, with_limit,
+}
 import ./rating
 import ./sample
 import ./shifts { Hours, Timetable }
@@ -43,7 +45,7 @@ test "a suggestion that's been taken isn't followed by another" {
 fn seatings(plan: Plan, shift: Shift, placed: [Wish]) -> List<Plan> {
   crew = plan.roster.crew(shift)
   agent = crew.get(placed.size) else return [plan.with_moves(placed)]
-  free = plan.floor.desks.keys().filter(desk => {
+  free = usable_desks(plan.floor).filter(desk => {
     placed.all(wish => wish.desk != desk)
       and plan.users_of(desk).all(user => crew.has(user) or not plan.roster.ever_meet(agent, user))
   })
@@ -95,6 +97,28 @@ test "on a small floor, it's as quiet as any allowed seating, and moves no other
 
   power = exposure.during(next, shift).power
   expect power - quietest(plan, shift) <= own_power(next, shift) / 50
+}
+
+test "with a desk out of service, it's as quiet as any allowed seating at the others" (
+  sketch: Sketch,
+  shift: Shift,
+  dead: Few,
+) {
+  plan = sketch.plan().with_desk_out(dead + 1, true)
+  next = suggest(plan, shift) else plan
+  expect next.users_of(dead + 1) == []
+  expect exposure.during(next, shift).power - quietest(plan, shift) <= own_power(next, shift) / 50
+}
+
+test "the sample's night shift does without two desks, and has them again when they're back" {
+  first = suggest(sample.plan(), :night) else panic("none")
+  expect desks_of(first)[23] == 16 and desks_of(first)[26] == 10
+
+  marked = sample.plan().with_desk_out(10, true).with_desk_out(16, true)
+  next = suggest(marked, :night) else panic("none")
+  expect next.users_of(10) == [] and next.users_of(16) == []
+  expect figures(marked).0 == 6 and figures(next).0 == 0
+  expect suggest(marked.with_desk_out(10, false).with_desk_out(16, false), :night) == first
 }
 
 test "on a cluttered floor, a suggestion is quieter and moves no other shift" (

@@ -1,4 +1,5 @@
 import ./changes { Move }
+import ./helpers { crews }
 import ./sample
 
 fn judged(rows: [Str], missing: Missing = :stay) -> Verdict {
@@ -35,4 +36,13 @@ test "a wrong or overfull sheet gives no plan to apply" {
   crowd = List.filled_by(8, i => "New {i},Day")
   expect judged(["Name,Shift", crowd[..7].join("\n")]) is :ready(_)
   expect judged(["Name,Shift", crowd.join("\n")]) is :refused(_)
+}
+
+test "a desk that's out of service isn't counted as room for a sheet" {
+  base = sample.plan().with_desk_out(5, true)
+  :ready(preview) =
+    judge(Request { base, text: crews([6, 0, 0, 0]), missing: :stay }) else panic("refused")
+  expect preview.changes.added.map(id => preview.plan.seats[id]) == [10, 14, 16, 21, 23, 26]
+  expect judge(Request { base, text: crews([7, 0, 0, 0]), missing: :stay })
+    == :refused(NoRoom { fits_without_named_desks: false })
 }

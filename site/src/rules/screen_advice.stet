@@ -46,6 +46,7 @@ pub spec fn adds_only(placements: [Placement], before: Plan, after: Plan) -> Boo
     and after.floor.limit == before.floor.limit
     and after.floor.partitions == before.floor.partitions
     and identical(after.floor.desks, before.floor.desks)
+    and after.floor.out_of_service == before.floor.out_of_service
     and identical(after.roster, before.roster)
     and every id, desk in before.seats { after.seats.get(id) == desk }
 }

@@ -39,6 +39,7 @@ pub type Fault =
   | blank_name
   | repeated_name(first_row: Int)
   | unknown(column: Column, cell: Text)
+  | out_of_service(desk: Int)
   | clash(desk: Int, earlier_rows: List<Int>)
 
 // `name` is the one in that row, if any, which helps to find it.
@@ -127,8 +128,13 @@ fn Reading.add(edit self, row: Row, plan: Plan) {
 
 fn Reading.desk_in(edit self, row: Row, plan: Plan) -> Int? {
   cell = @cell(row, :desk)
-  if cell.to_int() is some(desk) and plan.floor.desks.has(desk) { return desk }
-  if cell != "" { @note_unknown(row, :desk) }
+  if cell.to_int() is some(desk) and plan.floor.desks.has(desk) {
+    if plan.floor.is_in_service(desk) { return desk }
+    @note(row, :out_of_service(desk))
+  } else if cell != "" {
+    @note_unknown(row, :desk)
+  }
+
   none
 }
 

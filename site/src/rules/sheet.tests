@@ -47,6 +47,17 @@ test "beside On leave, the desk is ignored" {
   expect entries(rows)[1] == Entry { name: "Ben", shift: none }
 }
 
+test "each row that names a desk that's out of service is one mistake, unless it's for leave" {
+  text = "Name,Shift,Desk\nAna,Day,5\nBen,Day,5\nCora,Night,5\nDan,On leave,5"
+  expect read(text, sample.plan().with_desk_out(5, true)) fails Mistakes {
+    all: [
+      Mistake { row: 2, fault: :out_of_service(5), name: "Ana" },
+      Mistake { row: 3, fault: :out_of_service(5), name: "Ben" },
+      Mistake { row: 4, fault: :out_of_service(5), name: "Cora" },
+    ],
+  }
+}
+
 test "a name on two lines is read as one" {
   expect entries(["Name,Shift", `"Ana`, `Cruz",Day`])[0].name == "Ana Cruz"
 }

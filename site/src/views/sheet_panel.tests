@@ -133,6 +133,20 @@ test "mistakes are listed together, and the text stays to be corrected" {
   expect tab.texts(css("#verdict li")) == ["Bea Normal → Soft"] and tab.is_enabled("Apply")
 }
 
+test "a row that names a desk that's out of service is a mistake, until it names another" {
+  tab = open_sheet(open_with(sample.plan().with_desk_out(5, true)))
+  paste(tab, ["Name,Shift,Desk", "Paolo,Day,5", "Tala,On leave,5"])
+  expect tab.texts(css("#verdict li")) == ["Row 2 (Paolo): Desk 5 is out of service."]
+  expect tab.is_disabled("Apply")
+
+  paste(tab, ["Name,Shift,Desk", "Paolo,Day,14", "Tala,On leave,5"])
+  expect tab.texts(css("#verdict li")) == ["Tala Night → On leave", "Paolo desk 2 → 14"]
+  tab.click("Apply")
+  rows = saved_roster(tab).utf8_lossy().lines()
+  expect rows[2] == "Paolo,Day,Loud,14" and rows[22] == "Tala,On leave,Normal,"
+  expect plan_in(tab).floor.out_of_service.keys() == [5]
+}
+
 test "a refusal says whether the sheet would fit without its named desks" {
   plan = plan_of(row_of(2), [:day, :night])
   var roster = copy plan.roster

@@ -42,6 +42,7 @@ fn reason(fault: Fault) -> Text {
     :unknown(:shift, cell) => "“{cell}” isn't a shift. Use Day, Mid, Night or On leave."
     :unknown(:voice, cell) => "“{cell}” isn't a voice. Use Soft, Normal or Loud."
     :unknown(_, cell) => "There's no desk “{cell}” on the floor."
+    :out_of_service(desk) => "Desk {desk} is out of service."
     :clash(desk, rows) => "Desk {desk} is also named in {rows.map(it => "row {it}").join(" and ")}, and the shifts overlap."
   }
 }
