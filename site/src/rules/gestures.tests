@@ -1,6 +1,7 @@
 import ./floor { Misfit, Partition }
 import ./geometry { Point }
 import ./helpers { desks_of, plan_of, pose, row_of }
+import ./plan { OutOfService }
 
 fn by(x: Int, y: Int) -> Vector { Vector { x: F64(x), y: F64(y) } }
 
@@ -44,6 +45,12 @@ test "an agent goes to the desk that they're dropped on, or else stays" {
   expect desks_of(drag(furnished(), :sitter(1), by(390, -50))) == [3, 2]
   expect desks_of(drag(furnished(), :sitter(1), by(200, 0))) == [2, 1]
   expect desks_of(drag(furnished(), :sitter(1), by(400, 300))) == [1, 2]
+}
+
+test "a drop on a desk that's out of service is refused, though another is within reach" {
+  plan = plan_of([pose(100, 200), pose(300, 200), pose(440, 200)], [:day]).with_desk_out(2, true)
+  expect drag(plan, :sitter(1), by(260, 0)) fails OutOfService { desk: 2 }
+  expect desks_of(drag(plan, :sitter(1), by(280, 0))) == [3]
 }
 
 test "no drags can push a desk through a wall" (moves: List<(Bool, i16, i16)>) {

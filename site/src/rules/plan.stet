@@ -225,6 +225,8 @@ pub fn Plan.with_moves(self, moves: [Wish]) -> Plan {
   Plan(@floor, @roster, moves + stays)
 }
 
+pub data OutOfService { desk: Int }
+
 // Moves one agent. Whoever is in the way takes the agent's old desk, or else another that's free.
 pub fn Plan.with_agent_at(self, agent: Int, desk: Int) -> Plan {
   claim if succeeds {
@@ -235,7 +237,8 @@ pub fn Plan.with_agent_at(self, agent: Int, desk: Int) -> Plan {
     result.seats.get(agent) == desk
   }
 
-  // Only those who are in the way are moved, and it's only refused for want of a desk for them.
+  // Only those who are in the way are moved. A desk in service is only refused for want of one for
+  // them.
   claim if succeeds {
     every id, own in @seats {
       id == agent or result.seats.get(id) == own or (own == desk and @roster.ever_meet(id, agent))
@@ -253,6 +256,7 @@ pub fn Plan.with_agent_at(self, agent: Int, desk: Int) -> Plan {
     }
   }
 
+  if @floor.out_of_service.has(desk) { fail OutOfService { desk } }
   swaps = @users_of(desk).map(other => Wish { agent: other, desk: @seats[agent] })
   stays = @wishes()
   spec wishes = [Wish { agent, desk }] + stays + swaps

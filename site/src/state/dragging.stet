@@ -1,7 +1,8 @@
 // The drag that's under way on the plan. It's shown as it goes, and saved as one step when it ends.
+import ../rules/floor { Misfit }
 import ../rules/geometry { Vector }
 import ../rules/gestures { Grip }
-import ../rules/plan { Plan }
+import ../rules/plan { OutOfService, Plan }
 import ../rules/seating { NoFreeDesk }
 import ./document
 import ./notices
@@ -10,14 +11,16 @@ import ./viewing
 // A press that moves fewer pixels than this is a click.
 const slack = 4.0
 
+type Refusal = standing(agent: Int) | out_of_service(desk: Int)
+
 data Drag {
   grip: Grip,
   pointer: Int,
   base: Plan,
   start: Vector,
   has_moved: Bool = false,
-  // Who would be left without a desk, if a head were dropped where it is now.
-  standing: Int? = none,
+  // Why a head would go back, if it were dropped where it is now.
+  refusal: Refusal? = none,
 }
 
 // A press is heard by the piece, which knows what it is, and then by the plan, which knows where.
@@ -52,12 +55,17 @@ pub fn follow(event: PointerEvent, place: Vector, pixel: F64) {
   if current.base != document.saved { return cancel() }
   by = place - current.start
   if not current.has_moved and by.length() < slack * pixel { return }
-  @drag = Drag { ..current, has_moved: true, standing: none }
+  @drag = Drag { ..current, has_moved: true, refusal: none }
 
-  next = gestures.drag(current.base, current.grip, by) catch refusal {
+  next = gestures.drag(current.base, current.grip, by) catch failure {
     // Where a piece doesn't fit, it waits at the last place that it did. An agent goes back.
-    NoFreeDesk { agent } = refusal else return
-    @drag = Drag { ..current, has_moved: true, standing: agent }
+    refusal: Refusal = match failure {
+      Misfit(_) => return
+      NoFreeDesk { agent } => :standing(agent)
+      OutOfService { desk } => :out_of_service(desk)
+    }
+
+    @drag = Drag { ..current, has_moved: true, refusal }
     current.base
   }
 
@@ -67,7 +75,12 @@ pub fn follow(event: PointerEvent, place: Vector, pixel: F64) {
 
 pub fn finish(event: PointerEvent) {
   if @drag?.pointer != event.id { return }
-  if @drag?.standing is some(agent) { notices.unseated(viewing.name_of(agent)) }
+  match @drag?.refusal {
+    some(:standing(agent)) => notices.unseated(viewing.name_of(agent))
+    some(:out_of_service(desk)) => notices.out_of_service(desk)
+    none => {}
+  }
+
   @drag = none
   document.commit_and_tell(copy document.plan)
 }

@@ -1,8 +1,11 @@
 import json
 import test_tabs { BrowserTab, css, wait }
 import ../rules/helpers as plans { plan_of, row_of }
+import ../rules/sample
 import ../rules/shifts { at_hour }
-import ../views/helpers { desk_place, drag, levels, names, notices, open_page, point_to, pull }
+import ../views/helpers {
+  desk_place, drag, levels, names, notices, open_page, open_with, point_to, pull,
+}
 
 with test_tabs
 
@@ -112,6 +115,24 @@ test "an agent who's dropped on a desk that they can't have doesn't take one tha
   tab.pointer_up()
   expect names(tab, [1, 2, 3]) == ["Agent 1", "Agent 2", "Agent 3"] and tab.is_disabled("Undo")
   expect notices(tab).contains("Agent 2 would have no desk for their whole shift.")
+}
+
+test "a head that's dropped on a desk that's out of service goes back, and the page says why" {
+  tab = open_with(sample.plan().with_desk_out(5, true))
+  tab.resize(1366, 900)
+  pull(tab, (310, 130), (690, 310))
+  expect names(tab, [2, 5, 10]) == ["", "", "Paolo"]
+  point_to(tab, 310, 310)
+  tab.pointer_up()
+  expect names(tab, [2, 5, 10]) == ["Paolo", "", ""] and tab.is_disabled("Undo")
+  expect notices(tab) == "Desk 5 is out of service, so nobody can sit there."
+
+  // One that only passes over it isn't refused.
+  wait(10s)
+  pull(tab, (310, 130), (310, 310))
+  point_to(tab, 690, 310)
+  tab.pointer_up()
+  expect notices(tab) == "Sent Paolo to desk 10."
 }
 
 test "a drop does what choosing that desk in the roster does, whichever way the head came" {

@@ -20,6 +20,10 @@ pub fn unseated(name: Str) {
   refuse("{name} would have no desk for their whole shift. Add or free a desk first.")
 }
 
+pub fn out_of_service(desk: Int) {
+  refuse("Desk {desk} is out of service, so nobody can sit there.")
+}
+
 // Tells of everyone whom a change has sent to another desk, since that may be out of sight.
 pub fn moves(before: Plan, after: Plan) {
   moved = after.seats.filter((agent, desk) => before.seats.get(agent) != desk)

@@ -1,6 +1,8 @@
 // Changes to the roster and the seating. One that's refused says why, and changes nothing.
 import unicode
+import ../rules/plan { OutOfService }
 import ../rules/roster { Agent, BadName, Roster, Swivel, Voice }
+import ../rules/seating { NoFreeDesk }
 import ../rules/shifts { Shift, Timetable }
 import ./document
 import ./notices
@@ -53,8 +55,11 @@ pub fn set_swivel(agent: Int, swivel: Swivel) {
 pub fn set_timetable(timetable: Timetable) { change_roster(roster => roster.timetable = timetable) }
 
 pub fn seat(agent: Int, desk: Int) {
-  next = document.saved.with_agent_at(agent, desk) catch standing {
-    return notices.unseated(viewing.name_of(standing.agent))
+  next = document.saved.with_agent_at(agent, desk) catch refusal {
+    return match refusal {
+      NoFreeDesk(standing) => notices.unseated(viewing.name_of(standing.agent))
+      OutOfService(_) => notices.out_of_service(desk)
+    }
   }
 
   document.commit_and_tell(next)

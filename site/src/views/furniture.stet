@@ -13,6 +13,10 @@ const longest_label = 10
 // Things are drawn at the origin, facing north, and this puts them in their places.
 pub fn placed(pose: Pose) -> Text { "translate({pose.at.x} {pose.at.y}) rotate({pose.facing})" }
 
+pub fn desk_title(number: Int, is_out: Bool) -> Text {
+  if is_out { "Desk {number}, out of service" } else { "Desk {number}" }
+}
+
 pub view DeskTop(pose: Pose) {
   <g transform={placed(pose)}>
     <rect

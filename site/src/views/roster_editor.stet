@@ -6,6 +6,7 @@ import ../rules/roster { Voice }
 import ../rules/shifts { Shift }
 import ../state/document
 import ../state/staffing
+import ./furniture { desk_title }
 import ./hours_form { HoursForm }
 import ./settling_select { SettlingSelect }
 import ./sheet_panel { SheetPanel }
@@ -113,6 +114,7 @@ view VoiceField(row: AgentRow) {
 }
 
 live desk_numbers = document.saved.floor.desks.keys().sorted()
+live out_of_service = document.saved.floor.out_of_service
 
 view DeskField(row: AgentRow) {
   if row.desk is some(desk) {
@@ -121,7 +123,10 @@ view DeskField(row: AgentRow) {
       chosen="{desk}"
       on.settle={staffing.seat(row.id, value.to_int() else panic("each option is a number"))}
     >
-      for number in @desk_numbers { <option value="{number}">"Desk {number}"</option> }
+      for number in @desk_numbers {
+        is_out = @out_of_service.has(number)
+        <option value="{number}" disabled={is_out}>{desk_title(number, is_out)}</option>
+      }
     </SettlingSelect>
   } else {
     <span class="muted">"No desk"</span>

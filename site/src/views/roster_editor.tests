@@ -1,3 +1,4 @@
+import json
 import test_tabs { BrowserTab, css, wait }
 import ../rules/helpers as plans { plan_of, row_of }
 import ./helpers { kept_plan, names, notices, open_page, open_with, show_period }
@@ -21,6 +22,29 @@ test "a new agent gets a desk that's free for their whole shift" {
   add_agent(tab, "  Luningning Reyes ")
   expect notices(tab) == "Sent Luningning Reyes to desk 5."
   expect names(tab, [5]) == ["Luningnin…"] and tab.value("Name") == ""
+}
+
+test "a desk that's out of service isn't given to a new agent, and can't be chosen" {
+  tab = open_with(sample.plan().with_desk_out(5, true))
+  tab.click("Roster and shifts")
+  add_agent(tab, "Ana")
+  expect notices(tab) == "Sent Ana to desk 10."
+  expect tab.texts(css("[aria-label='Desk of Ana'] option:disabled")) == ["Desk 5, out of service"]
+
+  // The arrow keys step over it, from desk 4 to desk 6.
+  tab.press_in("Desk of Carlo", "down")
+  tab.press("enter")
+  expect names(tab, [4, 5, 6]) == ["Dalisay", "", "Carlo"]
+}
+
+test "a desk that another tab marks while it's being chosen is refused" {
+  tab = open_roster()
+  tab.press_in("Desk of Carlo", "down")
+  marked = sample.plan().with_desk_out(5, true)
+  tab.store(:local, "plan", json.encode(marked))
+  tab.press("enter")
+  expect notices(tab) == "Desk 5 is out of service, so nobody can sit there."
+  expect kept_plan(tab) == marked and tab.value("Desk of Carlo") == "4"
 }
 
 test "a name can't be blank or used twice" {
