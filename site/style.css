@@ -10,6 +10,7 @@
   --ink: light-dark(#33383f, #cfcac2);
   --carpet: light-dark(#fffdf8, #1b1d22);
   --desk: light-dark(#ffffff, #2b2d33);
+  --desk-out: light-dark(#dcd8d1, #101114);
   --desk-edge: light-dark(#b3a99b, #62646c);
   --arrow: light-dark(#6b1730, #ffd9de);
   --screen: light-dark(#0b87c2, #54c1f5);

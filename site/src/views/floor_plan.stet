@@ -9,7 +9,7 @@ import ../state/dragging
 import ../state/keys
 import ../state/viewing
 import ./arrows { Arrows }
-import ./furniture { BarrierLine, DeskLabel, DeskTop, Sitter }
+import ./furniture { BarrierLine, DeskLabel, DeskTop, Sitter, desk_title }
 import ./handles { Handles }
 import ./marks { Marks }
 import ./noise_map { NoiseMap }
@@ -93,7 +93,12 @@ pub view FloorPlan() {
       <Arrows/>
       for number, pose in document.plan.floor.desks key number {
         sitter = document.plan.sitter_at(number, viewing.time)
-        <DeskLabel number={number} pose={pose} name={sitter.map(agent => viewing.name_of(agent))}/>
+        <DeskLabel
+          number={number}
+          pose={pose}
+          name={sitter.map(agent => viewing.name_of(agent))}
+          is_out={document.plan.floor.out_of_service.has(number)}
+        />
       }
       <Marks/>
       if viewing.selected is some(piece) { <Handles piece={piece}/> }
@@ -167,9 +172,12 @@ view Wall(barrier: Barrier) {
 
 view Desk(number: Int, pose: Pose) {
   live reading = viewing.readings.first_where(it => it.desk == number)
+  live is_out = document.plan.floor.out_of_service.has(number)
 
   <g class="desk" data-desk="{number}">
-    <Movable piece={:desk(number)} label="Desk {number}"><DeskTop pose={pose}/></Movable>
+    <Movable piece={:desk(number)} label={desk_title(number, @is_out)}>
+      <DeskTop pose={pose} is_out={@is_out}/>
+    </Movable>
     if @reading is some(reading) and document.plan.roster.agents.get(reading.agent) is some(agent) {
       <g class="person" on.pointerdown={dragging.take_hold(:sitter(reading.agent))}>
         <Sitter pose={pose} agent={agent} reading={reading}/>

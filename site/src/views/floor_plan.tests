@@ -1,5 +1,6 @@
 import test_tabs { BrowserTab, css, open_tab, wait }
-import ./helpers { show_period }
+import ../rules/sample
+import ./helpers { open_with, show_period }
 
 with test_tabs
 
@@ -13,6 +14,19 @@ test "the plan shows only those who are at work in the chosen period" {
   expect tab.count(css(".sitter")) == 7
   expect tab.texts(css("[data-label='20'] .sitter-name")) == ["Vince"]
   expect tab.count(css("[data-desk='1'] .sitter")) == 0
+}
+
+test "a desk that's out of service is crossed out and says so, on every tab" {
+  tab = open_with(sample.plan().with_desk_out(5, true))
+  for period in ["06:00–13:00", "Day + Mid", "15:00–22:00", "Night"] {
+    show_period(tab, period)
+    expect tab.texts(css("[data-label='5'] text")) == ["5", "Out of service"]
+    expect tab.count(css("[data-desk='5'] .cross")) == 1
+    expect tab.attribute(css("[data-desk='5'] .movable"), "aria-label") == "Desk 5, out of service"
+    expect tab.count(css(".desk .cross")) == 1 and tab.count(css(".desk-status")) == 1
+  }
+
+  expect tab.has_text(css(".legend"), "Out of service")
 }
 
 test "the noise map follows the period, however fast that's switched" {

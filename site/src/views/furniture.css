@@ -5,6 +5,10 @@ text { text-anchor: middle; dominant-baseline: central; }
 .desk-label { pointer-events: none; }
 .desk-number { font-size: 15px; fill: var(--muted-foreground); }
 
+.out-of-service .desk-top { fill: var(--desk-out); stroke-dasharray: 10 6; }
+.cross { stroke: var(--ink); stroke-width: 7; stroke-linecap: round; }
+.desk-status { font-size: 16px; font-weight: 600; fill: var(--foreground); }
+
 .sitter-name {
   font-size: 20px;
   font-weight: 600;

@@ -17,8 +17,8 @@ pub fn desk_title(number: Int, is_out: Bool) -> Text {
   if is_out { "Desk {number}, out of service" } else { "Desk {number}" }
 }
 
-pub view DeskTop(pose: Pose) {
-  <g transform={placed(pose)}>
+pub view DeskTop(pose: Pose, is_out: Bool = false) {
+  <g transform={placed(pose)} class.out-of-service={is_out}>
     <rect
       class="desk-top"
       x={-half_width}
@@ -28,11 +28,12 @@ pub view DeskTop(pose: Pose) {
       rx="6"
     />
     <circle class="chair" r={chair_radius - 6}/>
+    if is_out { <path class="cross" d="M -18 -18 L 18 18 M 18 -18 L -18 18"/> }
   </g>
 }
 
 // The words run along the desk, and are never upside down.
-pub view DeskLabel(number: Int, pose: Pose, name: Str?) {
+pub view DeskLabel(number: Int, pose: Pose, name: Str?, is_out: Bool = false) {
   live middle = desk_shape.middle(pose)
 
   <g
@@ -42,6 +43,7 @@ pub view DeskLabel(number: Int, pose: Pose, name: Str?) {
   >
     <text class="desk-number" x={12 - half_width} y="-18">{number}</text>
     if name is some(sitter) { <text class="sitter-name" y="2">{shortened(sitter)}</text> }
+    if is_out { <text class="desk-status" y="4">"Out of service"</text> }
   </g>
 }
 

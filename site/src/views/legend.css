@@ -15,3 +15,4 @@
 .partition { background: var(--ink); }
 .screen { background: var(--screen); }
 .arrow { color: var(--arrow); }
+.cross { color: var(--ink); }
