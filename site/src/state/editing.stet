@@ -53,6 +53,16 @@ pub fn turn(piece: Piece, steps: Int) {
   change_floor(floor => pieces.face(edit floor, piece, pose.facing + steps * pieces.turn_step))
 }
 
+// Marks a desk as out of service, or puts it back.
+pub fn toggle_service(desk: Int) {
+  is_out = document.saved.floor.out_of_service.has(desk)
+  next = document.saved.with_desk_out(desk, not is_out) catch standing {
+    return notices.unseated(viewing.name_of(standing.agent))
+  }
+
+  document.commit_and_tell(next)
+}
+
 pub fn set_height(index: Int, height: Height) {
   change_floor(floor => floor.put_partition(index, Partition { ..floor.partitions[index], height }))
 }

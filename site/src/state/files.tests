@@ -1,7 +1,10 @@
 import test_tabs { BrowserTab, css, wait }
 import ../rules/helpers as plans { with_limit }
 import ../rules/roster { Agent, Roster }
-import ../views/helpers { desk_place, drag, kept_plan, names, notices, open_page, open_with }
+import ../views/helpers {
+  desk_place, drag, kept_plan, marked_desks, names, notices, open_page, open_with,
+  click_service_box,
+}
 
 with test_tabs
 
@@ -35,6 +38,34 @@ test "a plan that's saved to a file opens as it was" {
   expect tab.texts(css(".sitter .level")) == levels
 }
 
+test "a desk that's out of service is still so when its file is opened" {
+  tab = open_page()
+  click_service_box(tab, 5)
+  file = saved_file(tab)
+  choose(tab, "Load the sample floor")
+  tab.click("Replace")
+  expect marked_desks(tab) == []
+  open_file(tab, file)
+  expect marked_desks(tab) == ["5"]
+}
+
+test "a file from before desks could be marked opens with them all in service" {
+  file = [
+    `{"floor":{"room":{"width":2000,"depth":1000},"desks":[[1,{"at":{"x":100,"y":200},`,
+    `"facing":0}],[5,{"at":{"x":300,"y":200},"facing":0}]],"partitions":[],"screens":[],`,
+    `"screens_owned":0,"limit":58},"roster":{"timetable":{"day":{"start":12,"end":30},`,
+    `"mid":{"start":26,"end":44},"night":{"start":44,"end":12}},`,
+    `"agents":[[1,{"name":"Ana","shift":"day","voice":"normal","swivel":0}],`,
+    `[2,{"name":"Ben","shift":"mid","voice":"normal","swivel":0}]]},"seats":[[1,5],[2,1]]}`,
+  ].join("")
+
+  tab = open_page()
+  click_service_box(tab, 5)
+  open_file(tab, file)
+  tab.click("Replace")
+  expect marked_desks(tab) == [] and names(tab, [1, 5]) == ["Ben", "Ana"]
+}
+
 test "a file that's damaged, or breaks a rule, is refused" {
   set_time_limit(120s)
   tab = open_page()
@@ -46,6 +77,7 @@ test "a file that's damaged, or breaks a rule, is refused" {
     file.replace(`"seats":[[1,1],`, `"seats":[`),
     file.replace(`"seats":[[1,1],`, `"seats":[[1,2],`),
     file.replace(`"seats":[[1,1],`, `"seats":[[1,99],`),
+    file.replace(`"out_of_service":[]`, `"out_of_service":[1]`),
   ]
 
   for text in broken {

@@ -5,7 +5,15 @@ import ./dragging
 import ./editing
 import ./viewing
 
-pub type Shortcut = undo | redo | let_go | remove | turn(Int) | nudge(Int, Int) | stretch(Int, Int)
+pub type Shortcut =
+  | undo
+  | redo
+  | let_go
+  | remove
+  | toggle_service
+  | turn(Int)
+  | nudge(Int, Int)
+  | stretch(Int, Int)
 
 pub const anywhere: List<Command<Shortcut>> = [
   Command { id: :undo, label: "Undo", keys: "mod+z" },
@@ -25,6 +33,7 @@ pub const on_plan: List<Command<Shortcut>> = [
   Command { id: :stretch(0, 1), label: "Move a partition's end down", keys: "shift+down" },
   Command { id: :turn(1), label: "Turn right", keys: "r" },
   Command { id: :turn(-1), label: "Turn left", keys: "shift+r" },
+  Command { id: :toggle_service, label: "Mark a desk out of service, or put it back", keys: "o" },
   Command { id: :remove, label: "Remove", keys: "delete" },
   Command { id: :remove, label: "Also remove", keys: "backspace" },
 ]
@@ -53,6 +62,7 @@ fn run(shortcut: Shortcut) {
     (:redo, _) => document.redo_step()
     (:let_go, _) => if not was_dragging { viewing.select(none) }
     (:remove, some(piece)) => editing.remove(piece)
+    (:toggle_service, some(:desk(number))) => editing.toggle_service(number)
     (:turn(steps), some(piece)) => editing.turn(piece, steps)
     (:nudge(east, south), some(piece)) => editing.nudge(piece, east, south)
     (:stretch(east, south), some(:partition(index))) => editing.stretch(index, east, south)

@@ -28,7 +28,9 @@ pub view DeskTop(pose: Pose, is_out: Bool = false) {
       rx="6"
     />
     <circle class="chair" r={chair_radius - 6}/>
-    if is_out { <path class="cross" d="M -18 -18 L 18 18 M 18 -18 L -18 18"/> }
+    if is_out {
+      <path class="cross" d="M -18 -18 L 18 18 M 18 -18 L -18 18"/>
+    }
   </g>
 }
 

@@ -1,6 +1,6 @@
 // What the page tests share.
 import json
-import test_tabs { BrowserTab, css, open_blank_tab, open_tab }
+import test_tabs { BrowserTab, css, open_blank_tab, open_tab, role }
 import ../rules/plan { Plan }
 
 pub fn show_period(tab: BrowserTab, words: Str) {
@@ -33,6 +33,17 @@ pub fn desk_place(tab: BrowserTab, desk: Int) -> Text? {
 
 pub fn names(tab: BrowserTab, desks: [Int]) -> List<Text> {
   desks.map(desk => tab.texts(css("[data-label='{desk}'] .sitter-name")).join(""))
+}
+
+// The numbers of the desks that the plan shows as out of service.
+pub fn marked_desks(tab: BrowserTab) -> List<Text> {
+  tab.texts(css(".desk-label:has(.desk-status) .desk-number")).sorted()
+}
+
+// Selects a desk, and ticks or unticks its box.
+pub fn click_service_box(tab: BrowserTab, desk: Int) {
+  tab.focus(css("[data-desk='{desk}'] .movable"))
+  tab.click(role(:checkbox, "Out of service"))
 }
 
 pub fn open_page() -> BrowserTab {

@@ -56,10 +56,18 @@ view TurnButtons(piece: Piece) {
 
 view DeskDetails(number: Int) {
   live users = document.plan.users_of(number).map(agent => with_shift(agent))
+  live is_out = document.plan.floor.out_of_service.has(number)
 
+  // This comes first, so that it stays under the pointer when the desk's agent leaves.
+  <label>
+    <input type="checkbox" checked={@is_out} on.change={editing.toggle_service(number)}/>
+    "Out of service"
+  </label>
   if viewing.focused is some(reading) {
     <Hearing key={reading.agent} reading={reading}/>
     <SwivelField agent={reading.agent}/>
+  } else if @is_out {
+    <p class="muted">"Nobody is given this desk, on any shift, until it's back in service."</p>
   } else {
     <p class="muted">
       "It's empty at this time, so it adds no noise. Drag an agent here to seat them."

@@ -11,7 +11,9 @@ pub view Legend() {
     <span><i class="dot rated-overheard"></i>"Overheard, {limit}+ dB"</span>
     <span><i class="line partition"></i>"Partition"</span>
     <span><i class="line screen"></i>"Screen"</span>
-    if not document.plan.floor.out_of_service.is_empty() { <span><b class="cross">"✕"</b>"Out of service"</span> }
+    if not document.plan.floor.out_of_service.is_empty() {
+      <span><b class="cross">"✕"</b>"Out of service"</span>
+    }
     <span><b class="arrow">"⟶"</b>"From worst neighbor"</span>
     <NoiseScale/>
   </div>

@@ -2,7 +2,7 @@ import test_tabs { BrowserTab, css, wait }
 import ../rules/helpers as plans { night_row }
 import ../rules/sample
 import ../rules/shifts { Shift }
-import ./helpers { kept_plan, names, open_page, open_with, show_period }
+import ./helpers { kept_plan, names, open_page, open_with, show_period, click_service_box }
 
 with test_tabs
 
@@ -40,6 +40,25 @@ test "the night shift gets the desks that were listed and marked, and nobody els
   expect tab.has_text(css("#desk-advice"), "found no seating that's noticeably quieter")
   tab.click("Undo")
   expect tallies(tab) == before
+}
+
+test "the night shift's suggestion does without desks that are out of service, until they're back" {
+  tab = open_advised()
+  first = tab.texts(css("#desk-advice li"))
+  expect first.has("Wena desk 21 → 16") and first.has("Zeny desk 24 → 10")
+
+  for desk in [10, 16] { click_service_box(tab, desk) }
+  tab.click("Deselect")
+  expect tab.is_disabled("Use these desks")
+  wait(1s)
+  listed = tab.texts(css("#desk-advice li"))
+  expect not listed.any(move => move.ends_with("→ 10") or move.ends_with("→ 16"))
+  expect tab.texts(css("#desk-advice dd"))[0] == "6 → 0"
+
+  for desk in [10, 16] { click_service_box(tab, desk) }
+  tab.click("Deselect")
+  wait(1s)
+  expect tab.texts(css("#desk-advice li")) == first
 }
 
 test "another shift can be reseated" {
