@@ -92,6 +92,9 @@ pub fn Floor.barriers(self) -> List<Barrier> {
 
 // Adds a desk under the lowest number that's free, and returns that number.
 pub fn Floor.add_desk(edit self, pose: Pose) -> Int {
+  claim if succeeds { @is_in_service(result) and not (old @desks).has(result) }
+  claim @out_of_service == old @out_of_service
+
   var number = 1
   while @desks.has(number) { number += 1 }
   @put_desk(number, pose)
@@ -99,6 +102,8 @@ pub fn Floor.add_desk(edit self, pose: Pose) -> Int {
 }
 
 pub fn Floor.put_desk(edit self, number: Int, pose: Pose) {
+  claim @out_of_service == old @out_of_service
+
   if not @room.holds(pose.at) { fail Misfit.outside_room }
   if @desks.any((other, desk) => other != number and not are_apart(desk.at, pose.at)) {
     fail Misfit.chairs_too_close
@@ -118,7 +123,18 @@ pub fn Floor.is_in_service(self, desk: Int) -> Bool {
 
 // The desks that agents may be given.
 pub fn Floor.desks_in_service(self) -> Map<Int, Pose> {
+  claim every desk: Int { result.has(desk) == @is_in_service(desk) }
+
   @desks.filter((number, _) => not @out_of_service.has(number))
+}
+
+pub spec fn Floor.has_all_but_marks_of(self, other: Floor) -> Bool {
+  @room == other.room
+    and identical(@desks, other.desks)
+    and @partitions == other.partitions
+    and @screens == other.screens
+    and @screens_owned == other.screens_owned
+    and @limit == other.limit
 }
 
 pub fn Floor.set_out_of_service(edit self, desk: Int, is_out: Bool) {

@@ -98,6 +98,23 @@ pub fn Plan.with_floor(self, take floor: Floor) -> Plan {
 pub fn Plan.with_desk_out(self, desk: Int, is_out: Bool) -> Plan {
   require @floor.desks.has(desk)
 
+  // That desk's mark changes, and nothing else about the floor or the roster does.
+  claim if succeeds {
+    every number: Int {
+      result.floor.out_of_service.has(number)
+        == if number == desk { is_out } else { @floor.out_of_service.has(number) }
+    }
+  }
+
+  claim if succeeds {
+    result.floor.has_all_but_marks_of(@floor) and identical(result.roster, @roster)
+  }
+
+  // Marking a desk that nobody has, or putting any back, is never refused and moves nobody.
+  claim if not is_out or every _, own in @seats { own != desk } {
+    succeeds and every id: Int { result.seats.get(id) == @seats.get(id) }
+  }
+
   var floor = copy @floor
   floor.set_out_of_service(desk, is_out)
   @with_floor(floor)
@@ -237,6 +254,8 @@ pub fn Plan.with_agent_at(self, agent: Int, desk: Int) -> Plan {
     result.seats.get(agent) == desk
   }
 
+  claim (fails OutOfService { .. }) == @floor.out_of_service.has(desk)
+
   // Only those who are in the way are moved. A desk in service is only refused for want of one for
   // them.
   claim if succeeds {
@@ -260,6 +279,7 @@ pub fn Plan.with_agent_at(self, agent: Int, desk: Int) -> Plan {
   swaps = @users_of(desk).map(other => Wish { agent: other, desk: @seats[agent] })
   stays = @wishes()
   spec wishes = [Wish { agent, desk }] + stays + swaps
+  proof only_those_in_the_way_stand(self, agent, desk, stays, swaps, wishes)
   prove every id, own in @seats {
     if id != agent and own == desk and @roster.shift_of(id) == @roster.shift_of(agent) {
       every seats: Seats {

@@ -170,3 +170,17 @@ pub proof fn empty_desks_are_silent(one: Plan, other: Plan, time: Time) {
 
   alike_plans_have_the_same_talkers(one, other, time)
 }
+
+// Marking a desk that nobody has, or putting any desk back in service, changes no level.
+pub proof fn a_mark_alone_changes_no_level(plan: Plan, desk: Int, is_out: Bool, time: Time) {
+  require plan.floor.desks.has(desk)
+  require not is_out or every _, own in plan.seats { own != desk }
+
+  claim if plan.with_desk_out(desk, is_out) returns next
+      and readings(plan, time) returns before
+      and readings(next, time) returns after {
+    before == after
+  }
+
+  if plan.with_desk_out(desk, is_out) returns next { empty_desks_are_silent(plan, next, time) }
+}

@@ -127,6 +127,33 @@ proof fn only_the_displaced_stand(plan: Plan, moves: [Wish], stays: [Wish], wish
   }
 }
 
+proof fn only_those_in_the_way_stand(
+  plan: Plan,
+  agent: Int,
+  desk: Int,
+  stays: [Wish],
+  swaps: [Wish],
+  wishes: [Wish],
+) {
+  require plan.is_wished_by(stays) and wishes == [Wish { agent, desk }] + stays + swaps
+
+  claim every standing: Int {
+    if seating.may_refuse(plan.roster, plan.floor.desks_in_service(), wishes, standing) {
+      standing != agent
+        and plan.seats.get(standing) == desk
+        and plan.roster.ever_meet(standing, agent)
+    }
+  }
+
+  prove every seats: Seats {
+    if seating.answers_all(seats, plan.roster, plan.floor.desks_in_service(), wishes) {
+      every id, own in plan.seats {
+        seats.has(id) or (id != agent and own == desk and plan.roster.ever_meet(id, agent))
+      }
+    }
+  }
+}
+
 proof fn a_swap_is_granted(
   plan: Plan,
   agent: Int,
