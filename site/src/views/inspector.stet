@@ -59,7 +59,7 @@ view DeskDetails(number: Int) {
   live is_out = document.plan.floor.out_of_service.has(number)
 
   // This comes first, so that it stays under the pointer when the desk's agent leaves.
-  <label>
+  <label class="service">
     <input type="checkbox" checked={@is_out} on.change={editing.toggle_service(number)}/>
     "Out of service"
   </label>
