@@ -42,8 +42,8 @@ one change, which Undo takes back.
 
 - The mark covers all shifts. Anyone who has the desk goes to another, and the notice says who went
   where. Putting it back moves nobody.
-- It's still furniture, which keeps its number and can be moved, turned or removed. On every tab it's
-  crossed out and says "Out of service", as its name does for a screen reader.
+- It's still furniture, which keeps its number and can be moved, turned or removed. On every tab,
+  its chair is crossed out and it says "Out of service". A screen reader says so too.
 - No edit, sheet or suggestion gives it to anyone. It can't be chosen in a Desk menu, and a head
   that's dropped on it goes back, with a notice that says why.
 - A sheet's row that names it is a mistake, unless that agent is on leave.
@@ -136,6 +136,10 @@ These are proved, for every plan:
 
 - **Every agent on a shift has exactly one desk.** It exists, and nobody whose hours overlap theirs
   has it too. That holds after every edit, sheet and suggestion.
+- **Nobody ever sits at a desk that's out of service,** and a new desk starts in service. Below, a
+  seating only counts if it keeps to the desks in service.
+- **Marking a desk that nobody has, or putting any desk back, changes nobody's seat or level,** and
+  is never refused. A mark changes no other desk's, no furniture and nothing on the roster.
 - **Agents whose shifts never overlap are never reported as disturbing each other,** in a reading or
   as the pair that a suggested screen would part.
 - **Everyone who's at work has a reading,** taken at their own desk. It lists just the others who
@@ -155,13 +159,14 @@ These are proved, for every plan:
 - **A sheet changes nothing that its preview leaves out.** The floor and the hours stay, and so does
   everything about an agent who isn't listed.
 - **A single edit moves nobody needlessly.** If a change to the floor can be made by moving just
-  those whose desk has gone, it moves nobody else. If a change to the roster leaves at most one
-  agent in need of a desk, and can be made by moving nobody else, it is. Other changes to the roster
-  move just those whose own new hours overlap those of someone who keeps their shared desk, unless
-  one of them has no free desk or a colleague needs one too. How few move then is only tested.
-  Dragging furniture reseats nobody, and dragging a head moves no furniture.
-- **An agent who's sent to a desk gets it,** and only those in the way move. It's only refused if
-  someone is in the way, and two agents on one shift can always swap.
+  those whose desk has gone or is out of service, it moves nobody else. If a change to the roster
+  leaves at most one agent in need of a desk, and can be made by moving nobody else, it is. Other
+  changes to the roster move just those whose own new hours overlap those of someone who keeps their
+  shared desk, unless one of them has no free desk or a colleague needs one too. How few move then
+  is only tested. Dragging furniture reseats nobody, and dragging a head moves no furniture.
+- **An agent who's sent to a desk gets it,** and only those in the way move. It's always refused
+  if the desk is out of service, and otherwise only if someone is in the way. Two agents on one
+  shift can always swap.
 - **Suggestions never use more screens than the center owns,** counting those already out, and the
   floor never has more on it than that. The suggested plan has just the listed screens added.
 - **A desk suggestion moves no other shift,** and leaves the floor and the roster alone.
@@ -177,7 +182,7 @@ These are checked at run time:
 - **A desk suggestion never raises the number of agents overheard,** during that shift or over the
   day. Each one is counted again, as the page counts, before it's offered, and it's proved that none
   skips that check. The counting itself is only tested.
-- A file or a saved plan isn't opened if it breaks the rule about desks or the one about screens.
+- A file or a saved plan isn't opened if it breaks a rule about desks or the one about screens.
 
 These are only tested:
 
@@ -194,6 +199,8 @@ These are only tested:
   changes nothing when it's brought back, which is tried with generated names.
 - That a desk suggestion moves nobody for the sake of someone with the same voice and facing.
 - That furniture which fits isn't refused, and that a saved plan reads back as it was.
+- That a desk stays out of service while furniture is moved, added or removed, and that an older
+  plan opens with every desk in service.
 - That the suggestions are good. On small generated floors, the desks are compared with every
   seating that leaves no more overheard, and each screen with every other site. Suggested screens
   stand inside the walls, and clear of the furniture but for 4 cm at each end, where they may meet

@@ -22,6 +22,16 @@ test "a desk that's out of service keeps its number and mark, and a new one star
   expect floor.add_desk(pose(400, 100)) == 1 and floor.is_in_service(1)
 }
 
+test "removing a desk leaves another's mark alone" {
+  var floor = small_floor()
+  for x in [100, 200, 300] {
+    floor.set_out_of_service(floor.add_desk(pose(x, 100)), x > 100)
+  }
+
+  for desk in [1, 2] { floor.remove_desk(desk) }
+  expect floor.out_of_service.keys() == [3]
+}
+
 test "a chair can't be put on another, though a desk can be nudged" {
   var floor = small_floor()
   _ = floor.add_desk(pose(100, 100))
