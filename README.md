@@ -132,50 +132,46 @@ voice and facing.
 
 ## The rules that it keeps
 
-These are proved, for every plan:
+These are proved, for every plan. A seating is a way to give everyone on a shift a desk in service.
 
 - **Every agent on a shift has exactly one desk.** It exists, and nobody whose hours overlap theirs
   has it too. That holds after every edit, sheet and suggestion.
-- **Nobody ever sits at a desk that's out of service,** and a new desk starts in service. Below, a
-  seating only counts if it keeps to the desks in service.
+- **Nobody ever sits at a desk that's out of service,** and a new desk starts in service.
 - **Marking a desk that nobody has, or putting any desk back, changes nobody's seat or level,** and
-  is never refused. A mark changes no other desk's, no furniture and nothing on the roster.
-- **Agents whose shifts never overlap are never reported as disturbing each other,** in a reading or
+  is never refused. Marking any desk leaves the other marks, the furniture and the roster alone.
+- **Agents whose shifts never overlap are never reported as disturbing each other,** at a seat or
   as the pair that a suggested screen would part.
-- **Everyone who's at work has a reading,** taken at their own desk. It lists just the others who
-  are at work then, and its worst neighbor is the loudest of those. Each figure is the estimate for
-  that neighbor's voice, chair and facing, at this chair, past every partition and screen. The
-  estimate's own arithmetic, and adding the figures up, are only tested.
-- **Empty desks add no noise.** While the barriers and those at work stay as they are, nothing else
-  changes a reading for that time: no other desk, and nobody who's off shift or on leave. The same
-  goes for the voices and barriers that the noise map is drawn from. Drawing it is only tested.
-- **A change of the roster, the hours or the desks is only refused for want of a desk if no seating
-  of everyone exists.**
-- **A sheet goes in whole.** Each row's agent has its shift, and its voice and desk if it gives
-  them. Known agents keep their spelling and facing, the missing ones stay, go on leave or go as was
-  chosen, and nobody else is added. Reading the text into rows is only tested.
-- **A sheet is only refused for want of desks if no seating has its named desks,** and it's told
-  truly whether it would fit without them.
-- **A sheet changes nothing that its preview leaves out.** The floor and the hours stay, and so does
-  everything about an agent who isn't listed.
-- **A single edit moves nobody needlessly.** If a change to the floor can be made by moving just
-  those whose desk has gone or is out of service, it moves nobody else. If a change to the roster
-  leaves at most one agent in need of a desk, and can be made by moving nobody else, it is. Other
-  changes to the roster move just those whose own new hours overlap those of someone who keeps their
-  shared desk, unless one of them has no free desk or a colleague needs one too. How few move then
-  is only tested. Dragging furniture reseats nobody, and dragging a head moves no furniture.
-- **An agent who's sent to a desk gets it,** and only those in the way move. It's always refused
-  if the desk is out of service, and otherwise only if someone is in the way. Two agents on one
-  shift can always swap.
+- **Everyone who's at work has a reading,** which lists the voices that reach their own desk. It has
+  just the others who are at work then, and the worst neighbor is the loudest of those. Each figure
+  is the estimate for that neighbor's voice, chair and facing, past every partition and screen.
+- **Empty desks add no noise,** and nor does anyone who's off shift or on leave. They change no
+  reading, and none of the voices that the noise map is drawn from.
+- **Changing the roster or the hours, or removing a desk, is only refused for want of a desk if no
+  seating exists.**
+- **Removing a desk moves just its own agents,** if that's enough to seat everyone.
+- **A roster change that leaves one agent in need of a desk moves nobody else,** if that's enough to
+  seat everyone. Who moves when several need desks, as after new hours, is mostly only tested, and
+  isn't always the fewest.
+- **Dragging furniture reseats nobody,** and dragging a head moves no furniture.
+- **An agent who's sent to a desk gets it, or nothing changes.** Only those in the way move. It's
+  always refused if the desk is out of service, and otherwise only if someone is in the way. Two
+  agents on one shift can always swap.
+- **Every row that's read from a sheet goes in.** Its agent gets the row's shift, and its voice and
+  desk if it gives them. Known agents keep their spelling and facing, and nobody else is added.
+  Missing agents keep their shift, go on leave or are removed, as you chose. One who stays may still
+  change desks.
+- **A sheet is only refused for want of desks if no seating has its named desks.** The refusal is
+  right about whether it would fit without them.
+- **A sheet changes nobody whom its preview doesn't name,** and never the floor or the hours.
 - **Suggestions never use more screens than the center owns,** counting those already out, and the
-  floor never has more on it than that. The suggested plan has just the listed screens added.
+  floor never has more on it than that. Taking the suggestion adds just the listed screens.
 - **A desk suggestion moves no other shift,** and leaves the floor and the roster alone.
 - **Each agent has a name of their own,** in a file too, and a name is only refused if it's blank or
-  taken. Which spellings count as blank, or as the same, is only tested.
+  taken.
 
-The proofs are about site/src/rules/, and about calls that return. They don't rule out a panic, or
-say that the page passes those rules the right plan and time. They share the lookup of a shift's
-hours with the code, so that's only tested. They'd also allow suggesting nothing at all.
+The proofs are about site/src/rules/. They don't rule out a crash, or say that the page hands those
+rules the right plan and time and shows their answers. They take a shift's hours, and which names
+count as blank or the same, from code that's only tested. They'd also allow suggesting nothing.
 
 These are checked at run time:
 
@@ -186,15 +182,20 @@ These are checked at run time:
 
 These are only tested:
 
-- The levels themselves. They're compared with figures that were worked out by hand, and both the
-  readings and the map's levels with a slow model, on generated floors with barriers at any angle.
+- The estimate's arithmetic, and adding the voices up. The levels are compared with figures that
+  were worked out by hand, and both the readings and the map's levels with a slow model, on
+  generated floors with barriers at any angle.
 - That the tabs cut the day wherever someone comes or goes, and the ratings and averages.
+- That marking a desk which someone has follows the same rules as removing it.
 - That a change which has to make room moves as few agents as possible, and always the same ones,
   and that new hours move only those who'd meet at their desk. That's tried on small generated
   floors, against a search of every seating. So is that sending an agent to a desk is only refused
   if those in the way can't all be seated without moving anyone else.
-- That a sheet which fits gets its seats without a panic, with the fewest moves, and always the same
-  ones. That's tried against every seating in the same way.
+- Reading a sheet's text into rows. A stray `"` can hide rows with no warning (see REVIEWS.md).
+- That a preview is of the sheet that was read, that it gives every change to those whom it names,
+  and that "Nothing would change" is true.
+- That a sheet which fits gets its seats without a crash, with the fewest moves, and always the same
+  ones. That's tried against every seating on small floors.
 - That a sheet's mistakes are all found, that its new agents go last, and that a saved roster
   changes nothing when it's brought back, which is tried with generated names.
 - That a desk suggestion moves nobody for the sake of someone with the same voice and facing.
