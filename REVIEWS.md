@@ -60,3 +60,47 @@ desks, with 90 agents on Mid and 90 on Night who share desks 1 to 90. Their name
   partition through a chair's middle takes off nothing, and 10 cm away 12 dB. In three rows 180 cm
   apart, suggested screens closed in two seats but for gaps of 40 cm. With 770 desks and 900 agents,
   suggestions took two minutes.
+
+## 2027-01-09, second review, at 997218a
+
+The code is as it was, so the two bugs above are still open. I drove the built page in Chromium, with
+emulated touch. I had no real phone, printer, screen reader or spreadsheet program.
+
+- I made about 10,000 random drags, clicks, keys and undos, with 3,500 changes among them. Along the
+  way I compared the plan, the tables and the noise map with the saved plan and a model of my own.
+  Nothing disagreed, and nothing crashed.
+- I also tried pinching, printing (90 seats all print), forced colors, Tab through a roster of 120,
+  a long thin room, hours that make five tabs, bad numbers in the room's form, odd pasted sheets,
+  old and cut-off saved plans, taking a suggestion twice, and edits while one is being worked out.
+
+### Bugs
+
+**3. Pinching to zoom moves furniture or reseats agents, if either finger lands on one.** Open the
+sample on a touch screen of 390 × 800. Put one finger on the top of desk 1 and another on the top of
+desk 3, and spread each 30 pixels outward.
+
+- Right: the plan zooms, as it does when both fingers are on bare floor. At the least, nothing
+  changes. Nobody who pinches means to drag a desk, and at this size it's hard to miss them.
+- Seen: there's no zoom. Desk 1 moves a meter west, with no notice, and Day goes from 3 to 1 of 13
+  overheard. That's saved at once, so after a reload Undo can't take it back. With a finger on
+  Rafa's head, a pinch swapped Rafa and Pia. Of 40 pinches at random places round the middle of the
+  sample, 16 zoomed, 22 changed the plan (18 with no notice), and 2 did neither.
+
+### For the owner to decide
+
+- **A tap that slips 5 pixels moves a desk 20 cm,** with no notice, at that phone's size. A real
+  phone may filter out so small a slip. Should a finger get more slack than a mouse?
+- **Ctrl+Z in a Shift hours menu undoes some earlier change, out of sight.** Mark desk 5, scroll down,
+  step "Day starts" with an arrow key and press Ctrl+Z. The menu keeps its new time, and desk 5 is
+  back in service, with no notice. In the Desk and Shift menus beside it, that key drops the choice.
+- **A sheet's preview doesn't say which columns it ignored.** `Name,Shift,Desk No.` / `Paolo,Day,5`
+  gives just "Nothing would change", though Paolo is at desk 2.
+- **A large roster can't be searched.** From 84 agents, only the rows in view are on the page, so the
+  browser's Find misses the others, and there's no search box. The table can still be sorted.
+- **A wrong limit gets a red border and no reason.** Type 55.5 or 85 in "Overheard from". Nothing
+  says that it takes a whole number from 30 to 80.
+- **More screens are offered right after "Any more would make little difference".** Give the sample
+  30 screens, and place the 21 that are suggested. The page then offers 6 more, for 0.1 dB.
+- **Holding O flips a desk's mark at each repeat,** so a long press can leave it in service.
+- **With forced colors, as in Windows' high contrast, the legend loses its swatches.** The plan keeps
+  its colors, so there's then no key to them.
