@@ -244,3 +244,38 @@ test "a file that can't be read leaves the text alone, and a guessed encoding is
   paste(tab, ["Name,Shift"])
   expect tab.count(css("dialog [role=alert]")) == 0
 }
+
+fn joined(tab: BrowserTab) -> List<Text> { listed(tab, "joined") }
+
+test "ditto marks that hide a row get a warning, pasted or from a file" {
+  set_time_limit(120s)
+  tab = open_sheet(open_page())
+  for (separator, is_file) in [("\t", false), (",", false), (",", true)] {
+    text = "Name→Shift→Team\nAmihan→Day→Billing\nPaolo→Day→\"\nBea→Night→\"".replace("→", separator)
+    if is_file { open_file(tab, text) } else { paste(tab, [text]) }
+    expect joined(tab) == ["Row 3: “ Bea→Night→”".replace("→", separator).replace("\t", " ")]
+    expect tab.has_text(css("#verdict"), `A stray " can join rows`)
+    expect says(tab).ends_with("Nothing would change.")
+
+    mended = text.replace("\"", "Billing")
+    if is_file { open_file(tab, mended) } else { paste(tab, [mended]) }
+    expect joined(tab) == [] and listed(tab, "shifts") == ["Bea Day → Night, desk 3"]
+  }
+}
+
+test "ditto marks that give one agent another's shift get a warning, before the totals" {
+  tab = open_sheet(open_page())
+  paste(tab, ["Name\tTeam\tShift", "Paolo\t\"\tDay", "Bea\t\"\tNight"])
+  expect tab.texts(css("#verdict li")) == ["Row 2: “ Day Bea ”", "Paolo Day → Night, desk 2"]
+  expect tab.bounding_box(css("[data-topic=joined]")).y < tab.bounding_box(css(".totals")).y
+}
+
+test "a note of two lines gets a warning too, and its sheet can be applied" {
+  tab = open_sheet(open_page())
+  paste(tab, ["Name,Shift,Notes", `Paolo,Day,"Billing,`, `and returns"`, "Bea,Night,"])
+  expect joined(tab) == ["Row 2: “Billing, and returns”"]
+  tab.click("Apply")
+  var roster = copy sample.plan().roster
+  roster.set_shift(3, :night)
+  expect plan_in(tab).roster == roster and plan_in(tab).seats == sample.plan().seats
+}
