@@ -1,4 +1,5 @@
 import json
+import random
 import test_tabs { BrowserTab, css, wait }
 import ../rules/helpers as plans { crews, large_floor, plan_of, row_of }
 import ../rules/plan { Plan }
@@ -278,4 +279,29 @@ test "a note of two lines gets a warning too, and its sheet can be applied" {
   var roster = copy sample.plan().roster
   roster.set_shift(3, :night)
   expect plan_in(tab).roster == roster and plan_in(tab).seats == sample.plan().seats
+}
+
+test "wherever quotes fall in a sheet, a preview with no mistakes shows each line's agent" {
+  set_time_limit(180s)
+  tab = open_sheet(open_page())
+  names = ["Name", "Ana", "Ben", "Cora", "Dan"]
+  teams = [`"`, `"`, ` " `, `"Billing`, `monitor 24"`, `""`, "Billing", ""]
+  var dice = random.new(1), previews = 0
+  for _ in 0..40 {
+    (separator, team_at) = (["\t", ","][dice.below(2)], dice.below(3))
+    var lines = List<Text>()
+    for i, name in names {
+      var cells: List<Text> = [name, if i == 0 { "Shift" } else { "Night" }]
+      cells.insert(team_at, teams[dice.below(teams.size)])
+      lines.push(cells.join(separator))
+    }
+
+    paste(tab, [lines.join("\n")])
+    if tab.count(css(".mistakes")) > 0 { continue }
+    previews += 1
+    shown = tab.texts(css("#verdict li")).join(" ")
+    expect names[1..].filter(name => not shown.contains(name)) == []
+  }
+
+  expect previews >= 10
 }
