@@ -74,6 +74,8 @@ Under "Roster and shifts", **Save as CSV** writes Name, Shift, Voice and Desk, i
   possible whose shift didn't change. A refusal says whether it would fit without the named desks.
 - Every wrong row is listed at once, by its number in the spreadsheet, and the text stays to be
   corrected.
+- Every cell that runs over more than one line gets a warning, with its row's number and its text.
+  That comes first in the preview, whatever else it says, and doesn't keep a sheet from being applied.
 - Nothing changes until the preview is applied, and one Undo takes it all back. If the plan changes
   meanwhile, the preview is worked out again.
 
@@ -124,6 +126,8 @@ voice and facing.
 - **The page knows of no aisles or doors.** In rows that face one way, 180 cm apart, screens can
   close a seat in but for gaps of 40 cm. So beside suggested screens, it says to check that everyone
   can still get out.
+- **A stray `"` can join a sheet's rows.** Two ditto marks look just like one cell of several lines,
+  and are read as that, so the lines between them are lost. The page warns of it, and doesn't guess.
 - **A large floor is slow.** With 96 desks, an edit took about 0.1 s and suggestions 1.5 s. With 210
   that was 0.4 s and 14 s, and with 324, 0.5 s and 47 s. Those reseated the day shift, with agents
   facing every way. When the quietest desks would leave more overheard, a second search is needed,
@@ -191,7 +195,7 @@ These are only tested:
   and that new hours move only those who'd meet at their desk. That's tried on small generated
   floors, against a search of every seating. So is that sending an agent to a desk is only refused
   if those in the way can't all be seated without moving anyone else.
-- Reading a sheet's text into rows. A stray `"` can hide rows with no warning (see REVIEWS.md).
+- Reading a sheet's text into rows, and warning of every cell that joins lines.
 - That a preview is of the sheet that was read, that it gives every change to those whom it names,
   and that "Nothing would change" is true.
 - That a sheet which fits gets its seats without a crash, with the fewest moves, and always the same

@@ -8,9 +8,12 @@ pub const byte_order_mark = "\u{feff}"
 // `number` is the one that a spreadsheet shows. It counts blank rows, but not a cell's own lines.
 pub data Row { number: Int, cells: List<Text> }
 
-// The rows that aren't blank. A broken quote leaves no telling where its row ends, so they stop
-// before the row that has one.
-pub data Cells { rows: List<Row>, broken_row: Int? = none }
+// A cell that runs over several lines. That may be meant, or two stray quotes may have joined rows.
+pub data Joined { row: Int, text: Text }
+
+// The rows that aren't blank, and the joined cells of every row. A broken quote leaves no telling
+// where its row ends, so both stop before the row that has one.
+pub data Cells { rows: List<Row> = [], joined: List<Joined> = [], broken_row: Int? = none }
 
 pub fn is_blank(cell: Str) -> Bool { name_key(cell).is_empty() }
 
@@ -39,11 +42,18 @@ fn split_at(text: Str, separator: csv.Separator) -> Cells {
   // A spreadsheet copies a cell such as `Jose "Jun" Cruz` without putting it in quotes.
   leniency = csv.Leniency { quotes: :allow_stray, trim_around_quotes: true }
   repaired = csv.repair(text, separator, leniency)
-  var reader = csv.reader_with_blank_lines(repaired, separator), rows = List<Row>(), number = 1
+  var reader = csv.reader_with_blank_lines(repaired, separator), found = Cells {}, number = 1
   loop {
-    has_row = reader.next() catch _ { return Cells { rows, broken_row: number } }
-    if not has_row { return Cells { rows } }
-    if not reader.row.all(cell => is_blank(cell)) { rows.push(Row { number, cells: reader.row }) }
+    has_row = reader.next() catch _ { return Cells { ..found, broken_row: number } }
+    if not has_row { return found }
+    for cell in reader.row {
+      if cell.has('\n') { found.joined.push(Joined { row: number, text: cell }) }
+    }
+
+    if not reader.row.all(cell => is_blank(cell)) {
+      found.rows.push(Row { number, cells: reader.row })
+    }
+
     number += 1
   }
 }

@@ -33,3 +33,30 @@ test "a file is read as UTF-8 or as Excel's Western encoding, and otherwise refu
   expect text_of(concat(["I", [u8(0x96)], "igo"])) is none
   expect text_of([0xff, 0xfe, 'N', 0]) is none
 }
+
+test "every cell of several lines is noted, even in the headings or a row that's blank" {
+  text = "\"Emp\nno\",Name\n\n,\"\n,\"\n\"a\nb\",\"c\n\nd\"\n\"e\",f\n\"g\nh"
+  expect split(text.replace("\n", each("\n", "\r\n", "\r"))).joined == [
+    Joined { row: 1, text: "Emp\nno" },
+    Joined { row: 3, text: "\n," },
+    Joined { row: 4, text: "a\nb" },
+    Joined { row: 4, text: "c\n\nd" },
+  ]
+}
+
+table Scrap | text: Str {
+  word      | "a"
+  space     | " "
+  quote     | "\""
+  comma     | ","
+  tab       | "\t"
+  line      | "\n"
+}
+
+test "each line is a row of its own, or is inside a cell that's noted" (scraps: List<Scrap>) {
+  text = "{scraps.map(it => "{it.text}").join("")}\nlast"
+  found = split(text)
+  if found.broken_row is not none { return }
+  hidden = found.joined.sum(cell => cell.text.bytes.count(byte => byte == '\n'))
+  expect found.rows.last()?.number == text.lines().size - hidden
+}

@@ -1,7 +1,7 @@
 // The roster as a spreadsheet has it.
 import csv
 import unicode
-import ./cells { Row, is_blank }
+import ./cells { Joined, Row, is_blank }
 import ./plan { Plan }
 import ./roster { Voice, name_key }
 import ./shifts { Shift, shift_label }
@@ -63,6 +63,11 @@ pub fn read(text: Str, plan: Plan) -> Sheet {
   if not reading.mistakes.is_empty() { fail Mistakes { all: reading.mistakes } }
   reading.sheet
 }
+
+// What `read` may pass over without calling it a mistake.
+pub data Warnings { joined: List<Joined> }
+
+pub fn warnings(text: Str) -> Warnings { Warnings { joined: cells.split(text).joined } }
 
 // A row that names a desk, for a known shift.
 data Booking { row: Int, key: Text, shift: Shift }

@@ -3,9 +3,10 @@ import worker
 import widgets/toasts
 import ../rules/merging { Missing }
 import ../rules/preview { Request, Verdict }
+import ../rules/sheet { Warnings }
 import ./document
 
-pub data Answer { request: Request, verdict: Verdict }
+pub data Answer { request: Request, warnings: Warnings, verdict: Verdict }
 
 var asked: (Text, Missing)? = none
 
@@ -24,8 +25,11 @@ task keep_up {
 
   // This lets a run of key presses finish first.
   await sleep(200ms)
-  verdict = await worker.run(() => preview.judge(wanted)) else preview.judge(wanted)
-  @latest = Answer { request: wanted, verdict }
+  @latest = await worker.run(() => answer(wanted)) else answer(wanted)
+}
+
+fn answer(wanted: Request) -> Answer {
+  Answer { request: wanted, warnings: sheet.warnings(wanted.text), verdict: preview.judge(wanted) }
 }
 
 pub fn look_at(text: Str, missing: Missing) {

@@ -18,6 +18,13 @@ pub view SheetDialog(on.close) {
     importing.look_at(@text, @missing)
   }
 
+  // The warnings come first, so a new one would be missed in a preview that's scrolled down.
+  task show_warnings {
+    restart on importing.latest?.warnings
+
+    Window.scroll("verdict", 0, 0)
+  }
+
   // The file's text takes the place of what was pasted, so that it can be corrected in the same
   // way.
   action open(file: File) {

@@ -281,6 +281,26 @@ test "a note of two lines gets a warning too, and its sheet can be applied" {
   expect plan_in(tab).roster == roster and plan_in(tab).seats == sample.plan().seats
 }
 
+test "the warning shows with mistakes or a refusal too" {
+  tab = open_sheet(open_page())
+  paste(tab, ["Name,Shift,Team", `Bea,Graveyard,"`, `Ana,Day,"`])
+  expect joined(tab) == ["Row 2: “ Ana,Day,”"] and says(tab).contains("1 mistake to correct.")
+  paste(tab, [crews([8, 0, 0, 0]), `"Ana`, `Cruz",Night`])
+  expect joined(tab) == ["Row 10: “Ana Cruz”"] and says(tab).contains("There aren't enough desks")
+}
+
+test "a new warning comes into view in a preview that was scrolled down" {
+  tab = open_sheet(open_with(large_floor()))
+  rows = crews([40, 40, 90, 0])
+  paste(tab, [rows])
+  tab.scroll_by(css("#verdict"), 0.0, 900.0)
+  wait(1s)
+  expect tab.bounding_box(css(".totals")).y < tab.bounding_box(css("#verdict")).y
+  tab.paste("Cells", "\n\"Ana\nCruz\",Night")
+  wait(1s)
+  expect tab.bounding_box(css(".joined")).overlaps(tab.bounding_box(css("#verdict")))
+}
+
 test "wherever quotes fall in a sheet, a preview with no mistakes shows each line's agent" {
   set_time_limit(180s)
   tab = open_sheet(open_page())

@@ -4,5 +4,6 @@ p { margin: 0; }
 .totals dt { margin: 0; font-size: 0.75rem; font-weight: 400; color: var(--muted-foreground); }
 .totals dd { margin: 0; font-size: 1.125rem; font-weight: 700; white-space: nowrap; }
 
-.mistakes { display: grid; gap: 0.4rem; margin: 0; padding: 0; list-style: none; }
-.mistakes li { margin: 0; font-size: 0.875rem; overflow-wrap: anywhere; }
+.mistakes, .joined { display: grid; gap: 0.4rem; margin: 0; padding: 0; list-style: none; }
+.mistakes li, .joined li { margin: 0; font-size: 0.875rem; overflow-wrap: anywhere; }
+.joined bdi { white-space: pre-wrap; }

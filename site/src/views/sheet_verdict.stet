@@ -1,4 +1,5 @@
 // What a sheet would change, or why it can't be applied.
+import ../rules/cells { Joined }
 import ../rules/plan { Plan }
 import ../rules/preview { Preview }
 import ../rules/reseating { NoRoom }
@@ -8,12 +9,26 @@ import ../state/importing { Answer }
 import ./move_list { ChangeItem, ChangeList, MoveList }
 
 pub view SheetVerdict(answer: Answer) {
+  <JoinedCells joined={answer.warnings.joined}/>
   match answer.verdict {
     :wrong(mistakes) => <MistakeList mistakes={mistakes}/>
     :refused(refusal) => <p class="alert warning" role="status">{why_refused(refusal)}</p>
     :no_change => <p class="alert" role="status">"Nothing would change."</p>
     :ready(preview) => <ChangeLists base={answer.request.base} preview={preview}/>
   }
+}
+
+view JoinedCells(joined: [Joined]) {
+  if joined.is_empty() { return }
+
+  <p class="alert warning" role="status">
+    "{joined.size.with_noun("cell runs", "cells run")} over more than one line. A stray \" can join rows, so check that no agent's row is hidden here."
+  </p>
+  <ul class="joined" data-topic="joined">
+    for i, cell in joined key i {
+      <li><b>"Row {cell.row}"</b>": “"<bdi>{cell.text}</bdi>"”"</li>
+    }
+  </ul>
 }
 
 view MistakeList(mistakes: [Mistake]) {
