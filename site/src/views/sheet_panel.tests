@@ -256,7 +256,7 @@ test "ditto marks that hide a row get a warning, pasted or from a file" {
     if is_file { open_file(tab, text) } else { paste(tab, [text]) }
     expect joined(tab) == ["Row 3: “ Bea→Night→”".replace("→", separator).replace("\t", " ")]
     expect tab.has_text(css("#verdict"), `A stray " can join rows`)
-    expect says(tab).ends_with("Nothing would change.")
+    expect says(tab).ends_with("Nothing would change.") and ignored(tab) == ["“Team”"]
 
     mended = text.replace("\"", "Billing")
     if is_file { open_file(tab, mended) } else { paste(tab, [mended]) }
@@ -324,4 +324,18 @@ test "wherever quotes fall in a sheet, a preview with no mistakes shows each lin
   }
 
   expect previews >= 10
+}
+
+fn ignored(tab: BrowserTab) -> List<Text> { tab.texts(css("#verdict [data-topic=ignored] b")) }
+
+test "ignored columns are named in the sheet's order, with the headings that are read" {
+  tab = open_sheet(open_page())
+  paste(tab, ["Name,Shift,Desk No.,,Team,", "Paolo,Day,5,x,Billing,"])
+  expect tab.texts(css("#verdict .alert")) == [
+    "3 columns are ignored: “Desk No.”, column 4, “Team”. Only these headings are read: Name, Shift, Voice, Desk.",
+    "Nothing would change.",
+  ]
+
+  paste(tab, ["Name,Shift,Desk", "Paolo,Day,5"])
+  expect listed(tab, "moves") == ["Paolo desk 2 → 5"] and says(tab) == ""
 }
