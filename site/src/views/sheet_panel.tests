@@ -339,3 +339,35 @@ test "ignored columns are named in the sheet's order, with the headings that are
   paste(tab, ["Name,Shift,Desk", "Paolo,Day,5"])
   expect listed(tab, "moves") == ["Paolo desk 2 → 5"] and says(tab) == ""
 }
+
+test "whatever the verdict, each column is read, is named as ignored, or has nothing in it" {
+  set_time_limit(180s)
+  tab = open_sheet(open_page())
+  var dice = random.new(1)
+  for _ in 0..30 {
+    // Each has a heading and a cell.
+    var columns: List<(Text, Text)> = [
+      ("NAME", "Paolo"),
+      (" shift", ["Day", "Night", "Graveyard"][dice.below(3)]),
+      ("Voice", ""),
+    ]
+
+    for _ in 0..dice.below(5) {
+      columns.push((["Desks", "tEAM", "", " "][dice.below(4)], ["5", "", " "][dice.below(3)]))
+    }
+
+    dice.shuffle(edit columns)
+    var expected = List<Text>()
+    for i, (heading, cell) in columns {
+      if heading is "Desks" | "tEAM" { expected.push("“{heading}”") }
+      if heading.is_blank() and cell == "5" { expected.push("column {i + 1}") }
+    }
+
+    // The row of headings may end before the others do.
+    var headings = columns.map(it => it.0)
+    while headings.last() == "" { _ = headings.pop() }
+    separator = ["\t", ","][dice.below(2)]
+    paste(tab, [headings.join(separator), columns.map(it => it.1).join(separator)])
+    expect ignored(tab) == expected and says(tab).contains("ignored") == (expected != [])
+  }
+}
