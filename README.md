@@ -64,8 +64,8 @@ Under "Roster and shifts", **Save as CSV** writes Name, Shift, Voice and Desk, i
 **Bring in a sheet** takes pasted cells or a CSV file.
 
 - The first row that isn't blank has the headings: Name and Shift, and optionally Voice and Desk, in
-  any order. Tabs separate cells if the headings have one, and otherwise commas. Other columns,
-  blank rows, capitals and outer spaces don't count.
+  any order. Tabs separate cells if the headings have one, and otherwise commas. Other columns
+  are ignored, and blank rows, capitals and outer spaces don't count.
 - Shift is Day, Mid, Night or On leave. A blank Voice stays as it is, or is Normal for someone new.
   A known agent keeps their spelling, facing and place on the roster, and new ones go last. Agents
   who are missing from the sheet stay as they are, unless you choose leave or removal.
@@ -74,8 +74,9 @@ Under "Roster and shifts", **Save as CSV** writes Name, Shift, Voice and Desk, i
   possible whose shift didn't change. A refusal says whether it would fit without the named desks.
 - Every wrong row is listed at once, by its number in the spreadsheet, and the text stays to be
   corrected.
-- Every cell that runs over more than one line gets a warning, with its row's number and its text.
-  That comes first in the preview, whatever else it says, and doesn't keep a sheet from being applied.
+- The preview begins with any warnings, whatever else it says. They don't keep a sheet from being
+  applied. One names the ignored columns, by heading, or else by position unless they're wholly
+  blank. The other gives every cell that runs over more than one line, with its row's number.
 - Nothing changes until the preview is applied, and one Undo takes it all back. If the plan changes
   meanwhile, the preview is worked out again.
 
@@ -83,7 +84,8 @@ Where the ticket was silent:
 
 - A row that's blank in those four columns is ignored, whatever the others hold. A blank Shift
   beside a name is a mistake. A line break in a new name becomes a space.
-- A quote that's never closed is a mistake too, and the rows below it can't be checked until it is.
+- A quote that's never closed is a mistake too. Its row and those below get no other mistake or
+  warning until it is. A repeated Name, Shift, Voice or Desk is a mistake, and isn't called ignored.
 - A saved name that a spreadsheet would run or convert, such as `=1+1` or `007`, has a `'` before
   it, which comes off again on the way in.
 - A file that isn't UTF-8 is read as Latin-1, with a warning, which suits most of Excel's plain
@@ -195,7 +197,7 @@ These are only tested:
   and that new hours move only those who'd meet at their desk. That's tried on small generated
   floors, against a search of every seating. So is that sending an agent to a desk is only refused
   if those in the way can't all be seated without moving anyone else.
-- Reading a sheet's text into rows, and warning of every cell that joins lines.
+- Reading a sheet's text into rows, and warning of every ignored column and cell of several lines.
 - That a preview is of the sheet that was read, that it gives every change to those whom it names,
   and that "Nothing would change" is true.
 - That a sheet which fits gets its seats without a crash, with the fewest moves, and always the same

@@ -64,10 +64,33 @@ pub fn read(text: Str, plan: Plan) -> Sheet {
   reading.sheet
 }
 
-// What `read` may pass over without calling it a mistake.
-pub data Warnings { joined: List<Joined> }
+// A column that isn't read. `position` counts from 1.
+pub data Ignored { key position: Int, heading: Text? }
 
-pub fn warnings(text: Str) -> Warnings { Warnings { joined: cells.split(text).joined } }
+// What `read` may pass over without calling it a mistake.
+pub data Warnings { joined: List<Joined>, ignored: List<Ignored> }
+
+pub fn warnings(text: Str) -> Warnings {
+  found = cells.split(text)
+  Warnings { joined: found.joined, ignored: ignored_columns(found.rows) }
+}
+
+// Those that are wholly blank, heading and all, are left out.
+fn ignored_columns(rows: [Row]) -> List<Ignored> {
+  headings = rows.first() else return []
+  var ignored = List<Ignored>()
+  for i in 0..(rows.map(row => row.cells.size).max() else 0) {
+    heading = headings.cells.get(i) else ""
+    if Column.all.any(column => reads_as(heading, column.heading)) { continue }
+    if not is_blank(heading) {
+      ignored.push(Ignored { position: i + 1, heading: unicode.trim(heading) })
+    } else if rows.any(row => row.cells.get(i) is some(cell) and not is_blank(cell)) {
+      ignored.push(Ignored { position: i + 1, heading: none })
+    }
+  }
+
+  ignored
+}
 
 // A row that names a desk, for a known shift.
 data Booking { row: Int, key: Text, shift: Shift }

@@ -112,3 +112,20 @@ test "a broken quote is a mistake, which comes after those above it" {
   expect mistakes(["Name,Shift", ",Day", `"Ana,Day`, "Ben,Day"])
     == [(2, :blank_name), (3, :broken_quote)]
 }
+
+fn ignored(rows: [Str]) -> List<(Int, Text?)> {
+  warnings(rows.join("\n")).ignored.map(it => (it.position, it.heading))
+}
+
+test "a column with a heading is named even if it's empty, and one without only if it isn't" {
+  expect ignored(["", ", Team ,NAME,\u{200b},Team,", " ,,Ana,,,", ",,Ben,x,,,,y"])
+    == [(2, some("Team")), (4, none), (5, some("Team")), (8, none)]
+}
+
+test "a repeated heading is a mistake and isn't named as ignored, nor is anything in a sheet with no rows" {
+  expect ignored([each("Name,Shift,name\nAna,Day,Ana", "", `"Name,Team`)]) == []
+}
+
+test "a saved roster gets no warning" {
+  expect warnings(write(sample.plan())) == Warnings { joined: [], ignored: [] }
+}

@@ -281,12 +281,14 @@ test "a note of two lines gets a warning too, and its sheet can be applied" {
   expect plan_in(tab).roster == roster and plan_in(tab).seats == sample.plan().seats
 }
 
-test "the warning shows with mistakes or a refusal too" {
+test "the warnings show with mistakes or a refusal too" {
   tab = open_sheet(open_page())
   paste(tab, ["Name,Shift,Team", `Bea,Graveyard,"`, `Ana,Day,"`])
   expect joined(tab) == ["Row 2: “ Ana,Day,”"] and says(tab).contains("1 mistake to correct.")
   paste(tab, [crews([8, 0, 0, 0]), `"Ana`, `Cruz",Night`])
   expect joined(tab) == ["Row 10: “Ana Cruz”"] and says(tab).contains("There aren't enough desks")
+  paste(tab, [crews([8, 0, 0, 0]), "Ana,Night,x"])
+  expect ignored(tab) == ["column 3"] and says(tab).contains("There aren't enough desks")
 }
 
 test "a new warning comes into view in a preview that was scrolled down" {

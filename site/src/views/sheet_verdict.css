@@ -1,4 +1,4 @@
-p { margin: 0; }
+p { margin: 0; overflow-wrap: anywhere; }
 
 .totals { display: grid; grid-template-columns: repeat(auto-fit, minmax(6.25rem, 1fr)); gap: 0.5rem 0.25rem; margin: 0; }
 .totals dt { margin: 0; font-size: 0.75rem; font-weight: 400; color: var(--muted-foreground); }

@@ -3,12 +3,13 @@ import ../rules/cells { Joined }
 import ../rules/plan { Plan }
 import ../rules/preview { Preview }
 import ../rules/reseating { NoRoom }
-import ../rules/sheet { Column, Fault, Mistake }
+import ../rules/sheet { Column, Fault, Ignored, Mistake }
 import ../rules/shifts { shift_label }
 import ../state/importing { Answer }
 import ./move_list { ChangeItem, ChangeList, MoveList }
 
 pub view SheetVerdict(answer: Answer) {
+  <IgnoredColumns ignored={answer.warnings.ignored}/>
   <JoinedCells joined={answer.warnings.joined}/>
   match answer.verdict {
     :wrong(mistakes) => <MistakeList mistakes={mistakes}/>
@@ -16,6 +17,26 @@ pub view SheetVerdict(answer: Answer) {
     :no_change => <p class="alert" role="status">"Nothing would change."</p>
     :ready(preview) => <ChangeLists base={answer.request.base} preview={preview}/>
   }
+}
+
+view IgnoredColumns(ignored: [Ignored]) {
+  if ignored.is_empty() { return }
+
+  <p class="alert warning" role="status" data-topic="ignored">
+    <span>
+      "{ignored.size.with_noun("column is", "columns are")} ignored: "
+      for i, column in ignored {
+        if i > 0 { ", " }
+        <b>
+          match column.heading {
+            some(heading) => { "“"<bdi>{heading}</bdi>"”" }
+            none => "column {column.position}"
+          }
+        </b>
+      }
+      ". Only these headings are read: {Column.all.map(it => "{it.heading}").join(", ")}."
+    </span>
+  </p>
 }
 
 view JoinedCells(joined: [Joined]) {
