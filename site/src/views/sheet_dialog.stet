@@ -22,7 +22,7 @@ pub view SheetDialog(on.close) {
   task show_warnings {
     restart on importing.latest?.warnings
 
-    Window.scroll("verdict", 0, 0)
+    for box in ["verdict", "sheet-body"] { Window.scroll(box, 0, 0) }
   }
 
   // The file's text takes the place of what was pasted, so that it can be corrected in the same
@@ -66,7 +66,7 @@ pub view SheetDialog(on.close) {
         "Open a CSV file"
       </uploads.FileButton>
     </header>
-    <div class="body">
+    <div id="sheet-body" class="body">
       <div class="source">
         <p class="muted">
           "Paste cells with their headings: Name and Shift, and Voice and Desk if you like."

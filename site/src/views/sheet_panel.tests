@@ -292,15 +292,17 @@ test "the warnings show with mistakes or a refusal too" {
 }
 
 test "a new warning comes into view in a preview that was scrolled down" {
+  set_time_limit(120s)
   tab = open_sheet(open_with(large_floor()))
+  (width, box) = each((1366, css("#verdict")), (390, css("#sheet-body")))
+  tab.resize(width, 800)
   rows = crews([40, 40, 90, 0])
   paste(tab, [rows])
-  tab.scroll_by(css("#verdict"), 0.0, 900.0)
+  tab.scroll_by(box, 0.0, 900.0)
   wait(1s)
-  expect tab.bounding_box(css(".totals")).y < tab.bounding_box(css("#verdict")).y
-  tab.paste("Cells", "\n\"Ana\nCruz\",Night")
-  wait(1s)
-  expect tab.bounding_box(css(".joined")).overlaps(tab.bounding_box(css("#verdict")))
+  expect not tab.bounding_box(css(".totals")).overlaps(tab.bounding_box(box))
+  open_file(tab, "{rows}\n\"Ana\nCruz\",Night")
+  expect tab.bounding_box(css(".joined")).overlaps(tab.bounding_box(box))
 }
 
 test "wherever quotes fall in a sheet, a preview with no mistakes shows each line's agent" {

@@ -6,4 +6,5 @@ p { margin: 0; overflow-wrap: anywhere; }
 
 .mistakes, .joined { display: grid; gap: 0.4rem; margin: 0; padding: 0; list-style: none; }
 .mistakes li, .joined li { margin: 0; font-size: 0.875rem; overflow-wrap: anywhere; }
+[data-topic="joined"] { display: grid; gap: 0.5rem; }
 .joined bdi { white-space: pre-wrap; }

@@ -42,14 +42,16 @@ view IgnoredColumns(ignored: [Ignored]) {
 view JoinedCells(joined: [Joined]) {
   if joined.is_empty() { return }
 
-  <p class="alert warning" role="status">
-    "{joined.size.with_noun("cell runs", "cells run")} over more than one line. A stray \" can join rows, so check that no agent's row is hidden here."
-  </p>
-  <ul class="joined" data-topic="joined">
-    for i, cell in joined key i {
-      <li><b>"Row {cell.row}"</b>": “"<bdi>{cell.text}</bdi>"”"</li>
-    }
-  </ul>
+  <div class="alert warning" role="status" data-topic="joined">
+    <p>
+      "{joined.size.with_noun("cell runs", "cells run")} over more than one line. A stray \" can join rows, so check that no agent's row is hidden here."
+    </p>
+    <ul class="joined">
+      for i, cell in joined key i {
+        <li><b>"Row {cell.row}"</b>": “"<bdi>{cell.text}</bdi>"”"</li>
+      }
+    </ul>
+  </div>
 }
 
 view MistakeList(mistakes: [Mistake]) {
