@@ -1,3 +1,4 @@
+import random
 import test_tabs { BrowserTab, css, open_blank_tab, wait }
 import ../rules/sample
 import ../views/helpers { desk_place, kept_plan, notices }
@@ -84,4 +85,83 @@ test "a second finger drops a drag, and nothing can be dragged until both have l
   expect desk_place(tab, 1) == "translate(70 130) rotate(180)"
   tab.click("Undo")
   expect is_untouched(tab)
+}
+
+// One of each thing that a finger can land on. The handles show when their piece is selected.
+const spots = [
+  ("Desk 1", desk_1),
+  ("Desk 1", rafa),
+  ("Desk 1", bare_floor),
+  ("Desk 1", partition_4),
+  ("Desk 1", (240, 750)),
+  ("Desk 2", (310, 60)),
+  ("Partition 4", (1140, 460)),
+]
+
+fn between(from: (F64, F64), to: (F64, F64), share: F64) -> (F64, F64) {
+  (from.0 + (to.0 - from.0) * share, from.1 + (to.1 - from.1) * share)
+}
+
+test "wherever two fingers land, and however they leave, they zoom as they spread and edit nothing" {
+  set_time_limit(240s)
+  tab = open_phone()
+  var dice = random.new(1)
+  for i, (selected, place) in spots {
+    for _ in 0..3 {
+      tab.press_in("Zoom and pan", "0")
+      tab.focus(selected)
+      wait(1s)
+      var first = pixel_of(tab, place)
+      second = pixel_of(tab, spots[(i + 1 + dice.below(spots.size - 1)) % spots.size].1)
+      land(tab, 1, first)
+      if dice.below(2) == 0 {
+        first = between(first, second, -0.1)
+        slide(tab, 1, first)
+      }
+
+      land(tab, 2, second)
+      slide(tab, 1, between(first, second, -0.25))
+      slide(tab, 2, between(first, second, 1.25))
+      expect (scale(tab) - 1.5).abs() < 0.02
+
+      // One finger stays and moves on, and the other may come back.
+      (leaves, stays) = if dice.below(2) == 0 { (1, 2) } else { (2, 1) }
+      tab.finger_up(finger: leaves)
+      slide(tab, stays, between(first, second, 0.5))
+      if dice.below(2) == 0 {
+        land(tab, leaves, first)
+        slide(tab, leaves, second)
+        tab.finger_up(finger: leaves)
+      }
+
+      if dice.below(3) == 0 { tab.cancel_touch() } else { tab.finger_up(finger: stays) }
+      expect is_untouched(tab)
+    }
+  }
+}
+
+test "a pinch changes nothing though one of its fingers misses the plan" {
+  set_time_limit(120s)
+  tab = open_phone()
+  (on_desk, legend) = (pixel_of(tab, desk_1), pixel_of(tab, (700, 1150)))
+  fingers = each([(1, on_desk), (2, legend)], [(2, legend), (1, on_desk)])
+  for (finger, pixel) in fingers { land(tab, finger, pixel) }
+  slide(tab, 1, pixel_of(tab, (70, 190)))
+  for finger in [2, 1] { tab.finger_up(finger: finger) }
+  expect is_untouched(tab)
+}
+
+test "two fingers pan a plan that's zoomed in, whatever they're on" {
+  set_time_limit(120s)
+  tab = open_phone()
+  tab.click("Zoom in")
+  wait(1s)
+  places = each([rafa, (690, 260)], [bare_floor, rafa])
+  pixels = places.map(place => pixel_of(tab, place))
+  for i, pixel in pixels { land(tab, i + 1, pixel) }
+  for i, (x, y) in pixels { slide(tab, i + 1, (x - 20.0, y + 15.0)) }
+  (x, y) = pixel_of(tab, places[0])
+  expect (x - pixels[0].0 + 20.0).abs() < 1.0 and (y - pixels[0].1 - 15.0).abs() < 1.0
+  for finger in [1, 2] { tab.finger_up(finger: finger) }
+  expect is_untouched(tab) and scale(tab).to_fixed(2) == "2.00"
 }
