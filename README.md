@@ -18,7 +18,9 @@ been tried only in Chromium.
 - **Drag** a desk, a partition or a screen to move it, or a head to change that agent's desk.
   A finger works too, so scroll the page from outside the plan.
 - **Click a seat** to see whose voices reach it and by what path, and to turn the desk or the agent.
-- **Zoom** with the buttons above the plan. A piece that Tab reaches, that's added, or whose agent
+- **Pinch** anywhere on the plan to zoom and pan, which never changes it. A second finger, even one
+  that misses the plan, drops any drag, and nothing can be dragged until all have lifted.
+- **Zoom** with the buttons above the plan too. A piece that Tab reaches, that's added, or whose agent
   is chosen in the table comes into view, at the same zoom. One that's pressed stays where it is.
 - **Take a suggestion** from beside the plan. Any shift can be reseated. Click the bare floor to get
   the suggestions back after selecting something.
@@ -212,8 +214,8 @@ These are only tested:
   seating that leaves no more overheard, and each screen with every other site. Suggested screens
   stand inside the walls, and clear of the furniture but for 4 cm at each end, where they may meet
   it.
-- All that the page draws and does: its tables, arrows and noise map, dragging, panning, the keys,
-  undo and saving. That includes asking before a plan is replaced, applying just the plan that was
+- All that the page draws and does: its tables, arrows and noise map, dragging, pinching, panning,
+  the keys, undo and saving. That includes asking before a plan is replaced, applying just the plan that was
   previewed, and refusing an edit if another tab has saved a plan that this one hasn't yet heard of.
 
 ## Where the brief was silent

@@ -51,7 +51,7 @@ test "a finger does what a mouse does, whatever it takes hold of" {
   expect tab.stored(:local, "plan") == by_mouse.stored(:local, "plan")
 }
 
-test "a finger drags a desk, and a second finger doesn't take it over" {
+test "a second finger ends a drag, and doesn't take it over" {
   tab = open_by_touch()
   tab.finger_down(css("#plan"), 310, 190)
   tab.finger_down(css("#plan"), 830, 190, finger: 2)
@@ -59,7 +59,7 @@ test "a finger drags a desk, and a second finger doesn't take it over" {
   tab.finger_up(finger: 2)
   tab.finger_move(css("#plan"), 570, 470)
   tab.finger_up()
-  expect desk_place(tab, 2) == "translate(570 410) rotate(180)"
+  expect desk_place(tab, 2) == "translate(310 130) rotate(180)"
   expect desk_place(tab, 8) == "translate(830 130) rotate(180)"
 }
 

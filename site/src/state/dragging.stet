@@ -6,6 +6,7 @@ import ../rules/plan { OutOfService, Plan }
 import ../rules/seating { NoFreeDesk }
 import ./document
 import ./notices
+import ./pinching
 import ./viewing
 
 // A press that moves fewer pixels than this is a click.
@@ -41,6 +42,7 @@ pub fn note_key() { @was_pressed_last = false }
 pub fn begin(event: PointerEvent, place: Vector) -> Bool {
   @was_pressed_last = true
   grip = replace(edit @pressed, none) else return false
+  if pinching.is_under_way { return true }
   if event.button != 0 or (@drag is some(other) and other.pointer != event.id) { return true }
   @drag = Drag { grip, pointer: event.id, base: document.saved, start: place }
   select_held(grip, document.saved)

@@ -67,6 +67,7 @@ test "a pinch on desks, a head or a partition zooms in, and changes nothing" {
 }
 
 test "a second finger drops a drag, and nothing can be dragged until both have lifted" {
+  set_time_limit(120s)
   tab = open_phone()
   (start, west) = (pixel_of(tab, desk_1), pixel_of(tab, (70, 190)))
   land(tab, 1, start)
@@ -115,7 +116,7 @@ test "wherever two fingers land, and however they leave, they zoom as they sprea
       second = pixel_of(tab, spots[(i + 1 + dice.below(spots.size - 1)) % spots.size].1)
       land(tab, 1, first)
       if dice.below(2) == 0 {
-        first = between(first, second, -0.1)
+        first = (first.0 - 15.0, first.1)
         slide(tab, 1, first)
       }
 

@@ -2,6 +2,9 @@
 svg { display: block; width: 100%; user-select: none; outline: none; touch-action: none; }
 .frame { position: static; margin-inline: auto; background: none; }
 
+/* After a button's zoom the picture glides, which would leave it behind the fingers. */
+.frame.pinching :global(.zoomable-picture) { transition: none; }
+
 /* The zoom buttons go in a corner of the whole board, where they cover no furniture. */
 .frame :global(.zoomable-buttons) { inset: 0.6rem 0.75rem auto auto; }
 

@@ -1,5 +1,8 @@
 // The room from above, at the time that's being shown.
+import page
+import extra/gestures { Pointers }
 import extra/zoomable { Zoom, Zoomable }
+import extra/zoomable/zoom { Extent }
 import ../rules/floor { Barrier, screen_barrier }
 import ../rules/framing
 import ../rules/geometry { Pose, Vector }
@@ -7,6 +10,7 @@ import ../rules/pieces { Piece }
 import ../state/document
 import ../state/dragging
 import ../state/keys
+import ../state/pinching
 import ../state/viewing
 import ./arrows { Arrows }
 import ./furniture { BarrierLine, DeskLabel, DeskTop, Sitter, desk_title }
@@ -23,7 +27,13 @@ const tallest = 78
 // The space that's shown round a piece when it's brought into view.
 const surround = 20.0
 
+const most_zoom = 4.0
+
 var zoom = Zoom.new()
+
+// The frame never hears of a finger that lands on a piece, so a pinch that begins there is followed
+// here, with all of its fingers.
+var fingers = Pointers.new()
 
 live room = document.plan.floor.room
 live full_width = @room.width + 2 * border
@@ -34,13 +44,34 @@ fn pixel(event: PointerEvent) -> F64 { F64(@full_width) / event.width }
 
 fn place_of(event: PointerEvent) -> Vector { Vector { x: event.x, y: event.y } * pixel(event) }
 
-// A press on the bare floor goes on to the frame, which pans.
+// A press on the bare floor goes on to the frame, which pans. Later fingers go where the first did.
 fn press(event: PointerEvent) {
-  if dragging.begin(event, place_of(event)) {
-    event.stop_propagation()
-  } else {
+  var is_kept = dragging.begin(event, place_of(event))
+  if pinching.is_under_way {
+    is_kept = @fingers.count() > 0
+  } else if not is_kept {
     viewing.select(none)
   }
+
+  if not is_kept { return }
+  event.stop_propagation()
+  if event.touch { @fingers.press(within(frame_box(), event)) }
+}
+
+fn move(event: PointerEvent) {
+  dragging.follow(event, place_of(event), pixel(event))
+  if @fingers.count() == 0 { return }
+  box = frame_box()
+  if @fingers.move(within(box, event)) is some(motion) and pinching.is_under_way {
+    (across, down) = (Extent.new(box.width, box.width), Extent.new(box.height, box.height))
+    @zoom.follow(motion, across, down, most_zoom)
+  }
+}
+
+fn frame_box() -> page.Rect { page.rect(".zoomable-frame") else panic("the plan is in its frame") }
+
+fn within(box: page.Rect, event: PointerEvent) -> PointerEvent {
+  PointerEvent { ..event, x: event.client_x - box.x, y: event.client_y - box.y }
 }
 
 task show_what_was_reached {
@@ -71,8 +102,9 @@ pub view FloorPlan() {
     id="frame"
     zoom={edit @zoom}
     label="Zoom and pan"
-    most={4.0}
+    most={most_zoom}
     class="frame"
+    class.pinching={pinching.is_under_way}
     style.max-width="{tallest * @full_width / @full_depth}vh"
   >
     <svg
@@ -82,11 +114,12 @@ pub view FloorPlan() {
       role="group"
       aria-label="Floor plan"
       tabindex="-1"
+      on.mount={pinching.listen()}
       on.keydown={keys.press_on_plan(event)}
       on.pointerdown={press(event)}
-      on.pointermove={dragging.follow(event, place_of(event), pixel(event))}
-      on.pointerup={dragging.finish(event)}
-      on.pointercancel={dragging.cancel()}
+      on.pointermove={move(event)}
+      on.pointerup={@fingers.lift(event); dragging.finish(event)}
+      on.pointercancel={@fingers.cancel(event); dragging.cancel()}
     >
       <Carpet/>
       <Furniture/>
