@@ -1,5 +1,5 @@
 import test_tabs { BrowserTab }
-import ./helpers { click_service_box, marked_desks, open_page }
+import ./helpers { click_service_box, kept_plan, marked_desks, open_page }
 
 with test_tabs
 
@@ -23,4 +23,35 @@ test "Ctrl+Z takes back a time that isn't saved, and only then an earlier change
   expect marked_desks(tab) == ["5"] and shown(tab, "Day starts") == "06:00"
   tab.press("ctrl+z")
   expect marked_desks(tab) == []
+}
+
+const menus = ["Day starts", "Day ends", "Mid starts", "Mid ends", "Night starts", "Night ends"]
+
+test "in any menu, whichever others differ, that key puts all six back and does nothing else" {
+  set_time_limit(120s)
+  tab = open_after_a_change()
+  (plan, saved) = (kept_plan(tab), menus.map(menu => shown(tab, menu)))
+  for i, focused in menus {
+    // 06:00 in "Day ends" or "Night starts" makes a shift of no length.
+    choices: List<List<Int>> = [[1], [i], [(i + 2) % 6, (i + 3) % 6]]
+    for changed in choices {
+      for at in changed {
+        tab.type(menus[at], if saved[at] == "06:00" { "09:30" } else { "06:00" })
+      }
+
+      tab.press_in(focused, if i % 2 == 0 { "ctrl+z" } else { "meta+z" })
+      expect kept_plan(tab) == plan and tab.is_disabled("Redo")
+      expect menus.map(menu => shown(tab, menu)) == saved and tab.is_focused(focused)
+    }
+  }
+}
+
+test "that key undoes once the menus are back by hand or are left, and Ctrl+Shift+Z redoes" {
+  tab = open_after_a_change()
+  for key in ["down", "up", "ctrl+z"] { tab.press_in("Mid ends", key) }
+  expect marked_desks(tab) == []
+  for key in ["down", "ctrl+shift+z"] { tab.press(key) }
+  expect marked_desks(tab) == ["5"] and shown(tab, "Mid ends") == "22:30"
+  tab.press_in("Save hours", "ctrl+z")
+  expect marked_desks(tab) == [] and shown(tab, "Mid ends") == "22:30"
 }
