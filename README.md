@@ -27,6 +27,7 @@ been tried only in Chromium.
 - **Below the plan** are the worst neighbors, the roster with the shifts' hours, and the room's
   size, its stock of screens and the level that counts as overheard. In a Desk or Shift menu, a
   choice that's reached by keys is made on Enter or on leaving the menu. Escape or Ctrl+Z drops it.
+  In a Shift hours menu, Ctrl+Z just puts all six back to the saved hours, if they differ from those.
 
 Every change is saved in the browser, though one that crashes may lose the last minute's. The last
 200 can be undone, until the page is reloaded or another tab changes the plan. What's typed in a

@@ -45,6 +45,11 @@ pub fn press_anywhere(event: KeyEvent) {
   if @listener.press(event, anywhere) is some(shortcut) { run(shortcut) }
 }
 
+// If it is, the browser doesn't act on it.
+pub fn is_undo(event: KeyEvent) -> Bool {
+  @listener.press(event, anywhere.filter(command => command.id == :undo)) is not none
+}
+
 pub fn press_on_plan(event: KeyEvent) {
   if viewing.selected is none { return }
   shortcut = @listener.press(event, on_plan) else return

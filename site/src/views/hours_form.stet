@@ -2,6 +2,7 @@
 // only until the next field is changed.
 import ../rules/shifts { Hours, Shift, Time, Timetable, clock_text, day_length }
 import ../state/document
+import ../state/keys
 import ../state/staffing
 import ./period_tabs { ShiftIcon }
 
@@ -29,10 +30,18 @@ pub view HoursForm() {
   var entries = entries_of(document.saved.roster.timetable)
   live timetable = timetable_of(@entries)
 
+  // The key is used up here, or it would undo an earlier change that may be out of sight.
+  fn take_back(event: KeyEvent) {
+    saved = entries_of(document.saved.roster.timetable)
+    if @entries == saved or not keys.is_undo(event) { return }
+    event.stop_propagation()
+    @entries = saved
+  }
+
   <form class="panel" on.submit={staffing.set_timetable(@timetable else return)}>
     <h2>"Shift hours"</h2>
     for i, entry in @entries {
-      <div class="hours">
+      <div class="hours" on.keydown={take_back(event)}>
         <ShiftIcon shift={entry.shift}/>
         <span>{entry.shift.label}</span>
         <TimeField label="{entry.shift.label} starts" time={edit @entries[i].start}/>
