@@ -1,4 +1,5 @@
-import test_tabs { BoundingBox, BrowserTab, css, wait }
+import json
+import test_tabs { BoundingBox, BrowserTab, becomes_true, css, wait }
 import ../rules/helpers as plans { plan_of, pose }
 import ../rules/roster { Agent, Roster }
 import ../rules/seating { Wish }
@@ -64,4 +65,84 @@ test "ninety moves can be read to the end a minute later, and go at an undo" {
 
   tab.click("Undo")
   expect kept_plan(tab) == plan and lines(tab) == []
+}
+
+test "a notice of any number of moves, with names of any length, stays inside any window" {
+  set_time_limit(240s)
+  crew = each(5, 6, 30)
+  name = each("Jo", "Reyes".repeat(40))
+  tab = open_with(shared_desks(crew, 2 * crew, name: name))
+  start_night_early(tab)
+  moves = List.filled_by(crew, i => "{name} {crew + i + 1} to desk {crew + i + 1}")
+  if crew <= 5 {
+    expect notices(tab) == "Sent {moves.join(", ")}." and lines(tab) == []
+  } else {
+    expect notices(tab) == "" and lines(tab) == moves
+  }
+
+  notice = css(if crew <= 5 { ".toast" } else { "#moved" })
+  for (width, height) in [(1366, 900), (390, 800), (740, 340)] {
+    expect holds(resized(tab, width, height), tab.bounding_box(notice))
+    expect not tab.overflows_horizontally(notice)
+  }
+}
+
+fn open_long_list() -> BrowserTab {
+  tab = open_with(shared_desks(30, 60))
+  tab.resize(390, 800)
+  start_night_early(tab)
+  tab
+}
+
+test "a finger or the keys reach the end of the list too, and close it" {
+  set_time_limit(120s)
+  tab = open_long_list()
+  window = resized(tab, 390, 800)
+  boxes = tab.bounding_boxes(css("#moved li"))
+  expect every i in 1..boxes.size { boxes[i].y >= boxes[i - 1].y + boxes[i - 1].height - 1.0 }
+  expect shows_line(tab, window, "first") and not shows_line(tab, window, "last")
+
+  is_by_keys = each(true, false)
+  if is_by_keys {
+    tab.press("end")
+  } else {
+    for _ in 0..2 {
+      tab.finger_down(css("#moved"), 100, 200)
+      tab.finger_move(css("#moved"), 100, -200)
+      tab.finger_up()
+    }
+  }
+
+  expect becomes_true(5s, () => shows_line(tab, window, "last"))
+  if is_by_keys {
+    for key in ["shift+tab", "enter"] { tab.press(key) }
+  } else {
+    tab.tap("Close the list")
+  }
+
+  expect lines(tab) == [] and tab.is_enabled("Undo")
+}
+
+test "the list outlasts all that leaves the plan alone, covers no dialog, and goes at any change" {
+  set_time_limit(240s)
+  tab = open_long_list()
+  tab.click(css("[data-desk='1'] .desk-top"))
+  tab.press_in("Desk 1", "escape")
+  tab.type("Name of Jose Reyes 1", " ")
+  tab.press("enter")
+  expect notices(tab) == "An agent needs a name."
+  wait(10s)
+  for (opener, closer) in [("Bring in a sheet", "Cancel"), ("How it works", "Close")] {
+    tab.press_in(opener, "enter")
+    tab.click(closer)
+  }
+
+  expect lines(tab).size == 30
+  match each("edit", "undo", "another tab") {
+    "edit" => tab.press_in("Desk 1", "up")
+    "undo" => for key in ["ctrl+z", "ctrl+shift+z"] { tab.press(key) }
+    else => tab.store(:local, "plan", json.encode(shared_desks(2, 4)))
+  }
+
+  expect lines(tab) == []
 }
