@@ -29,6 +29,10 @@ been tried only in Chromium.
   choice that's reached by keys is made on Enter or on leaving the menu. Escape or Ctrl+Z drops it.
   In a Shift hours menu, Ctrl+Z just puts all six back to the saved hours, if they differ from those.
 
+A change that sends agents to other desks says who went where. More than five moves are listed one
+to a line, in a box that scrolls and takes the focus. It stays until it's closed or the plan changes
+again, by an undo or another tab too, and any dialog opens over it.
+
 Every change is saved in the browser, though one that crashes may lose the last minute's. The last
 200 can be undone, until the page is reloaded or another tab changes the plan. What's typed in a
 form isn't kept until it's submitted. The Plan menu saves a file or starts an empty floor, and "How
@@ -248,4 +252,5 @@ and not put in order, extra/panes, since the side column has one good width and 
 and range_slider, since a shift's hours can run past midnight. The roster's menus are the browser's
 own and not menus.Select, in which Tab closes the list without picking. A preview has plain lists
 and not data_table, whose cards would make 200 rows very long on a phone, or diff_view, which
-compares text and not agents.
+compares text and not agents. A long list of moves isn't a toast, which is plain text and would lie
+over a dialog's buttons.

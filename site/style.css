@@ -43,3 +43,6 @@ html, body { background: var(--page); }
 
 label.inline { display: flex; align-items: center; gap: 0.75rem; white-space: nowrap; }
 label.inline select { flex: 1; min-width: 0; }
+
+/* A notice may have names of any length. */
+.toast { max-height: calc(100dvh - 2rem); overflow-y: auto; overflow-wrap: anywhere; align-items: safe center; }

@@ -5,12 +5,14 @@ import widgets/toasts
 import widgets/tooltips
 import ./state/document
 import ./state/keys
+import ./state/notices
 import ./state/viewing
 import ./views/details { Details }
 import ./views/floor_plan { FloorPlan }
 import ./views/inspector { Inspector }
 import ./views/legend { Legend }
 import ./views/masthead { Masthead }
+import ./views/moved_notice { MovedNotice }
 import ./views/period_tabs { PeriodTabs }
 import ./views/suggestions { Suggestions }
 import ./views/toolbar { Toolbar }
@@ -31,6 +33,9 @@ view Page() {
       </aside>
     </tabs.Panel>
     <Details/>
+    if not notices.listed_moves.is_empty() {
+      <MovedNotice key={notices.listed_moves} moves={notices.listed_moves}/>
+    }
     <toasts.ToastList/>
     <tooltips.Tooltips/>
   </main>

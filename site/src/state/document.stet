@@ -73,7 +73,9 @@ fn save(next: Plan) -> Bool {
     is_seen
   })
 
-  if not is_saved {
+  if is_saved {
+    notices.close_list()
+  } else {
     start_afresh()
     notices.refuse("Another tab had changed the plan. It's up to date now, so try again.")
   }
@@ -85,5 +87,6 @@ fn save(next: Plan) -> Bool {
 fn start_afresh() {
   @history.clear()
   @draft = none
+  notices.close_list()
   viewing.drop_unsure_selection()
 }

@@ -3,6 +3,12 @@ import widgets/toasts
 import ../rules/floor { Misfit }
 import ../rules/plan { Plan }
 
+// A toast can't be counted on to fit more moves than this, or to last while they're read.
+const most_moves_in_a_toast = 5
+
+// The moves of the latest change, if they were more than that and haven't been closed.
+pub var listed_moves: List<Text> = []
+
 table reason(misfit: Misfit) -> Str {
   :outside_room     => "That would leave furniture outside the room. Move it in first."
   :chairs_too_close => "That would put one chair on top of another."
@@ -29,5 +35,11 @@ pub fn moves(before: Plan, after: Plan) {
   moved = after.seats.filter((agent, desk) => before.seats.get(agent) != desk)
   if moved.is_empty() { return }
   places = moved.map((agent, desk) => "{after.roster.agents[agent].name} to desk {desk}")
-  toasts.show("Sent {places.join(", ")}.")
+  if places.size > most_moves_in_a_toast {
+    @listed_moves = places
+  } else {
+    toasts.show("Sent {places.join(", ")}.")
+  }
 }
+
+pub fn close_list() { @listed_moves = [] }
