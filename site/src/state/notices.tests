@@ -146,3 +146,24 @@ test "the list outlasts all that leaves the plan alone, covers no dialog, and go
 
   expect lines(tab) == []
 }
+
+test "nudging one chair against another says so once, and again when that has gone" {
+  set_time_limit(120s)
+  tab = open_page()
+  tab.focus("Desk 1")
+  for _ in 0..20 { tab.press("right") }
+  expect desk_place(tab, 1) == "translate(250 130) rotate(180)"
+  expect notices(tab) == "That would put one chair on top of another."
+  wait(6s)
+  expect notices(tab) == ""
+  tab.press("right")
+  expect notices(tab) == "That would put one chair on top of another."
+}
+
+test "a short notice of who moved goes by itself" {
+  tab = open_page()
+  tab.press_in("Desk 15", "o")
+  expect notices(tab) == "Sent Iñigo to desk 5, Bayani to desk 1."
+  wait(6s)
+  expect notices(tab) == "" and lines(tab) == []
+}
