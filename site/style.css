@@ -44,5 +44,5 @@ html, body { background: var(--page); }
 label.inline { display: flex; align-items: center; gap: 0.75rem; white-space: nowrap; }
 label.inline select { flex: 1; min-width: 0; }
 
-/* A notice may have names of any length. */
-.toast { max-height: calc(100dvh - 2rem); overflow-y: auto; overflow-wrap: anywhere; align-items: safe center; }
+/* A notice may have names of any length, and the toasts only get 80% of the window's height. */
+.toast { max-height: 75dvh; overflow-y: auto; overflow-wrap: anywhere; align-items: safe center; }

@@ -67,7 +67,7 @@ test "ninety moves can be read to the end a minute later, and go at an undo" {
   expect kept_plan(tab) == plan and lines(tab) == []
 }
 
-test "a notice of any number of moves, with names of any length, stays inside any window" {
+test "a notice of any number of moves, with names of any length, can be read to its end in any window" {
   set_time_limit(240s)
   crew = each(5, 6, 30)
   name = each("Jo", "Reyes".repeat(40))
@@ -80,10 +80,20 @@ test "a notice of any number of moves, with names of any length, stays inside an
     expect notices(tab) == "" and lines(tab) == moves
   }
 
-  notice = css(if crew <= 5 { ".toast" } else { "#moved" })
+  (box, last) = if crew <= 5 {
+    (".toast", ".toast > span")
+  } else {
+    ("#moved ul", "#moved li:last-child")
+  }
+
   for (width, height) in [(1366, 900), (390, 800), (740, 340)] {
-    expect holds(resized(tab, width, height), tab.bounding_box(notice))
-    expect not tab.overflows_horizontally(notice)
+    expect holds(resized(tab, width, height), tab.bounding_box(css(box)))
+    expect not tab.overflows_horizontally(css("{box}, {last}"))
+    tab.scroll_by(css(box), 0.0, 9000.0)
+    wait(500ms)
+    end = tab.bounding_box(css(last))
+    bottom_edge = BoundingBox { ..end, y: end.y + end.height, height: 0.0 }
+    expect holds(tab.bounding_box(css(box)), bottom_edge)
   }
 }
 
