@@ -177,3 +177,64 @@ test "a short notice of who moved goes by itself" {
   wait(6s)
   expect notices(tab) == "" and lines(tab) == []
 }
+
+type Cause = refusal | move | replacement | sheet | suggestion
+
+// Leaves the plan as it was, so that doing it again gives the same words.
+fn give_notice(tab: BrowserTab, cause: Cause) {
+  match cause {
+    :refusal => {
+      tab.type("Name", "Paolo")
+      tab.press("enter")
+    }
+    :move => tab.press_in("Desk 15", "o")
+    :replacement => for button in ["Plan", "Start an empty floor"] { tab.press_in(button, "enter") }
+    :sheet => {
+      tab.press_in("Bring in a sheet", "enter")
+      tab.paste("Cells", "Name,Shift\nBea,Night")
+      wait(300ms)
+      tab.press_in("Apply", "enter")
+    }
+    :suggestion => {
+      wait(300ms)
+      tab.press_in("Use these desks", "enter")
+    }
+  }
+
+  if tab.is_enabled("Undo") { tab.press_in("Undo", "enter") }
+}
+
+test "no kind of notice shows twice at once, and each comes again once it's dismissed" {
+  set_time_limit(180s)
+  tab = open_page()
+  tab.click("Roster and shifts")
+  cause = each(Cause.all)
+  give_notice(tab, cause)
+  first = notices(tab)
+  give_notice(tab, cause)
+  expect tab.count(css(".toast")) == 1 and notices(tab) == first
+
+  // The pointer keeps a toast past its time.
+  tab.hover(css(".toast"))
+  wait(8s)
+  give_notice(tab, cause)
+  expect notices(tab) == first
+
+  tab.click("Dismiss")
+  expect notices(tab) == ""
+  give_notice(tab, cause)
+  expect notices(tab) == first
+}
+
+test "when an agent goes back and forth, the notice that lasts longest has their present desk" {
+  tab = open_page()
+  tab.click("Roster and shifts")
+  for desk in [5, 10, 5] {
+    wait(1s)
+    tab.type("Desk of Paolo", "Desk {desk}")
+  }
+
+  expect tab.count(css(".toast")) == 2 and tab.is_focused("Desk of Paolo")
+  wait(4500ms)
+  expect notices(tab) == "Sent Paolo to desk 5."
+}
