@@ -31,7 +31,8 @@ been tried only in Chromium.
 
 A change that sends agents to other desks says who went where. More than five moves are listed one
 to a line, in a box that scrolls and takes the focus. It stays until it's closed or the plan changes
-again, by an undo or another tab too, and any dialog opens over it.
+again, by an undo or another tab too, and any dialog opens over it. Other notices go by themselves,
+and the same words never show twice at once.
 
 Every change is saved in the browser, though one that crashes may lose the last minute's. The last
 200 can be undone, until the page is reloaded or another tab changes the plan. What's typed in a

@@ -1,9 +1,9 @@
 // Keeps the suggestions in step with the plan, working them out off the page's thread.
 import worker
-import widgets/toasts
 import ../rules/advice { Advice }
 import ../rules/shifts { Shift }
 import ./document
+import ./notices
 import ./viewing
 
 pub type Topic = desks | screens
@@ -42,8 +42,8 @@ pub fn accept(topic: Topic) {
   @marked = none
   if topic == :desks {
     viewing.show_shift(@shift)
-    toasts.show("The {@shift.label} shift has its new desks.", kind: :success)
+    notices.say("The {@shift.label} shift has its new desks.", kind: :success)
   } else {
-    toasts.show("The screens are in place.", kind: :success)
+    notices.say("The screens are in place.", kind: :success)
   }
 }

@@ -1,7 +1,6 @@
 // Replacing the whole plan, and keeping it in a file. Each replacement is one step to undo.
 import browser
 import json
-import widgets/toasts
 import ../rules/plan { Plan }
 import ../rules/roster { name_key }
 import ../rules/sample
@@ -77,6 +76,6 @@ pub fn agree(saves_first: Bool = false) {
 fn replace_plan(plan: Plan, notice: Str) {
   is_same = plan == document.saved
   if not document.commit(plan) { return }
-  toasts.show(if is_same { "{notice}" } else { "{notice} Undo brings back the last plan." })
+  notices.say(if is_same { "{notice}" } else { "{notice} Undo brings back the last plan." })
   viewing.select(none)
 }

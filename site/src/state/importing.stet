@@ -1,10 +1,10 @@
 // Keeps a sheet's preview in step with its text and the plan, and applies it.
 import worker
-import widgets/toasts
 import ../rules/merging { Missing }
 import ../rules/preview { Request, Verdict }
 import ../rules/sheet { Warnings }
 import ./document
+import ./notices
 
 pub data Answer { request: Request, warnings: Warnings, verdict: Verdict }
 
@@ -42,6 +42,6 @@ pub fn forget() { (@asked, @latest) = (none, none) }
 pub fn apply() -> Bool {
   some(:ready(shown)) = copy @latest?.verdict else return false
   if not @is_current or not document.commit(shown.plan) { return false }
-  toasts.show("The sheet is applied. One Undo takes it all back.", kind: :success)
+  notices.say("The sheet is applied. One Undo takes it all back.", kind: :success)
   true
 }

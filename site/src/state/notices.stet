@@ -1,4 +1,4 @@
-// What the page says when a change is refused, or moves someone.
+// What the page says when a change is made or refused, or moves someone.
 import widgets/toasts
 import ../rules/floor { Misfit }
 import ../rules/plan { Plan }
@@ -9,6 +9,8 @@ const most_moves_in_a_toast = 5
 // The moves of the latest change, if they were more than that and haven't been closed.
 pub var listed_moves: List<Text> = []
 
+var last_said = ""
+
 table reason(misfit: Misfit) -> Str {
   :outside_room     => "That would leave furniture outside the room. Move it in first."
   :chairs_too_close => "That would put one chair on top of another."
@@ -18,7 +20,30 @@ table reason(misfit: Misfit) -> Str {
   :screens_in_use   => "More screens than that are on the floor. Put some away first."
 }
 
-pub fn refuse(why: Str) { toasts.show(why, kind: :warning) }
+// The same words never show twice. If others have come since, these replace their older copy, so
+// that what's true now is the last to go.
+pub action say(text: Text, kind: toasts.Kind = :info) {
+  skip if running for text
+
+  if text == @last_said and not copies(text).is_empty() { return }
+  @last_said = text
+  toasts.show(text, kind: kind)
+  await next_draw()
+  if copies(text) is [_, older] { Window.click_match(".toast-dismiss", older) }
+}
+
+// The places of the toasts that say this, newest first. They're read from the page, since a toast
+// can be dismissed early, or held by the pointer.
+fn copies(text: Str) -> List<Int> {
+  var places = List<Int>()
+  for i, (shown, _) in Window.find(".toast > span", "") {
+    if shown == text { places.push(i) }
+  }
+
+  places
+}
+
+pub fn refuse(why: Str) { say(why, kind: :warning) }
 
 pub fn misfit(cause: Misfit) { refuse(reason(cause)) }
 
@@ -38,7 +63,7 @@ pub fn moves(before: Plan, after: Plan) {
   if places.size > most_moves_in_a_toast {
     @listed_moves = places
   } else {
-    toasts.show("Sent {places.join(", ")}.")
+    say("Sent {places.join(", ")}.")
   }
 }
 

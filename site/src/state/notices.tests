@@ -227,14 +227,21 @@ test "no kind of notice shows twice at once, and each comes again once it's dism
 }
 
 test "when an agent goes back and forth, the notice that lasts longest has their present desk" {
+  set_time_limit(120s)
   tab = open_page()
   tab.click("Roster and shifts")
-  for desk in [5, 10, 5] {
-    wait(1s)
-    tab.type("Desk of Paolo", "Desk {desk}")
+  tab.type("Name of Paolo", "Paolo  Cruz")
+  tab.press("enter")
+  menu = css("[aria-label^='Desk of Paolo']")
+  last = each(5, 10, 16)
+  for desk in [5, 10, 14, 16, 14, last] {
+    wait(500ms)
+    tab.type(menu, "Desk {desk}")
   }
 
-  expect tab.count(css(".toast")) == 2 and tab.is_focused("Desk of Paolo")
-  wait(4500ms)
-  expect notices(tab) == "Sent Paolo to desk 5."
+  shown = tab.texts(css(".toast"))
+  expect Set.of(shown).size == shown.size and tab.is_focused(menu)
+  expect notices(tab).starts_with("Sent Paolo Cruz to desk {last}. Sent Paolo Cruz to desk 14.")
+  wait(4700ms)
+  expect notices(tab) == "Sent Paolo Cruz to desk {last}."
 }
