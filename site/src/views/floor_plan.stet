@@ -68,7 +68,9 @@ fn move(event: PointerEvent) {
   }
 }
 
-fn frame_box() -> page.Rect { page.rect(".zoomable-frame") else panic("the plan is in its frame") }
+fn frame_box() -> page.Rect {
+  page.rect(".zoomable-frame") else panic("the plan is in its frame")
+}
 
 fn within(box: page.Rect, event: PointerEvent) -> PointerEvent {
   PointerEvent { ..event, x: event.client_x - box.x, y: event.client_y - box.y }
@@ -118,8 +120,14 @@ pub view FloorPlan() {
       on.keydown={keys.press_on_plan(event)}
       on.pointerdown={press(event)}
       on.pointermove={move(event)}
-      on.pointerup={@fingers.lift(event); dragging.finish(event)}
-      on.pointercancel={@fingers.cancel(event); dragging.cancel()}
+      on.pointerup={
+        @fingers.lift(event)
+        dragging.finish(event)
+      }
+      on.pointercancel={
+        @fingers.cancel(event)
+        dragging.cancel()
+      }
     >
       <Carpet/>
       <Furniture/>
