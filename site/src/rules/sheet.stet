@@ -77,11 +77,27 @@ pub fn warnings(text: Str) -> Warnings {
 
 // Those that are wholly blank, heading and all, are left out.
 fn ignored_columns(rows: [Row]) -> List<Ignored> {
+  // Nothing that's written in a sheet is passed over in silence.
+  claim every row in rows {
+    every at, cell in row.cells {
+      is_blank(cell) or is_known(rows[0], at) or any column in result { column.position == at + 1 }
+    }
+  }
+
   headings = rows.first() else return []
   var ignored = List<Ignored>()
   for i in 0..(rows.map(row => row.cells.size).max() else 0) {
+    invariant every row in rows {
+      every at, cell in row.cells {
+        at >= i
+          or is_blank(cell)
+          or is_known(headings, at)
+          or any column in ignored { column.position == at + 1 }
+      }
+    }
+
+    if is_known(headings, i) { continue }
     heading = headings.cells.get(i) else ""
-    if Column.all.any(column => reads_as(heading, column.heading)) { continue }
     if not is_blank(heading) {
       ignored.push(Ignored { position: i + 1, heading: unicode.trim(heading) })
     } else if rows.any(row => row.cells.get(i) is some(cell) and not is_blank(cell)) {
@@ -90,6 +106,10 @@ fn ignored_columns(rows: [Row]) -> List<Ignored> {
   }
 
   ignored
+}
+
+fn is_known(headings: Row, at: Int) -> Bool {
+  headings.cells.get(at) is some(cell) and Column.all.any(column => reads_as(cell, column.heading))
 }
 
 // A row that names a desk, for a known shift.
