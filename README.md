@@ -20,16 +20,18 @@ been tried only in Chromium.
 - **Click a seat** to see whose voices reach it and by what path, and to turn the desk or the agent.
 - **Pinch** anywhere on the plan to zoom and pan, which never changes it. A second finger, even one
   that misses the plan, drops any drag, and nothing can be dragged until all have lifted.
-- **Zoom** with the buttons above the plan too. A piece that Tab reaches, that's added, or whose agent
-  is chosen in the table comes into view, at the same zoom. One that's pressed stays where it is.
+- **Zoom** with the buttons above the plan too. A piece that Tab reaches, that's added, or whose
+  agent is chosen in the table comes into view, at the same zoom. One that's pressed stays where it
+  is.
 - **Take a suggestion** from beside the plan. Any shift can be reseated. Click the bare floor to get
   the suggestions back after selecting something.
 - **Below the plan** are the worst neighbors, the roster with the shifts' hours, and the room's
   size, its stock of screens and the level that counts as overheard. In a Desk or Shift menu, a
   choice that's reached by keys is made on Enter or on leaving the menu. Escape or Ctrl+Z drops it.
-  In a Shift hours menu, Ctrl+Z just puts all six back to the saved hours, if they differ from those.
+  In a Shift hours menu, Ctrl+Z just puts all six back to the saved hours, if they differ from
+  those.
 
-A change that sends agents to other desks says who went where. More than five moves are listed one
+An edit that sends agents to other desks says who went where. More than five moves are listed one
 to a line, in a box that scrolls and takes the focus. It stays until it's closed or the plan changes
 again, by an undo or another tab too, and any dialog opens over it. Other notices go by themselves,
 and the same words never show twice at once.
@@ -174,6 +176,8 @@ These are proved, for every plan. A seating is a way to give everyone on a shift
   desk if it gives them. Known agents keep their spelling and facing, and nobody else is added.
   Missing agents keep their shift, go on leave or are removed, as you chose. One who stays may still
   change desks.
+- **A column with anything in it is listed as ignored,** unless it has one of the four headings.
+  Telling those headings, and what's blank, is only tested.
 - **A sheet is only refused for want of desks if no seating has its named desks.** The refusal is
   right about whether it would fit without them.
 - **A sheet changes nobody whom its preview doesn't name,** and never the floor or the hours.
@@ -205,7 +209,10 @@ These are only tested:
   and that new hours move only those who'd meet at their desk. That's tried on small generated
   floors, against a search of every seating. So is that sending an agent to a desk is only refused
   if those in the way can't all be seated without moving anyone else.
-- Reading a sheet's text into rows, and warning of every ignored column and cell of several lines.
+- Reading a sheet's text into rows, finding every cell of several lines, and that no other column
+  is called ignored. The page is tried with generated sheets, to see that it shows both warnings.
+- That a pinch zooms and changes nothing, which is tried with emulated touch and on no real phone.
+- That a notice of who moved can be read to its end, and that no notice shows twice at once.
 - That a preview is of the sheet that was read, that it gives every change to those whom it names,
   and that "Nothing would change" is true.
 - That a sheet which fits gets its seats without a crash, with the fewest moves, and always the same
@@ -221,8 +228,9 @@ These are only tested:
   stand inside the walls, and clear of the furniture but for 4 cm at each end, where they may meet
   it.
 - All that the page draws and does: its tables, arrows and noise map, dragging, pinching, panning,
-  the keys, undo and saving. That includes asking before a plan is replaced, applying just the plan that was
-  previewed, and refusing an edit if another tab has saved a plan that this one hasn't yet heard of.
+  the keys, undo and saving. That includes asking before a plan is replaced, applying just the plan
+  that was previewed, and refusing an edit if another tab has saved a plan that this one hasn't yet
+  heard of.
 
 ## Where the brief was silent
 
@@ -247,11 +255,11 @@ site/src/rules/ has the model, its claims and the searches, with no page in them
 has the lemmas about seating. site/src/state/ has what the page remembers and how that changes, and
 site/src/views/ draws it.
 
-The page uses Stet's look, data_table, code_view, zoomable, undo, uploads, icons, tabs, menus,
-dialog, toasts, tooltips and shortcuts. It leaves extra/sortable, since furniture is placed freely
-and not put in order, extra/panes, since the side column has one good width and stacks on a phone,
-and range_slider, since a shift's hours can run past midnight. The roster's menus are the browser's
-own and not menus.Select, in which Tab closes the list without picking. A preview has plain lists
-and not data_table, whose cards would make 200 rows very long on a phone, or diff_view, which
-compares text and not agents. A long list of moves isn't a toast, which is plain text and would lie
-over a dialog's buttons.
+The page uses Stet's look, data_table, code_view, zoomable, gestures, undo, uploads, icons, tabs,
+menus, dialog, toasts, tooltips and shortcuts. It leaves extra/sortable, since furniture is placed
+freely and not put in order, extra/panes, since the side column has one good width and stacks on a
+phone, and range_slider, since a shift's hours can run past midnight. The roster's menus are the
+browser's own and not menus.Select, in which Tab closes the list without picking. A preview has
+plain lists and not data_table, whose cards would make 200 rows very long on a phone, or diff_view,
+which compares text and not agents. A long list of moves isn't a toast, which is plain text and
+would lie over a dialog's buttons.

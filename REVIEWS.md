@@ -1,5 +1,8 @@
 # Reviews
 
+Bugs 1 to 3 below have since been fixed. So have two of the second review's questions: Ctrl+Z in a
+Shift hours menu, and naming a sheet's ignored columns. The owner chose to leave the rest as it is.
+
 ## 2027-01-09, at 1a9f348
 
 I drove the built page in Chromium. I had no spreadsheet program, screen reader or real phone.
