@@ -3,7 +3,7 @@ import test_tabs { BoundingBox, BrowserTab, becomes_true, css, wait }
 import ../rules/helpers as plans { plan_of, pose }
 import ../rules/roster { Agent, Roster }
 import ../rules/seating { Wish }
-import ../views/helpers { desk_place, kept_plan, notices, open_page, open_with }
+import ../views/helpers { desk_place, holds, kept_plan, notices, open_page, open_with }
 
 with test_tabs
 
@@ -28,13 +28,6 @@ fn start_night_early(tab: BrowserTab) {
 }
 
 fn lines(tab: BrowserTab) -> List<Text> { tab.texts(css("#moved li")) }
-
-fn holds(outer: BoundingBox, inner: BoundingBox) -> Bool {
-  outer.x - 1.0 <= inner.x
-    and inner.x + inner.width <= outer.x + outer.width + 1.0
-    and outer.y - 1.0 <= inner.y
-    and inner.y + inner.height <= outer.y + outer.height + 1.0
-}
 
 fn resized(tab: BrowserTab, width: Int, height: Int) -> BoundingBox {
   tab.resize(width, height)

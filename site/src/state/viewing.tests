@@ -1,5 +1,5 @@
 import test_tabs { BoundingBox, BrowserTab, css, role, wait }
-import ../views/helpers { desk_place, open_page, point_to }
+import ../views/helpers { desk_place, holds, open_page, point_to }
 
 with test_tabs
 
@@ -58,13 +58,6 @@ test "a piece stays selected when a move is undone" {
 fn zoom_in(tab: BrowserTab, times: Int) {
   for _ in 0..times { tab.press_in("Zoom and pan", "+") }
   wait(1s)
-}
-
-fn holds(outer: BoundingBox, inner: BoundingBox) -> Bool {
-  outer.x - 1.0 <= inner.x
-    and inner.x + inner.width <= outer.x + outer.width + 1.0
-    and outer.y - 1.0 <= inner.y
-    and inner.y + inner.height <= outer.y + outer.height + 1.0
 }
 
 fn frame(tab: BrowserTab) -> BoundingBox { tab.bounding_box(css(".zoomable-frame")) }

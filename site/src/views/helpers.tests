@@ -1,6 +1,6 @@
 // What the page tests share.
 import json
-import test_tabs { BrowserTab, css, open_blank_tab, open_tab, role }
+import test_tabs { BoundingBox, BrowserTab, css, open_blank_tab, open_tab, role }
 import ../rules/plan { Plan }
 
 pub fn show_period(tab: BrowserTab, words: Str) {
@@ -44,6 +44,13 @@ pub fn marked_desks(tab: BrowserTab) -> List<Text> {
 pub fn click_service_box(tab: BrowserTab, desk: Int) {
   tab.focus(css("[data-desk='{desk}'] .movable"))
   tab.click(role(:checkbox, "Out of service"))
+}
+
+pub fn holds(outer: BoundingBox, inner: BoundingBox) -> Bool {
+  outer.x - 1.0 <= inner.x
+    and inner.x + inner.width <= outer.x + outer.width + 1.0
+    and outer.y - 1.0 <= inner.y
+    and inner.y + inner.height <= outer.y + outer.height + 1.0
 }
 
 pub fn open_page() -> BrowserTab {
