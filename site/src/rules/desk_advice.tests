@@ -181,6 +181,14 @@ test "at any limit, a suggestion for a cluttered floor leaves no more overheard"
   }
 }
 
+test "at a limit of 52, the first search would leave one more of the sample overheard" {
+  plan = with_limit(sample.plan(), 52)
+  search = Search(plan, :mid)
+  first = search.quieter_plan(plan, search.present_places(plan), none) else panic("none")
+  offered = suggest(plan, :mid) else panic("none")
+  expect [plan, first, offered].map(it => exposure.during(it, :mid).overheard) == [20, 21, 20]
+}
+
 test "a seating is passed over if only the whole day's figure shows more overheard" {
   plan = with_limit(scattered(17), 53)
   search = Search(plan, :mid)

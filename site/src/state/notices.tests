@@ -171,6 +171,23 @@ test "a short notice of who moved goes by itself" {
   expect notices(tab) == "" and lines(tab) == []
 }
 
+test "going on leave gets no notice, and coming back names the new desk" {
+  tab = open_page()
+  tab.click("Roster and shifts")
+  tab.type("Shift of Paolo", "On leave")
+  expect notices(tab) == ""
+  tab.type("Shift of Paolo", "Night")
+  expect notices(tab) == "Sent Paolo to desk 1."
+}
+
+test "taking suggested desks doesn't list their moves again" {
+  tab = open_page()
+  wait(1s)
+  expect tab.texts(css("#desk-advice h3")) == ["7 agents move"]
+  tab.click("Use these desks")
+  expect notices(tab) == "The Night shift has its new desks." and tab.count(css("#moved")) == 0
+}
+
 type Cause = refusal | move | replacement | sheet | suggestion
 
 // Leaves the plan as it was, so that doing it again gives the same words.

@@ -8,6 +8,7 @@ with test_tabs
 // Places on the sample, in centimeters.
 const desk_1 = (170, 190)
 const desk_3 = (450, 190)
+const pia = (690, 550)
 const rafa = (830, 550)
 const bare_floor = (570, 430)
 const partition_4 = (1140, 300)
@@ -86,6 +87,21 @@ test "a second finger drops a drag, and nothing can be dragged until both have l
   expect desk_place(tab, 1) == "translate(70 130) rotate(180)"
   tab.click("Undo")
   expect is_untouched(tab)
+}
+
+test "a third finger drags nothing, even once it's the only one that's down" {
+  set_time_limit(120s)
+  tab = open_phone()
+  for i, place in [desk_1, desk_3, rafa] { land(tab, i + 1, pixel_of(tab, place)) }
+  for finger in [1, 2] { tab.finger_up(finger: finger) }
+  slide(tab, 3, pixel_of(tab, pia))
+  tab.finger_up(finger: 3)
+  expect is_untouched(tab)
+
+  land(tab, 1, pixel_of(tab, rafa))
+  slide(tab, 1, pixel_of(tab, pia))
+  tab.finger_up()
+  expect notices(tab) == "Sent Rafa to desk 19, Pia to desk 20."
 }
 
 // One of each thing that a finger can land on. The handles show when their piece is selected.

@@ -1,7 +1,28 @@
 import test_tabs { BrowserTab }
-import ./helpers { click_service_box, kept_plan, marked_desks, open_page }
+import ../rules/helpers as plans { desks_of, plan_of, row_of }
+import ../rules/plan { Plan }
+import ../rules/roster { Agent, Roster }
+import ../rules/shifts { at_hour }
+import ./helpers { click_service_box, kept_plan, marked_desks, notices, open_page, open_with }
 
 with test_tabs
+
+test "new hours leave a shared desk to the one whose hours are the same, though two then move" {
+  var roster = Roster()
+  roster.timetable.day.end = at_hour(14)
+  roster.timetable.mid.start = at_hour(14)
+  for i, name in ["Ana", "Ben", "Cora"] { roster.add(Agent { name, shift: Shift.all[i] }) }
+  plan = Plan(plan_of(row_of(3), []).floor, roster, [])
+  expect desks_of(plan) == [1, 1, 1]
+
+  tab = open_with(plan)
+  tab.click("Roster and shifts")
+  tab.type("Day ends", "14:30")
+  tab.type("Night starts", "21:30")
+  tab.click("Save hours")
+  expect notices(tab) == "Sent Ana to desk 2, Cora to desk 2."
+  expect tab.value("Desk of Ben") == "1"
+}
 
 // There's an earlier change to undo, which is the mark on desk 5.
 fn open_after_a_change() -> BrowserTab {

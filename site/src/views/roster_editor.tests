@@ -1,7 +1,9 @@
 import json
 import test_tabs { BrowserTab, css, wait }
 import ../rules/helpers as plans { plan_of, row_of }
-import ./helpers { kept_plan, names, notices, open_page, open_with, show_period }
+import ./helpers {
+  click_service_box, kept_plan, marked_desks, names, notices, open_page, open_with, show_period,
+}
 import ../rules/sample
 
 with test_tabs
@@ -45,6 +47,14 @@ test "a desk that another tab marks while it's being chosen is refused" {
   tab.press("enter")
   expect notices(tab) == "Desk 5 is out of service, so nobody can sit there."
   expect kept_plan(tab) == marked and tab.value("Desk of Carlo") == "4"
+}
+
+test "Ctrl+Z in a new agent's Shift menu undoes the plan's last change, and leaves the menu" {
+  tab = open_roster()
+  click_service_box(tab, 5)
+  menu = css(".pair select")
+  for key in ["down", "ctrl+z"] { tab.press_in(menu, key) }
+  expect marked_desks(tab) == [] and tab.value(menu) == "mid"
 }
 
 test "a name can't be blank or used twice" {
@@ -209,6 +219,18 @@ test "keys that come back to the present choice, or are taken back, change nothi
       expect kept_plan(tab) == start
     }
   }
+}
+
+test "Ctrl+Shift+Z drops a choice that isn't settled, and only then redoes" {
+  tab = open_roster()
+  click_service_box(tab, 5)
+  tab.click("Undo")
+  tab.press_in("Desk of Amihan", "down")
+  expect tab.value("Desk of Amihan") == "2"
+  tab.press("ctrl+shift+z")
+  expect tab.value("Desk of Amihan") == "1" and marked_desks(tab) == []
+  tab.press("ctrl+shift+z")
+  expect marked_desks(tab) == ["5"]
 }
 
 test "a pick with the mouse is made at once, even after keys" {

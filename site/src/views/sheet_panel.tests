@@ -291,6 +291,17 @@ test "the warnings show with mistakes or a refusal too" {
   expect ignored(tab) == ["column 3"] and says(tab).contains("There aren't enough desks")
 }
 
+test "a heading of two lines is named as ignored and then as joined, ahead of a mistake" {
+  tab = open_sheet(open_page())
+  paste(tab, [`Name,Shift,"Desk`, `No.",Voice,voice`, "Paolo,Day,5,Soft,Soft"])
+  expect ignored(tab) == ["“Desk No.”"] and joined(tab) == ["Row 1: “Desk No.”"]
+  [first, second, last] = tab.texts(css("#verdict .alert")) else panic("there are three")
+  expect first.starts_with("1 column is ignored") and second.starts_with("1 cell runs over more")
+  expect last == "1 mistake to correct. Nothing has changed."
+  expect tab.texts(css(".mistakes li")) == ["Row 1: The heading Voice is repeated."]
+  expect tab.is_disabled("Apply")
+}
+
 test "a new warning comes into view in a preview that was scrolled down" {
   set_time_limit(120s)
   tab = open_sheet(open_with(large_floor()))

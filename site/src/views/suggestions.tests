@@ -130,6 +130,24 @@ test "the desks on offer leave no more agents overheard" {
   expect tab.texts(css("#desk-advice dd")) == ["0 → 0", "56.1 → 55.8"]
 }
 
+test "the second search's desks are offered if the first's would leave more overheard" {
+  tab = open_page()
+  tab.click("Room and screens")
+  tab.type("Overheard from, in dB", "52")
+  tab.click("Save room")
+  tab.type("Shift to reseat", "Mid shift")
+  wait(1s)
+  expect tab.texts(css("#desk-advice dd")) == ["20 → 20", "57.2 → 54.0"]
+  expect tab.texts(css("#desk-advice li")) == [
+    "Marco desk 8 → 16",
+    "Nica desk 12 → 8",
+    "Oscar desk 18 → 12",
+    "Rafa desk 20 → 21",
+    "Sam desk 22 → 5",
+    "Tess desk 24 → 26",
+  ]
+}
+
 test "no desks are offered if the quieter ones would leave more agents overheard" {
   tab = open_with(night_row([:loud, :loud, :loud, none, :loud]))
   wait(1s)
