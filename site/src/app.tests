@@ -1,23 +1,15 @@
-import test_tabs { BrowserTab, css, open_blank_tab, open_tab, wait }
-import ./views/helpers { desk_place, drag, open_page }
+import test_tabs { css, wait }
+import ./views/helpers { desk_place, drag, open_by_touch, open_page, phone }
 
 with test_tabs
 
 test "every section fits a phone" {
-  tab = open_page()
-  tab.resize(390, 800)
+  tab = open_page(size: phone)
   wait(1s)
   for section in ["Worst neighbors", "Roster and shifts", "Room and screens"] {
     tab.click(section)
     expect not tab.overflows_horizontally(css("html"))
   }
-}
-
-fn open_by_touch() -> BrowserTab {
-  tab = open_blank_tab()
-  tab.add_touch_screen()
-  tab.visit("/")
-  tab
 }
 
 test "one finger drags a desk" {
@@ -38,7 +30,7 @@ test "a finger does what a mouse does, whatever it takes hold of" {
     ("Desk 2", (310, 130), (1290, 220)),
   )
 
-  by_mouse = open_tab("/", browser: "laptop")
+  by_mouse = open_page(browser: "laptop")
   by_mouse.focus(piece)
   drag(by_mouse, from, to)
 

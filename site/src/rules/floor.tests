@@ -1,4 +1,4 @@
-fn pose(x: Int, y: Int) -> Pose { Pose { at: Point { x, y }, facing: 0 } }
+import ./helpers { pose }
 
 fn small_floor() -> Floor { Floor(Room { width: 600, depth: 400 }, 2) }
 

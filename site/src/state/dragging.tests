@@ -1,11 +1,8 @@
-import json
 import test_tabs { BrowserTab, css, wait }
 import ../rules/helpers as plans { plan_of, row_of }
 import ../rules/sample
 import ../rules/shifts { at_hour }
-import ../views/helpers {
-  desk_place, drag, levels, names, notices, open_page, open_with, point_to, pull,
-}
+import ../views/helpers { desk_place, drag, levels, names, notices, open_page, point_to, pull }
 
 with test_tabs
 
@@ -102,9 +99,7 @@ fn open_full_floor() -> BrowserTab {
   plan = plan_of(row_of(3), [:day, :mid, :day, :night])
   var roster = copy plan.roster
   roster.timetable.mid.end = at_hour(23)
-  tab = open_page()
-  tab.store(:local, "plan", json.encode(plan.with_roster(roster)))
-  tab
+  open_page(plan: plan.with_roster(roster))
 }
 
 test "an agent who's dropped on a desk that they can't have doesn't take one that they passed" {
@@ -118,8 +113,7 @@ test "an agent who's dropped on a desk that they can't have doesn't take one tha
 }
 
 test "a head that's dropped on a desk that's out of service goes back, and the page says why" {
-  tab = open_with(sample.plan().with_desk_out(5, true))
-  tab.resize(1366, 900)
+  tab = open_page(plan: sample.plan().with_desk_out(5, true))
   pull(tab, (310, 130), (690, 310))
   expect names(tab, [2, 5, 10]) == ["", "", "Paolo"]
   point_to(tab, 310, 310)

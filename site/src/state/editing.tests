@@ -2,8 +2,8 @@ import test_tabs { css, role, wait }
 import ../rules/helpers as plans { plan_of, row_of }
 import ../rules/sample
 import ../views/helpers {
-  desk_place, drag, kept_plan, marked_desks, names, notices, open_page, open_with, pull,
-  show_period, click_service_box,
+  click_service_box, desk_place, drag, kept_plan, marked_desks, names, notices, open_page, pull,
+  show_period,
 }
 
 with test_tabs
@@ -98,7 +98,7 @@ test "the keys mark a desk and put it back, on the plan or in its details" {
 
 test "a desk that an agent can't do without stays in service, and its box stays clear" {
   plan = plan_of(row_of(2), [:day, :mid])
-  tab = open_with(plan)
+  tab = open_page(plan: plan)
   click_service_box(tab, 1)
   expect notices(tab).contains("Agent 1 would have no desk for their whole shift.")
   expect kept_plan(tab) == plan and not tab.is_checked(role(:checkbox, "Out of service"))

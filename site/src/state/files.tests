@@ -2,8 +2,8 @@ import test_tabs { BrowserTab, css, wait }
 import ../rules/helpers as plans { with_limit }
 import ../rules/roster { Agent, Roster }
 import ../views/helpers {
-  desk_place, drag, kept_plan, marked_desks, names, notices, open_page, open_with,
-  click_service_box,
+  click_service_box, desk_place, drag, kept_plan, marked_desks, names, notices, open_page,
+  open_roster,
 }
 
 with test_tabs
@@ -19,7 +19,7 @@ fn saved_file(tab: BrowserTab) -> Text {
   tab.downloads()[0].text()
 }
 
-fn open_file(tab: BrowserTab, text: Str) {
+fn open_plan_file(tab: BrowserTab, text: Str) {
   tab.add_file("plan.json", "application/json", text.bytes)
   tab.type(css("input[type=file]"), "plan.json")
   wait(1s)
@@ -33,7 +33,7 @@ test "a plan that's saved to a file opens as it was" {
   choose(tab, "Start an empty floor")
   tab.click("Replace")
   expect tab.count(css(".desk")) == 0
-  open_file(tab, file)
+  open_plan_file(tab, file)
   expect desk_place(tab, 2) == "translate(570 410) rotate(180)"
   expect tab.texts(css(".sitter .level")) == levels
 }
@@ -45,7 +45,7 @@ test "a desk that's out of service is still so when its file is opened" {
   choose(tab, "Load the sample floor")
   tab.click("Replace")
   expect marked_desks(tab) == []
-  open_file(tab, file)
+  open_plan_file(tab, file)
   expect marked_desks(tab) == ["5"]
 }
 
@@ -61,7 +61,7 @@ test "a file from before desks could be marked opens with them all in service" {
 
   tab = open_page()
   click_service_box(tab, 5)
-  open_file(tab, file)
+  open_plan_file(tab, file)
   tab.click("Replace")
   expect marked_desks(tab) == [] and names(tab, [1, 5]) == ["Ben", "Ana"]
 }
@@ -81,7 +81,7 @@ test "a file that's damaged, or breaks a rule, is refused" {
   ]
 
   for text in broken {
-    open_file(tab, text)
+    open_plan_file(tab, text)
     expect notices(tab).contains("isn't a floor plan") and tab.is_disabled("Undo")
     wait(10s)
   }
@@ -96,7 +96,7 @@ test "a file that's refused only for a name says which one" {
     (`"Vince"`, `" paolo"`, "That file has a second agent called “ paolo”."),
     (`"Bea"`, `" "`, "That file has an agent with no name."),
   ] {
-    open_file(tab, file.replace(right, wrong))
+    open_plan_file(tab, file.replace(right, wrong))
     expect notices(tab).contains(notice) and tab.is_disabled("Undo")
     wait(10s)
   }
@@ -116,7 +116,7 @@ test "any name that the roster would refuse is given as a file's fault, and no o
       if problem == :blank { "an agent with no name" } else { "a second agent called" }
     }
 
-    open_file(tab, file.replace("Bea", name))
+    open_plan_file(tab, file.replace("Bea", name))
     expect notices(tab).contains(expected)
     if expected == "Opened the file." { tab.click("Undo") }
     wait(10s)
@@ -170,7 +170,7 @@ test "an empty floor doesn't replace my plan unless I agree, and I can save it f
   tab.click("Save to a file and replace")
   wait(1s)
   expect tab.count(css(".desk")) == 0 and tab.downloads().size == 1
-  open_file(tab, tab.downloads()[0].text())
+  open_plan_file(tab, tab.downloads()[0].text())
   expect not is_asking(tab)
   expect tab.count(css(".desk")) == 28 and desk_place(tab, 2) == "translate(570 410) rotate(180)"
 }
@@ -178,7 +178,7 @@ test "an empty floor doesn't replace my plan unless I agree, and I can save it f
 test "a file that's refused asks nothing" {
   tab = open_page()
   drag(tab, (310, 190), (570, 470))
-  open_file(tab, "nonsense")
+  open_plan_file(tab, "nonsense")
   expect notices(tab).contains("isn't a floor plan") and not is_asking(tab)
   expect tab.count(css(".desk")) == 28 and desk_place(tab, 2) == "translate(570 410) rotate(180)"
 }
@@ -193,7 +193,7 @@ fn ways() -> List<(Text, Plan)> {
 }
 
 fn ask_for(tab: BrowserTab, way: Str, incoming: Plan) {
-  if way == "Open" { open_file(tab, json.encode(incoming)) } else { choose(tab, way) }
+  if way == "Open" { open_plan_file(tab, json.encode(incoming)) } else { choose(tab, way) }
 }
 
 test "whatever would replace a plan asks first, unless nothing would be lost" {
@@ -206,7 +206,7 @@ test "whatever would replace a plan asks first, unless nothing would be lost" {
     (with_limit(sample.empty_plan(), 50), true),
   )
 
-  tab = open_with(present)
+  tab = open_page(plan: present)
   ask_for(tab, way, incoming)
   expect is_asking(tab) == (is_own_work and present != incoming)
   expect kept_plan(tab) == if is_asking(tab) { present } else { incoming }
@@ -216,7 +216,7 @@ test "each answer does just what it says, whatever would replace the plan" {
   set_time_limit(120s)
   (way, incoming) = ways()[each(0..3)]
   mine = with_limit(sample.empty_plan(), 61)
-  tab = open_with(mine)
+  tab = open_page(plan: mine)
   for answer in ["Cancel", "Escape", "Replace", "Save to a file and replace"] {
     ask_for(tab, way, incoming)
     if answer == "Escape" { tab.press("escape") } else { tab.click(answer) }
@@ -234,7 +234,7 @@ test "each answer does just what it says, whatever would replace the plan" {
 }
 
 test "the file has what another tab saved while the question was open" {
-  tab = open_with(with_limit(sample.empty_plan(), 61))
+  tab = open_page(plan: with_limit(sample.empty_plan(), 61))
   choose(tab, "Load the sample floor")
   newer = with_limit(sample.empty_plan(), 62)
   tab.store(:local, "plan", json.encode(newer))
@@ -244,8 +244,7 @@ test "the file has what another tab saved while the question was open" {
 }
 
 test "a sample that's been changed and changed back asks nothing" {
-  tab = open_page()
-  tab.click("Roster and shifts")
+  tab = open_roster()
   for desk in ["Desk 4", "Desk 1"] { tab.type("Desk of Amihan", desk) }
   choose(tab, "Start an empty floor")
   expect not is_asking(tab) and tab.count(css(".desk")) == 0

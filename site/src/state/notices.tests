@@ -3,7 +3,7 @@ import test_tabs { BoundingBox, BrowserTab, becomes_true, css, wait }
 import ../rules/helpers as plans { plan_of, pose }
 import ../rules/roster { Agent, Roster }
 import ../rules/seating { Wish }
-import ../views/helpers { desk_place, holds, kept_plan, notices, open_page, open_with }
+import ../views/helpers { desk_place, holds, kept_plan, notices, open_page, open_roster, phone }
 
 with test_tabs
 
@@ -42,7 +42,7 @@ fn shows_line(tab: BrowserTab, window: BoundingBox, which: Str) -> Bool {
 test "ninety moves can be read to the end a minute later, and go at an undo" {
   set_time_limit(300s)
   plan = shared_desks(90, 210)
-  tab = open_with(plan)
+  tab = open_page(plan: plan)
   tab.set_frame_rate(4)
   start_night_early(tab)
   wait(1m)
@@ -64,7 +64,7 @@ test "a notice of any number of moves, with names of any length, can be read to 
   set_time_limit(240s)
   crew = each(5, 6, 30)
   name = each("Jo", "Reyes".repeat(40))
-  tab = open_with(shared_desks(crew, 2 * crew, name: name))
+  tab = open_page(plan: shared_desks(crew, 2 * crew, name: name))
   start_night_early(tab)
   moves = List.filled_by(crew, i => "{name} {crew + i + 1} to desk {crew + i + 1}")
   if crew <= 5 {
@@ -91,8 +91,7 @@ test "a notice of any number of moves, with names of any length, can be read to 
 }
 
 fn open_long_list() -> BrowserTab {
-  tab = open_with(shared_desks(30, 60))
-  tab.resize(390, 800)
+  tab = open_page(plan: shared_desks(30, 60), size: phone)
   start_night_early(tab)
   tab
 }
@@ -172,8 +171,7 @@ test "a short notice of who moved goes by itself" {
 }
 
 test "going on leave gets no notice, and coming back names the new desk" {
-  tab = open_page()
-  tab.click("Roster and shifts")
+  tab = open_roster()
   tab.type("Shift of Paolo", "On leave")
   expect notices(tab) == ""
   tab.type("Shift of Paolo", "Night")
@@ -216,8 +214,7 @@ fn give_notice(tab: BrowserTab, cause: Cause) {
 
 test "no kind of notice shows twice at once, and each comes again once it's dismissed" {
   set_time_limit(180s)
-  tab = open_page()
-  tab.click("Roster and shifts")
+  tab = open_roster()
   cause = each(Cause.all)
   give_notice(tab, cause)
   first = notices(tab)
@@ -238,8 +235,7 @@ test "no kind of notice shows twice at once, and each comes again once it's dism
 
 test "when an agent goes back and forth, the notice that lasts longest has their present desk" {
   set_time_limit(120s)
-  tab = open_page()
-  tab.click("Roster and shifts")
+  tab = open_roster()
   tab.type("Name of Paolo", "Paolo  Cruz")
   tab.press("enter")
   menu = css("[aria-label^='Desk of Paolo']")

@@ -1,7 +1,7 @@
 import random
-import test_tabs { BrowserTab, css, open_blank_tab, wait }
+import test_tabs { BrowserTab, css, wait }
 import ../rules/sample
-import ../views/helpers { desk_place, kept_plan, notices }
+import ../views/helpers { desk_place, kept_plan, notices, open_by_touch, phone, scale }
 
 with test_tabs
 
@@ -14,15 +14,6 @@ const bare_floor = (570, 430)
 const partition_4 = (1140, 300)
 
 const desk_1_at_first = "translate(170 130) rotate(180)"
-
-fn open_phone() -> BrowserTab {
-  tab = open_blank_tab()
-  tab.add_touch_screen()
-  tab.visit("/")
-  tab.resize(390, 800)
-  wait(1s)
-  tab
-}
 
 // Where a place is in the window. Fingers go by that, since the plan moves under them.
 fn pixel_of(tab: BrowserTab, place: (Int, Int)) -> (F64, F64) {
@@ -41,10 +32,6 @@ fn slide(tab: BrowserTab, finger: Int, pixel: (F64, F64)) {
   tab.finger_move(css("body"), pixel.0, pixel.1, finger: finger)
 }
 
-fn scale(tab: BrowserTab) -> F64 {
-  tab.bounding_box(css("#plan")).width / tab.bounding_box(css(".zoomable-frame")).width
-}
-
 fn is_untouched(tab: BrowserTab) -> Bool {
   (kept_plan(tab) else sample.plan()) == sample.plan()
     and tab.is_disabled("Undo")
@@ -53,7 +40,7 @@ fn is_untouched(tab: BrowserTab) -> Bool {
 
 test "a pinch on desks, a head or a partition zooms in, and changes nothing" {
   set_time_limit(120s)
-  tab = open_phone()
+  tab = open_by_touch(size: phone)
   (first, second) = each((desk_1, desk_3), (rafa, partition_4), (bare_floor, partition_4))
   (west, east) = (pixel_of(tab, first), pixel_of(tab, second))
   land(tab, 1, west)
@@ -69,7 +56,7 @@ test "a pinch on desks, a head or a partition zooms in, and changes nothing" {
 
 test "a second finger drops a drag, and nothing can be dragged until both have lifted" {
   set_time_limit(120s)
-  tab = open_phone()
+  tab = open_by_touch(size: phone)
   (start, west) = (pixel_of(tab, desk_1), pixel_of(tab, (70, 190)))
   land(tab, 1, start)
   slide(tab, 1, west)
@@ -91,7 +78,7 @@ test "a second finger drops a drag, and nothing can be dragged until both have l
 
 test "a third finger drags nothing, even once it's the only one that's down" {
   set_time_limit(120s)
-  tab = open_phone()
+  tab = open_by_touch(size: phone)
   for i, place in [desk_1, desk_3, rafa] { land(tab, i + 1, pixel_of(tab, place)) }
   for finger in [1, 2] { tab.finger_up(finger: finger) }
   slide(tab, 3, pixel_of(tab, pia))
@@ -121,7 +108,7 @@ fn between(from: (F64, F64), to: (F64, F64), share: F64) -> (F64, F64) {
 
 test "wherever two fingers land, and however they leave, they zoom as they spread and edit nothing" {
   set_time_limit(240s)
-  tab = open_phone()
+  tab = open_by_touch(size: phone)
   var dice = random.new(1)
   for i, (selected, place) in spots {
     for _ in 0..3 {
@@ -159,7 +146,7 @@ test "wherever two fingers land, and however they leave, they zoom as they sprea
 
 test "a pinch changes nothing though one of its fingers misses the plan" {
   set_time_limit(120s)
-  tab = open_phone()
+  tab = open_by_touch(size: phone)
   (on_desk, legend) = (pixel_of(tab, desk_1), pixel_of(tab, (700, 1150)))
   fingers = each([(1, on_desk), (2, legend)], [(2, legend), (1, on_desk)])
   for (finger, pixel) in fingers { land(tab, finger, pixel) }
@@ -170,7 +157,7 @@ test "a pinch changes nothing though one of its fingers misses the plan" {
 
 test "two fingers pan a plan that's zoomed in, whatever they're on" {
   set_time_limit(120s)
-  tab = open_phone()
+  tab = open_by_touch(size: phone)
   tab.click("Zoom in")
   wait(1s)
   places = each([rafa, (690, 260)], [bare_floor, rafa])

@@ -1,5 +1,5 @@
 import test_tabs { BoundingBox, BrowserTab, css, role, wait }
-import ../views/helpers { desk_place, holds, open_page, point_to }
+import ../views/helpers { desk_place, frame, holds, open_page, point_to, scale }
 
 with test_tabs
 
@@ -60,22 +60,16 @@ fn zoom_in(tab: BrowserTab, times: Int) {
   wait(1s)
 }
 
-fn frame(tab: BrowserTab) -> BoundingBox { tab.bounding_box(css(".zoomable-frame")) }
-
-fn scale(tab: BrowserTab) -> Text {
-  (tab.bounding_box(css("#plan")).width / frame(tab).width).to_fixed(2)
-}
-
 test "a desk that Tab reaches comes into view, at the same zoom" {
   set_time_limit(120s)
   tab = open_page()
   zoom_in(tab, 3)
-  before = scale(tab)
+  before = scale(tab).to_fixed(2)
   expect not holds(frame(tab), tab.bounding_box("Desk 28"))
   for _ in 0..28 { tab.press("tab") }
   wait(1s)
   expect tab.is_focused("Desk 28") and holds(frame(tab), tab.bounding_box("Desk 28"))
-  expect scale(tab) == before
+  expect scale(tab).to_fixed(2) == before
 }
 
 // Whether the selected piece shows, in the frame and the window. A long one need only show its
@@ -92,8 +86,7 @@ fn shows_selection(tab: BrowserTab, window: BoundingBox) -> Bool {
 }
 
 fn open_zoomed(width: Int, height: Int, times: Int) -> (BrowserTab, BoundingBox) {
-  tab = open_page()
-  tab.resize(width, height)
+  tab = open_page(size: (width, height))
   zoom_in(tab, times)
   (tab, BoundingBox { x: 0.0, y: 0.0, width: F64(width), height: F64(height) })
 }
@@ -102,14 +95,14 @@ test "every piece comes into view, going either way, in a window of any shape" {
   set_time_limit(180s)
   (width, height, times, key) = each((1366, 600, 4, "tab"), (390, 800, 1, "shift+tab"))
   (tab, window) = open_zoomed(width, height, times)
-  before = scale(tab)
+  before = scale(tab).to_fixed(2)
   if key == "shift+tab" { tab.focus("Zoom in") }
   for _ in 0..34 {
     tab.press(key)
     expect shows_selection(tab, window)
   }
 
-  expect scale(tab) == before and before != "1.00"
+  expect scale(tab).to_fixed(2) == before and before != "1.00"
 }
 
 test "a piece comes into view however else the keys select it" {

@@ -1,11 +1,11 @@
-import test_tabs { BrowserTab, css, open_tab, wait }
+import test_tabs { BrowserTab, css, wait }
 import ../rules/sample
-import ./helpers { open_with, show_period }
+import ./helpers { open_page, show_period }
 
 with test_tabs
 
 test "the plan shows only those who are at work in the chosen period" {
-  tab = open_tab("/")
+  tab = open_page()
   expect tab.count(css(".desk")) == 28
   expect tab.count(css(".sitter")) == 21
   expect tab.texts(css("[data-label='20'] .sitter-name")) == ["Rafa"]
@@ -17,7 +17,7 @@ test "the plan shows only those who are at work in the chosen period" {
 }
 
 test "a desk that's out of service is crossed out and says so, on every tab" {
-  tab = open_with(sample.plan().with_desk_out(5, true))
+  tab = open_page(plan: sample.plan().with_desk_out(5, true))
   for period in ["06:00–13:00", "Day + Mid", "15:00–22:00", "Night"] {
     show_period(tab, period)
     expect tab.texts(css("[data-label='5'] text")) == ["5", "Out of service"]
@@ -30,7 +30,7 @@ test "a desk that's out of service is crossed out and says so, on every tab" {
 }
 
 test "the noise map follows the period, however fast that's switched" {
-  tab = open_tab("/")
+  tab = open_page()
   wait(1s)
   handover = tab.attribute(css(".band.band-64"), "d")
   show_period(tab, "Night")
@@ -44,7 +44,7 @@ test "the noise map follows the period, however fast that's switched" {
 }
 
 test "an empty desk and an agent who's off shift change neither the map nor the table" {
-  tab = open_tab("/")
+  tab = open_page()
   before = map_and_table(tab)
   tab.press_in("Desk 5", "delete")
   tab.click("Roster and shifts")
@@ -77,7 +77,7 @@ fn southern_edge(tab: BrowserTab, level: Int) -> F64 {
 
 test "the map shows a selected agent's voice alone, and what a partition does to it" {
   // Paolo's 66 dB would fall to 61 at 178 cm ahead, but a partition stands at 90 cm. He's at 130.
-  tab = open_tab("/")
+  tab = open_page()
   tab.focus("Desk 2")
   expect southern_edge(tab, 61).is_near(220.0, 10.0)
   tab.press_in("Partition 1", "delete")

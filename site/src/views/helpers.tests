@@ -1,6 +1,6 @@
 // What the page tests share.
 import json
-import test_tabs { BoundingBox, BrowserTab, css, open_blank_tab, open_tab, role }
+import test_tabs { BoundingBox, BrowserTab, css, open_blank_tab, role, wait }
 import ../rules/plan { Plan }
 
 pub fn show_period(tab: BrowserTab, words: Str) {
@@ -46,6 +46,11 @@ pub fn click_service_box(tab: BrowserTab, desk: Int) {
   tab.click(role(:checkbox, "Out of service"))
 }
 
+pub fn frame(tab: BrowserTab) -> BoundingBox { tab.bounding_box(css(".zoomable-frame")) }
+
+// How far the plan is zoomed in, where 1 shows all of it.
+pub fn scale(tab: BrowserTab) -> F64 { tab.bounding_box(css("#plan")).width / frame(tab).width }
+
 pub fn holds(outer: BoundingBox, inner: BoundingBox) -> Bool {
   outer.x - 1.0 <= inner.x
     and inner.x + inner.width <= outer.x + outer.width + 1.0
@@ -53,16 +58,39 @@ pub fn holds(outer: BoundingBox, inner: BoundingBox) -> Bool {
     and inner.y + inner.height <= outer.y + outer.height + 1.0
 }
 
-pub fn open_page() -> BrowserTab {
-  tab = open_tab("/")
-  tab.resize(1366, 900)
+// Every page starts in a laptop's window, unless its test asks for another.
+const laptop = (1366, 900)
+pub const phone = (390, 800)
+
+fn blank_window(size: (Int, Int), browser: Str) -> BrowserTab {
+  tab = open_blank_tab(browser: browser)
+  tab.resize(size.0, size.1)
   tab
 }
 
-pub fn open_with(plan: Plan, browser: Str = "tab") -> BrowserTab {
-  tab = open_blank_tab(browser: browser)
-  tab.store(:local, "plan", json.encode(plan))
+// With no plan, it shows the one that this browser has kept, or else the sample.
+pub fn open_page(
+  plan: Plan? = none,
+  size: (Int, Int) = laptop,
+  browser: Str = "tab",
+) -> BrowserTab {
+  tab = blank_window(size, browser)
+  if plan is some(it) { tab.store(:local, "plan", json.encode(it)) }
   tab.visit("/")
+  tab
+}
+
+pub fn open_roster(plan: Plan? = none, browser: Str = "tab") -> BrowserTab {
+  tab = open_page(plan: plan, browser: browser)
+  tab.click("Roster and shifts")
+  tab
+}
+
+pub fn open_by_touch(size: (Int, Int) = laptop) -> BrowserTab {
+  tab = blank_window(size, "tab")
+  tab.add_touch_screen()
+  tab.visit("/")
+  wait(1s)
   tab
 }
 

@@ -3,7 +3,7 @@ import ../rules/helpers as plans { desks_of, plan_of, row_of }
 import ../rules/plan { Plan }
 import ../rules/roster { Agent, Roster }
 import ../rules/shifts { at_hour }
-import ./helpers { click_service_box, kept_plan, marked_desks, notices, open_page, open_with }
+import ./helpers { click_service_box, kept_plan, marked_desks, notices, open_page, open_roster }
 
 with test_tabs
 
@@ -15,8 +15,7 @@ test "new hours leave a shared desk to the one whose hours are the same, though 
   plan = Plan(plan_of(row_of(3), []).floor, roster, [])
   expect desks_of(plan) == [1, 1, 1]
 
-  tab = open_with(plan)
-  tab.click("Roster and shifts")
+  tab = open_roster(plan: plan)
   tab.type("Day ends", "14:30")
   tab.type("Night starts", "21:30")
   tab.click("Save hours")

@@ -2,17 +2,11 @@ import json
 import test_tabs { BrowserTab, css, wait }
 import ../rules/helpers as plans { plan_of, row_of }
 import ./helpers {
-  click_service_box, kept_plan, marked_desks, names, notices, open_page, open_with, show_period,
+  click_service_box, kept_plan, marked_desks, names, notices, open_roster, show_period,
 }
 import ../rules/sample
 
 with test_tabs
-
-fn open_roster() -> BrowserTab {
-  tab = open_page()
-  tab.click("Roster and shifts")
-  tab
-}
 
 fn add_agent(tab: BrowserTab, name: Str) {
   tab.type("Name", name)
@@ -27,8 +21,7 @@ test "a new agent gets a desk that's free for their whole shift" {
 }
 
 test "a desk that's out of service isn't given to a new agent, and can't be chosen" {
-  tab = open_with(sample.plan().with_desk_out(5, true))
-  tab.click("Roster and shifts")
+  tab = open_roster(plan: sample.plan().with_desk_out(5, true))
   add_agent(tab, "Ana")
   expect notices(tab) == "Sent Ana to desk 10."
   expect tab.texts(css("[aria-label='Desk of Ana'] option:disabled")) == ["Desk 5, out of service"]
@@ -143,8 +136,7 @@ test "on a full floor, an earlier day moves three of the night shift, as one ste
 }
 
 test "a new agent's notice names whoever made room, and one too many changes nothing" {
-  tab = open_with(plan_of(row_of(2), [:day, :night]))
-  tab.click("Roster and shifts")
+  tab = open_roster(plan: plan_of(row_of(2), [:day, :night]))
   tab.type("Night starts", "21:00")
   tab.click("Save hours")
   tab.type(css(".pair select"), "Mid")
@@ -171,9 +163,7 @@ test "arrow keys in a closed Desk menu swap only with the desk that they stop at
 
 // Every desk is taken at 13:00, so that a choice on the way would be refused or move someone.
 fn open_full_roster(browser: Str = "tab") -> BrowserTab {
-  tab = open_with(plan_of(row_of(4), [:day, :day, :mid, :mid, :night]), browser: browser)
-  tab.click("Roster and shifts")
-  tab
+  open_roster(plan: plan_of(row_of(4), [:day, :day, :mid, :mid, :night]), browser: browser)
 }
 
 test "any keys that reach a choice give the plan that a mouse does, as one step to undo" {

@@ -1,11 +1,11 @@
-import test_tabs { css, open_tab }
-import ./helpers { levels, show_period }
+import test_tabs { css }
+import ./helpers { levels, open_page, show_period }
 
 with test_tabs
 
 // These figures come from a separate calculation of the sample's night shift.
 test "the table, the plan and the tab agree on the night shift" {
-  tab = open_tab("/")
+  tab = open_page()
   show_period(tab, "Night")
   rows = tab.texts(css("#seats tbody td")).chunks(6).list().map(cells => cells.join(" | "))
   expect rows == [
@@ -25,7 +25,7 @@ test "the table, the plan and the tab agree on the night shift" {
 }
 
 test "an arrow runs from the worst neighbor to each seat that isn't quiet" {
-  tab = open_tab("/")
+  tab = open_page()
   expect tab.count(css(".arrow[data-to]")) == 19
 
   // Paolo's head is at 310, 130 and Bea's at 450, 130. The arrow starts and ends 34 cm from them.
@@ -34,7 +34,7 @@ test "an arrow runs from the worst neighbor to each seat that isn't quiet" {
 }
 
 test "a name in the table selects that seat" {
-  tab = open_tab("/")
+  tab = open_page()
   tab.click("Bea")
   expect tab.texts(css("#inspector h2")) == ["Bea, desk 3"]
 }

@@ -4,15 +4,9 @@ import test_tabs { BrowserTab, css, wait }
 import ../rules/helpers as plans { crews, large_floor, plan_of, row_of }
 import ../rules/plan { Plan }
 import ../rules/sample
-import ./helpers { kept_plan, notices, open_page, open_with }
+import ./helpers { kept_plan, notices, open_page, open_roster }
 
 with test_tabs
-
-fn open_roster() -> BrowserTab {
-  tab = open_page()
-  tab.click("Roster and shifts")
-  tab
-}
 
 fn saved_roster(tab: BrowserTab) -> List<u8> {
   tab.click("Save as CSV")
@@ -135,7 +129,7 @@ test "mistakes are listed together, and the text stays to be corrected" {
 }
 
 test "a row that names a desk that's out of service is a mistake, until it names another" {
-  tab = open_sheet(open_with(sample.plan().with_desk_out(5, true)))
+  tab = open_sheet(open_page(plan: sample.plan().with_desk_out(5, true)))
   paste(tab, ["Name,Shift,Desk", "Paolo,Day,5", "Tala,On leave,5"])
   expect tab.texts(css("#verdict li")) == ["Row 2 (Paolo): Desk 5 is out of service."]
   expect tab.is_disabled("Apply")
@@ -152,7 +146,7 @@ test "a refusal says whether the sheet would fit without its named desks" {
   plan = plan_of(row_of(2), [:day, :night])
   var roster = copy plan.roster
   roster.timetable.night.start = 42
-  tab = open_sheet(open_with(plan.with_roster(roster)))
+  tab = open_sheet(open_page(plan: plan.with_roster(roster)))
   paste(tab, ["Name,Shift,Desk", "Agent 1,Day,1", "Agent 2,Night,2", "Cora,Mid,"])
   expect says(tab).contains("It would fit without them") and tab.is_disabled("Apply")
   paste(tab, ["Name,Shift,Desk", "Agent 1,Day,1", "Cora,Mid,", "Dan,Mid,"])
@@ -201,7 +195,7 @@ test "the keys can leave the text without losing it, and don't reach the plan be
 
 test "two hundred rows fit a phone, with Apply in reach" {
   set_time_limit(120s)
-  tab = open_sheet(open_with(large_floor()))
+  tab = open_sheet(open_page(plan: large_floor()))
   tab.resize(390, 800)
   paste(tab, [crews([50, 47, 96, 8])])
   expect says(tab).starts_with("There aren't enough desks") and tab.is_disabled("Apply")
@@ -214,7 +208,7 @@ test "two hundred rows fit a phone, with Apply in reach" {
   expect plan_in(tab).seats.size == 192
 }
 
-fn open_file(tab: BrowserTab, bytes: [u8]) {
+fn open_csv_file(tab: BrowserTab, bytes: [u8]) {
   tab.add_file("roster.csv", "text/csv", bytes)
   tab.type(css("dialog input[type=file]"), "roster.csv")
   wait(1s)
@@ -224,7 +218,7 @@ test "opening a roster that was just saved changes nothing, and leaves nothing t
   tab = open_roster()
   file = saved_roster(tab)
   tab.click("Bring in a sheet")
-  open_file(tab, file)
+  open_csv_file(tab, file)
   expect tab.value("Cells").lines()[10] == "Iñigo,Day,Soft,15"
   expect says(tab) == "Nothing would change." and tab.is_disabled("Apply")
   tab.click("Cancel")
@@ -235,11 +229,11 @@ test "a file that can't be read leaves the text alone, and a guessed encoding is
   tab = open_sheet(open_page())
   paste(tab, ["Name,Shift"])
   for (file, warning) in [(concat(["PK", [u8(0), 0x90]]), "can't be read"), ([], "is empty")] {
-    open_file(tab, file)
+    open_csv_file(tab, file)
     expect tab.has_text(css("dialog [role=alert]"), warning) and tab.value("Cells") == "Name,Shift"
   }
 
-  open_file(tab, concat(["Name,Shift\r\nI", [u8(0xf1)], "igo,On leave\r\n"]))
+  open_csv_file(tab, concat(["Name,Shift\r\nI", [u8(0xf1)], "igo,On leave\r\n"]))
   expect tab.has_text(css("dialog [role=alert]"), "check letters such as ñ")
   expect tab.texts(css("#verdict li")) == ["Iñigo Day → On leave"]
   paste(tab, ["Name,Shift"])
@@ -253,13 +247,13 @@ test "ditto marks that hide a row get a warning, pasted or from a file" {
   tab = open_sheet(open_page())
   for (separator, is_file) in [("\t", false), (",", false), (",", true)] {
     text = "Name→Shift→Team\nAmihan→Day→Billing\nPaolo→Day→\"\nBea→Night→\"".replace("→", separator)
-    if is_file { open_file(tab, text) } else { paste(tab, [text]) }
+    if is_file { open_csv_file(tab, text) } else { paste(tab, [text]) }
     expect joined(tab) == ["Row 3: “ Bea→Night→”".replace("→", separator).replace("\t", " ")]
     expect tab.has_text(css("#verdict"), `A stray " can join rows`)
     expect says(tab).ends_with("Nothing would change.") and ignored(tab) == ["“Team”"]
 
     mended = text.replace("\"", "Billing")
-    if is_file { open_file(tab, mended) } else { paste(tab, [mended]) }
+    if is_file { open_csv_file(tab, mended) } else { paste(tab, [mended]) }
     expect joined(tab) == [] and listed(tab, "shifts") == ["Bea Day → Night, desk 3"]
   }
 }
@@ -304,7 +298,7 @@ test "a heading of two lines is named as ignored and then as joined, ahead of a 
 
 test "a new warning comes into view in a preview that was scrolled down" {
   set_time_limit(120s)
-  tab = open_sheet(open_with(large_floor()))
+  tab = open_sheet(open_page(plan: large_floor()))
   (width, box) = each((1366, css("#verdict")), (390, css("#sheet-body")))
   tab.resize(width, 800)
   rows = crews([40, 40, 90, 0])
@@ -312,7 +306,7 @@ test "a new warning comes into view in a preview that was scrolled down" {
   tab.scroll_by(box, 0.0, 900.0)
   wait(1s)
   expect not tab.bounding_box(css(".totals")).overlaps(tab.bounding_box(box))
-  open_file(tab, "{rows}\n\"Ana\nCruz\",Night")
+  open_csv_file(tab, "{rows}\n\"Ana\nCruz\",Night")
   expect tab.bounding_box(css(".joined")).overlaps(tab.bounding_box(box))
 }
 

@@ -2,7 +2,7 @@ import test_tabs { BrowserTab, css, wait }
 import ../rules/helpers as plans { night_row }
 import ../rules/sample
 import ../rules/shifts { Shift }
-import ./helpers { kept_plan, names, open_page, open_with, show_period, click_service_box }
+import ./helpers { click_service_box, kept_plan, names, open_page, show_period }
 
 with test_tabs
 
@@ -125,7 +125,7 @@ test "a suggestion for an older plan can't be taken" {
 }
 
 test "the desks on offer leave no more agents overheard" {
-  tab = open_with(night_row([:normal, :normal, :normal, :normal, :soft]))
+  tab = open_page(plan: night_row([:normal, :normal, :normal, :normal, :soft]))
   wait(1s)
   expect tab.texts(css("#desk-advice dd")) == ["0 → 0", "56.1 → 55.8"]
 }
@@ -149,7 +149,7 @@ test "the second search's desks are offered if the first's would leave more over
 }
 
 test "no desks are offered if the quieter ones would leave more agents overheard" {
-  tab = open_with(night_row([:loud, :loud, :loud, none, :loud]))
+  tab = open_page(plan: night_row([:loud, :loud, :loud, none, :loud]))
   wait(1s)
   expect tab.has_text(css("#desk-advice"), "found no seating that's noticeably quieter")
 }
