@@ -198,7 +198,7 @@ test "a seating is passed over if only the whole day's figure shows more overhea
   expect is_no_worse(suggest(plan, :mid) else plan, plan, :mid)
 }
 
-test "the sample's day shift is as quiet with six moves as it was with ten" {
+test "the sample's day shift gets quieter desks by moving just six agents" {
   plan = sample.plan()
   next = suggest(plan, :day) else panic("none")
   moved = changes.moves(plan, next).map(move => plan.roster.agents[move.agent].name)

@@ -1,11 +1,56 @@
-import test_tabs { BrowserTab }
+import test_tabs { BrowserTab, css, wait }
 import ../rules/helpers as plans { desks_of, plan_of, row_of }
 import ../rules/plan { Plan }
 import ../rules/roster { Agent, Roster }
 import ../rules/shifts { at_hour }
-import ./helpers { click_service_box, kept_plan, marked_desks, notices, open_page, open_roster }
+import ./helpers {
+  click_service_box, kept_plan, marked_desks, notices, open_page, open_roster, show_period,
+}
 
 with test_tabs
+
+test "hours that make a new overlap add a period, and part those who shared a desk" {
+  tab = open_roster()
+  tab.type("Night ends", "07:00")
+  expect tab.count(css(".period")) == 4
+  tab.click("Save hours")
+  expect tab.texts(css(".period strong")) == ["Day + Night", "Day", "Day + Mid", "Mid", "Night"]
+  expect notices(tab) == "Sent Bayani to desk 5."
+  show_period(tab, "Day + Night")
+  expect tab.count(css(".sitter")) == 20
+
+  tab.click("Undo")
+  expect tab.value("Night ends") == "12" and tab.is_disabled("Save hours")
+}
+
+test "a shift of no length can't be saved" {
+  tab = open_roster()
+  tab.type("Day ends", "06:00")
+  expect tab.is_visible("A shift can't end at the time that it starts.")
+  expect tab.is_disabled("Save hours")
+}
+
+test "on a full floor, an earlier day moves three of the night shift, as one step to undo" {
+  set_time_limit(120s)
+  tab = open_roster()
+  for desk in [5, 10, 14, 16, 21, 23, 26] { tab.press_in("Desk {desk}", "delete") }
+  expect tab.value("Desk of Wena") == "1" and tab.value("Desk of Ysa") == "2"
+  before = kept_plan(tab) else panic("none")
+  wait(10s)
+
+  tab.type("Day starts", "05:00")
+  tab.click("Save hours")
+  after = kept_plan(tab) else panic("none")
+  expect after.roster.timetable.day.label() == "05:00–15:00"
+  moved = after.seats.keys().sorted().filter(id => after.seats[id] != before.seats[id])
+  expect moved.map(id => after.roster.agents[id].name) == ["Wena", "Ysa", "Bayani"]
+  expect moved.all(id => after.seats[id] is 8 | 12 | 18 | 28)
+  (wena, ysa, bayani) = (after.seats[moved[0]], after.seats[moved[1]], after.seats[moved[2]])
+  expect notices(tab) == "Sent Wena to desk {wena}, Ysa to desk {ysa}, Bayani to desk {bayani}."
+
+  tab.click("Undo")
+  expect kept_plan(tab) == before
+}
 
 test "new hours leave a shared desk to the one whose hours are the same, though two then move" {
   var roster = Roster()
