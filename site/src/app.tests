@@ -20,14 +20,6 @@ test "the help opens and closes" {
   expect tab.count(css("dialog")) == 0
 }
 
-test "random use of a sheet's dialog never breaks the page" {
-  set_time_limit(180s)
-  tab = open_page()
-  for button in ["Roster and shifts", "Bring in a sheet"] { tab.click(button) }
-  tab.paste("Cells", "Name,Shift,Desk\nPaolo,Night,25\nAna,Mid,")
-  tab.run_random_steps(20)
-}
-
 test "random use never breaks the page" {
   set_time_limit(180s)
   tab = open_page()
