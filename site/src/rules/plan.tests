@@ -140,34 +140,47 @@ test "moving to a colleague's desk swaps the two" {
   expect desks_of(plan_of(row_of(4), [:day, :day, :mid]).with_agent_at(3, 2)) == [1, 3, 2]
 }
 
-type Few = Int where 1 <= it <= 4
+// The number of one of the first four agents or desks.
+type Number = Int where 1 <= it <= 4
 
-type Step =
+type Change =
   | hire(Shift)
-  | set_shift(Few, Shift?)
+  | set_shift(Number, Shift?)
   | set_hours(Shift, Hours)
-  | move(Few, Few)
-  | remove_desk(Few)
-  | mark(Few, is_out: Bool)
+  | set_timetable(Timetable)
+  | move(agent: Number, desk: Number)
+  | remove_desk(Number)
+  | mark(Number, is_out: Bool)
 
-fn take_step(plan: Plan, step: Step) -> Plan {
-  var roster = copy plan.roster
-  match step {
+// The floor and the roster that a change asks for, and the plan that it gives unless it's refused.
+fn outcome(plan: Plan, change: Change) -> (Floor, Roster, Plan?) {
+  var floor = copy plan.floor, roster = copy plan.roster
+  match change {
     :hire(shift) => roster.add(Agent { name: "New {roster.agents.size}", shift })
     :set_shift(agent, shift) => roster.set_shift(agent, shift)
     :set_hours(shift, hours) => roster.timetable.hours(shift) = hours
-    :move(agent, desk) => if plan.seats.has(agent) { return plan.with_agent_at(agent, desk) }
-    :remove_desk(desk) => return without_desk(plan, desk)
-    :mark(desk, is_out) => if plan.floor.desks.has(desk) { return plan.with_desk_out(desk, is_out) }
+    :set_timetable(timetable) => roster.timetable = timetable
+    :move(_, _) => {}
+    :remove_desk(desk) => floor.remove_desk(desk)
+    :mark(desk, is_out) => if floor.desks.has(desk) { floor.set_out_of_service(desk, is_out) }
   }
 
-  plan.with_roster(roster)
+  next = some(match change {
+    :move(agent, desk) if plan.seats.has(agent) => plan.with_agent_at(agent, desk)
+    :remove_desk(_) => plan.with_floor(floor)
+    :mark(desk, is_out) if floor.desks.has(desk) => plan.with_desk_out(desk, is_out)
+    else => plan.with_roster(roster)
+  }) catch _ {
+    none
+  }
+
+  (floor, roster, next)
 }
 
-test "after any changes, everyone at work has a desk to themselves" (steps: List<Step>) {
+test "after any changes, everyone at work has a desk to themselves" (changes: List<Change>) {
   var plan = plan_of(row_of(4), [:day, :mid, :night, :night])
-  for step in steps {
-    plan = take_step(plan, step) catch _ { continue }
+  for change in changes {
+    plan = outcome(plan, change).2 else continue
     for time in 0..day_length {
       working = plan.roster.agents.keys().filter(id => plan.roster.is_working(id, time))
       sitting = usable_desks(plan.floor).filter_map(desk => plan.sitter_at(desk, time))
@@ -204,45 +217,16 @@ fn is_gentle(before: Plan, floor: Floor, roster: Roster, seats: Seats) -> Bool {
   })
 }
 
-type Change =
-  | hire(Shift)
-  | set_shift(Int, Shift?)
-  | set_hours(Timetable)
-  | remove_desk(Int)
-  | mark(Int, is_out: Bool)
-
 fn changes_to_try(edit dice: random.Rng) -> List<Change> {
   [
     :hire(Shift.all[dice.below(3)]),
     :set_shift(1 + dice.below(3), Shift.all.get(dice.below(4))),
-    :set_hours(any_timetable(edit dice)),
-    :set_hours(any_timetable(edit dice)),
+    :set_timetable(any_timetable(edit dice)),
+    :set_timetable(any_timetable(edit dice)),
     :remove_desk(1 + dice.below(3)),
     :mark(1 + dice.below(3), true),
     :mark(1 + dice.below(3), false),
   ]
-}
-
-// The floor and the roster that a change asks for, and the seats that it gets unless it's refused.
-fn outcome(plan: Plan, change: Change) -> (Floor, Roster, Seats?) {
-  var floor = copy plan.floor, roster = copy plan.roster
-  match change {
-    :hire(shift) => roster.add(Agent { name: "New", shift })
-    :set_shift(agent, shift) => roster.set_shift(agent, shift)
-    :set_hours(timetable) => roster.timetable = timetable
-    :remove_desk(desk) => floor.remove_desk(desk)
-    :mark(desk, is_out) => floor.set_out_of_service(desk, is_out)
-  }
-
-  next = some(match change {
-    :remove_desk(_) => plan.with_floor(floor)
-    :mark(desk, is_out) => plan.with_desk_out(desk, is_out)
-    else => plan.with_roster(roster)
-  }) catch _ {
-    none
-  }
-
-  (floor, roster, next?.seats)
 }
 
 test "a change is refused only if no seating exists, and moves as few as it can" (seed: u32) {
@@ -254,7 +238,7 @@ test "a change is refused only if no seating exists, and moves as few as it can"
       (floor, roster, after) = outcome(plan, change)
       possible = seatings(roster, usable_desks(floor), Seats())
       expect (after is none) == possible.is_empty()
-      seats = after else continue
+      seats = after?.seats else continue
       expect possible.has(seats)
       if possible.any(it => is_gentle(plan, floor, roster, it)) {
         expect is_gentle(plan, floor, roster, seats)
@@ -269,8 +253,8 @@ test "new hours move nobody but those who'd meet at their desk" (seed: u32) {
   var dice = random.new(seed)
   for _ in 0..50 {
     plan = any_full_plan(edit dice)
-    (_, roster, some(seats)) = outcome(plan, :set_hours(any_timetable(edit dice))) else continue
-    for id in moved(plan, seats) {
+    (_, roster, some(next)) = outcome(plan, :set_timetable(any_timetable(edit dice))) else continue
+    for id in moved(plan, next.seats) {
       users = plan.users_of(plan.seats[id])
       expect users.any(other => other != id and roster.time_together(id, other) > 0)
     }
