@@ -5,12 +5,19 @@ import ../rules/shifts { Shift, Time, at_hour }
 import ../rules/spill { Reading }
 import ./document
 
+// The space that's drawn outside the walls, which has room for a handle.
+pub const border = 30
+
 // A time is kept in place of a period, since the periods change with the shifts' hours.
 var chosen_time: Time = at_hour(13)
 var chosen_piece: Piece? = none
 
 // The plan pans to the selected piece each time that this goes up.
 pub var times_reached = 0
+
+// The size of the drawing, in centimeters.
+pub live full_width = document.plan.floor.room.width + 2 * border
+pub live full_depth = document.plan.floor.room.depth + 2 * border
 
 pub live periods = document.plan.roster.timetable.periods()
 pub live period = @periods.first_where(it => it.hours.covers(@chosen_time)) else @periods[0]

@@ -1,46 +1,29 @@
 // The room from above, at the time that's being shown.
 import page
 import extra/gestures { Pointers }
-import extra/zoomable { Zoom, Zoomable }
-import extra/zoomable/zoom { Extent }
 import ../rules/floor { Barrier, screen_barrier }
-import ../rules/framing
 import ../rules/geometry { Pose, Vector }
 import ../rules/pieces { Piece }
 import ../state/document
 import ../state/dragging
 import ../state/keys
 import ../state/pinching
-import ../state/viewing
+import ../state/viewing { border }
 import ./arrows { Arrows }
 import ./furniture { BarrierLine, DeskLabel, DeskTop, Sitter, desk_title }
 import ./handles { Handles }
 import ./marks { Marks }
 import ./noise_map { NoiseMap }
-
-// The space that's drawn outside the walls, which has room for a handle.
-const border = 30
-
-// The most of the window's height that the plan takes, in percent.
-const tallest = 78
-
-// The space that's shown round a piece when it's brought into view.
-const surround = 20.0
-
-const most_zoom = 4.0
-
-var zoom = Zoom.new()
+import ./plan_frame { PlanFrame }
 
 // The frame never hears of a finger that lands on a piece, so a pinch that begins there is followed
 // here, with all of its fingers.
 var fingers = Pointers.new()
 
 live room = document.plan.floor.room
-live full_width = @room.width + 2 * border
-live full_depth = @room.depth + 2 * border
 
 // The size of one of the screen's pixels, in the plan's centimeters.
-fn pixel(event: PointerEvent) -> F64 { F64(@full_width) / event.width }
+fn pixel(event: PointerEvent) -> F64 { F64(viewing.full_width) / event.width }
 
 fn place_of(event: PointerEvent) -> Vector { Vector { x: event.x, y: event.y } * pixel(event) }
 
@@ -63,8 +46,7 @@ fn move(event: PointerEvent) {
   if @fingers.count() == 0 { return }
   box = frame_box()
   if @fingers.move(within(box, event)) is some(motion) and pinching.is_under_way {
-    (across, down) = (Extent.new(box.width, box.width), Extent.new(box.height, box.height))
-    @zoom.follow(motion, across, down, most_zoom)
+    plan_frame.follow(motion, box)
   }
 }
 
@@ -76,43 +58,12 @@ fn within(box: page.Rect, event: PointerEvent) -> PointerEvent {
   PointerEvent { ..event, x: event.client_x - box.x, y: event.client_y - box.y }
 }
 
-task show_what_was_reached {
-  restart on viewing.times_reached
-
-  piece = viewing.selected else return
-  if @zoom.scale <= 1.0 { return }
-  corners = pieces.outline(document.plan.floor, piece)
-  x = middle_showing(corners.map(it => it.x), @zoom.x, @full_width)
-  y = middle_showing(corners.map(it => it.y), @zoom.y, @full_depth)
-  @zoom = Zoom.new(scale: @zoom.scale, x: x, y: y)
-
-  // The browser may have scrolled the page toward where the piece was hidden. In a low window, the
-  // frame fits where the whole board doesn't.
-  Window.scroll_into_view("board")
-  Window.scroll_into_view("frame")
-}
-
-fn middle_showing(places: [F64], middle: F64, length: Int) -> F64 {
-  shares = places
-    .flat_map(it => [it - surround, it + surround])
-    .map(it => (it + F64(border)) / F64(length))
-  framing.middle_showing(middle, 1.0 / @zoom.scale, shares.min() else 0.0, shares.max() else 1.0)
-}
-
 pub view FloorPlan() {
-  <Zoomable
-    id="frame"
-    zoom={edit @zoom}
-    label="Zoom and pan"
-    most={most_zoom}
-    class="frame"
-    class.pinching={pinching.is_under_way}
-    style.max-width="{tallest * @full_width / @full_depth}vh"
-  >
+  <PlanFrame>
     <svg
       id="plan"
       class.dragging={dragging.is_dragging}
-      viewBox="{-border} {-border} {@full_width} {@full_depth}"
+      viewBox="{-border} {-border} {viewing.full_width} {viewing.full_depth}"
       role="group"
       aria-label="Floor plan"
       tabindex="-1"
@@ -144,7 +95,7 @@ pub view FloorPlan() {
       <Marks/>
       if viewing.selected is some(piece) { <Handles piece={piece}/> }
     </svg>
-  </Zoomable>
+  </PlanFrame>
 }
 
 view Carpet() {
