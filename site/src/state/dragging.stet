@@ -6,7 +6,6 @@ import ../rules/plan { OutOfService, Plan }
 import ../rules/seating { NoFreeDesk }
 import ./document
 import ./notices
-import ./pinching
 import ./viewing
 
 // A press that moves fewer pixels than this is a click.
@@ -24,34 +23,21 @@ data Drag {
   refusal: Refusal? = none,
 }
 
-// A press is heard by the piece, which knows what it is, and then by the plan, which knows where.
-var pressed: Grip? = none
 var drag: Drag? = none
 
+pub live is_holding = @drag is not none
 pub live is_dragging = @drag is some(it) and it.has_moved
 
-// A finger only gives a piece the focus once it has lifted, so a press counts until the next key.
-var was_pressed_last = false
-pub live is_pointer_in_use = @was_pressed_last or @drag is not none
-
-pub fn take_hold(grip: Grip) { @pressed = grip }
-
-pub fn note_key() { @was_pressed_last = false }
-
-// Returns false if the press was on the bare floor. `place` is in the plan's centimeters.
-pub fn begin(event: PointerEvent, place: Vector) -> Bool {
-  @was_pressed_last = true
-  grip = replace(edit @pressed, none) else return false
-  if pinching.is_under_way { return true }
-  if event.button != 0 or (@drag is some(other) and other.pointer != event.id) { return true }
-  @drag = Drag { grip, pointer: event.id, base: document.saved, start: place }
+// One pointer can't take a drag from another. `place` is in the plan's centimeters.
+pub fn begin(grip: Grip, pointer: Int, place: Vector) {
+  if @drag is some(other) and other.pointer != pointer { return }
+  @drag = Drag { grip, pointer, base: document.saved, start: place }
   select_held(grip, document.saved)
-  true
 }
 
-pub fn follow(event: PointerEvent, place: Vector, pixel: F64) {
+pub fn follow(pointer: Int, place: Vector, pixel: F64) {
   current = copy @drag else return
-  if event.id != current.pointer { return }
+  if pointer != current.pointer { return }
 
   // An undo, a key or another tab has changed the plan, so what was held may be gone.
   if current.base != document.saved { return cancel() }
@@ -75,8 +61,8 @@ pub fn follow(event: PointerEvent, place: Vector, pixel: F64) {
   document.preview(next)
 }
 
-pub fn finish(event: PointerEvent) {
-  if @drag?.pointer != event.id { return }
+pub fn finish(pointer: Int) {
+  if @drag?.pointer != pointer { return }
   match @drag?.refusal {
     some(:standing(agent)) => notices.unseated(viewing.name_of(agent))
     some(:out_of_service(desk)) => notices.out_of_service(desk)

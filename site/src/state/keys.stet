@@ -3,6 +3,7 @@ import widgets/shortcuts { Command }
 import ./document
 import ./dragging
 import ./editing
+import ./pointing
 import ./viewing
 
 pub type Shortcut =
@@ -41,7 +42,7 @@ pub const on_plan: List<Command<Shortcut>> = [
 var listener = shortcuts.Listener()
 
 pub fn press_anywhere(event: KeyEvent) {
-  dragging.note_key()
+  pointing.note_key()
   if @listener.press(event, anywhere) is some(shortcut) { run(shortcut) }
 }
 

@@ -1,13 +1,11 @@
 // The room from above, at the time that's being shown.
-import page
-import extra/gestures { Pointers }
 import ../rules/floor { Barrier, screen_barrier }
-import ../rules/geometry { Pose, Vector }
+import ../rules/geometry { Pose }
 import ../rules/pieces { Piece }
 import ../state/document
 import ../state/dragging
 import ../state/keys
-import ../state/pinching
+import ../state/pointing
 import ../state/viewing { border }
 import ./arrows { Arrows }
 import ./furniture { BarrierLine, DeskLabel, DeskTop, Sitter, desk_title }
@@ -16,47 +14,7 @@ import ./marks { Marks }
 import ./noise_map { NoiseMap }
 import ./plan_frame { PlanFrame }
 
-// The frame never hears of a finger that lands on a piece, so a pinch that begins there is followed
-// here, with all of its fingers.
-var fingers = Pointers.new()
-
 live room = document.plan.floor.room
-
-// The size of one of the screen's pixels, in the plan's centimeters.
-fn pixel(event: PointerEvent) -> F64 { F64(viewing.full_width) / event.width }
-
-fn place_of(event: PointerEvent) -> Vector { Vector { x: event.x, y: event.y } * pixel(event) }
-
-// A press on the bare floor goes on to the frame, which pans. Later fingers go where the first did.
-fn press(event: PointerEvent) {
-  var is_kept = dragging.begin(event, place_of(event))
-  if pinching.is_under_way {
-    is_kept = @fingers.count() > 0
-  } else if not is_kept {
-    viewing.select(none)
-  }
-
-  if not is_kept { return }
-  event.stop_propagation()
-  if event.touch { @fingers.press(within(frame_box(), event)) }
-}
-
-fn move(event: PointerEvent) {
-  dragging.follow(event, place_of(event), pixel(event))
-  if @fingers.count() == 0 { return }
-  box = frame_box()
-  if @fingers.move(within(box, event)) is some(motion) and pinching.is_under_way {
-    plan_frame.follow(motion, box)
-  }
-}
-
-fn frame_box() -> page.Rect {
-  page.rect(".zoomable-frame") else panic("the plan is in its frame")
-}
-
-fn within(box: page.Rect, event: PointerEvent) -> PointerEvent {
-  PointerEvent { ..event, x: event.client_x - box.x, y: event.client_y - box.y }
-}
 
 pub view FloorPlan() {
   <PlanFrame>
@@ -67,18 +25,12 @@ pub view FloorPlan() {
       role="group"
       aria-label="Floor plan"
       tabindex="-1"
-      on.mount={pinching.listen()}
+      on.mount={pointing.watch_fingers()}
       on.keydown={keys.press_on_plan(event)}
-      on.pointerdown={press(event)}
-      on.pointermove={move(event)}
-      on.pointerup={
-        @fingers.lift(event)
-        dragging.finish(event)
-      }
-      on.pointercancel={
-        @fingers.cancel(event)
-        dragging.cancel()
-      }
+      on.pointerdown={pointing.press(event)}
+      on.pointermove={if pointing.move(event) is some(step) { plan_frame.follow(step) }}
+      on.pointerup={pointing.lift(event)}
+      on.pointercancel={pointing.cancel(event)}
     >
       <Carpet/>
       <Furniture/>
@@ -134,11 +86,6 @@ fn show_details(piece: Piece) {
   Window.focus("inspector")
 }
 
-// The plan mustn't shift under a pointer that takes hold of a piece.
-fn take_focus(piece: Piece) {
-  if dragging.is_pointer_in_use { viewing.select(piece) } else { viewing.reach(piece) }
-}
-
 view Movable(piece: Piece, label: Str, children: view(), ...g) {
   <g
     class="movable"
@@ -148,8 +95,8 @@ view Movable(piece: Piece, label: Str, children: view(), ...g) {
     aria-pressed={viewing.selected == piece}
     on.keydown.enter={show_details(piece)}
     on.keydown.space.prevent={viewing.reach(piece)}
-    on.focus={take_focus(piece)}
-    on.pointerdown={dragging.take_hold(:body(piece))}
+    on.focus={pointing.note_focus(piece)}
+    on.pointerdown={pointing.take_hold(:body(piece))}
     ...
   >
     children()
@@ -171,7 +118,7 @@ view Desk(number: Int, pose: Pose) {
       <DeskTop pose={pose} is_out={@is_out}/>
     </Movable>
     if @reading is some(reading) and document.plan.roster.agents.get(reading.agent) is some(agent) {
-      <g class="person" on.pointerdown={dragging.take_hold(:sitter(reading.agent))}>
+      <g class="person" on.pointerdown={pointing.take_hold(:sitter(reading.agent))}>
         <Sitter pose={pose} agent={agent} reading={reading}/>
       </g>
     }

@@ -2,7 +2,7 @@
 import ../rules/gestures
 import ../rules/pieces { End, Piece }
 import ../state/document
-import ../state/dragging
+import ../state/pointing
 
 pub view Handles(piece: Piece) {
   if pieces.pose_of(document.plan.floor, piece) is some(pose) {
@@ -10,7 +10,7 @@ pub view Handles(piece: Piece) {
     <g
       class="handle turn"
       transform="translate({place.x} {place.y})"
-      on.pointerdown={dragging.take_hold(:turn_handle(piece))}
+      on.pointerdown={pointing.take_hold(:turn_handle(piece))}
     >
       <circle r="17"/>
       <path d="M 7 4 A 8 8 0 1 1 7 -4 M 8 -10 V -3 H 1"/>
@@ -24,7 +24,7 @@ pub view Handles(piece: Piece) {
         cx={point.x}
         cy={point.y}
         r="14"
-        on.pointerdown={dragging.take_hold(:end(index, end))}
+        on.pointerdown={pointing.take_hold(:end(index, end))}
       />
     }
   }

@@ -1,13 +1,11 @@
 // The frame that the plan zooms and pans in. The zoom is kept here and not in state/, since the
 // frame changes it too, and only a var's own file can let it.
-import page
-import extra/gestures { Motion }
 import extra/zoomable { Zoom, Zoomable }
 import extra/zoomable/zoom { Extent }
 import ../rules/framing
 import ../rules/pieces
 import ../state/document
-import ../state/pinching
+import ../state/pointing { PinchStep }
 import ../state/viewing { border }
 
 // The most of the window's height that the plan takes, in percent.
@@ -27,7 +25,7 @@ pub view PlanFrame(children: view()) {
     label="Zoom and pan"
     most={most_zoom}
     class="frame"
-    class.pinching={pinching.is_under_way}
+    class.pinching={pointing.is_pinching}
     style.max-width="{tallest * viewing.full_width / viewing.full_depth}vh"
   >
     children()
@@ -35,9 +33,10 @@ pub view PlanFrame(children: view()) {
 }
 
 // Follows a step of a pinch that the frame doesn't hear of by itself.
-pub fn follow(motion: Motion, box: page.Rect) {
+pub fn follow(step: PinchStep) {
+  box = step.frame
   (across, down) = (Extent.new(box.width, box.width), Extent.new(box.height, box.height))
-  @zoom.follow(motion, across, down, most_zoom)
+  @zoom.follow(step.motion, across, down, most_zoom)
 }
 
 task show_what_was_reached {

@@ -193,8 +193,8 @@ test "a pinch changes nothing though one of its fingers misses the plan" {
   set_time_limit(120s)
   tab = open_by_touch(size: phone)
   (on_desk, legend) = (pixel_of(tab, desk_1), pixel_of(tab, (700, 1150)))
-  fingers = each([(1, on_desk), (2, legend)], [(2, legend), (1, on_desk)])
-  for (finger, pixel) in fingers { land(tab, finger, pixel) }
+  landings = each([(1, on_desk), (2, legend)], [(2, legend), (1, on_desk)])
+  for (finger, pixel) in landings { land(tab, finger, pixel) }
   slide(tab, 1, pixel_of(tab, (70, 190)))
   for finger in [2, 1] { tab.finger_up(finger: finger) }
   expect is_untouched(tab)
