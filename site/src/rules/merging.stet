@@ -1,9 +1,9 @@
 // Takes a sheet into a plan, as one change.
 import ./plan { Plan }
-import ./reseating { NoRoom }
 import ./roster { Agent, LooseRoster, Roster, name_key, unused_id }
 import ./seating { Seats }
 import ./sheet { Entry, Sheet }
+import ./sheet_seating { NoRoom }
 
 // What becomes of the agents who aren't in the sheet.
 pub table Missing | label: Str {
@@ -69,7 +69,7 @@ pub fn merge(plan: Plan, sheet: Sheet, missing: Missing) -> Plan {
   }
 
   roster = merged_roster(plan.roster, sheet, missing)
-  reseating.reseat(plan, roster, named_desks(roster, sheet))
+  sheet_seating.seat_with_fewest_moves(plan, roster, named_desks(roster, sheet))
 }
 
 fn merged_roster(roster: Roster, sheet: Sheet, missing: Missing) -> Roster {

@@ -1,7 +1,7 @@
 // A whole plan: the floor, the roster, and who sits where.
 import json { Json }
+import ./edit_seating
 import ./floor { Floor }
-import ./reshuffle
 import ./roster { Roster }
 import ./seating { NoFreeDesk, Seats, Wish }
 import ./shifts { Time }
@@ -39,7 +39,7 @@ pub fn Plan.new(take floor: Floor, take roster: Roster, wishes: [Wish]) -> Plan 
       and seating.colleagues(roster, agent).size >= floor.desks_in_service().size
   }
 
-  seats = seating.arrange(roster, floor.desks_in_service(), wishes)
+  seats = seating.seat_by_wishes(roster, floor.desks_in_service(), wishes)
   Plan { floor, roster, seats }
 }
 
@@ -90,7 +90,7 @@ pub fn Plan.with_floor(self, take floor: Floor) -> Plan {
 
   wishes = @wishes()
   proof a_refused_floor_lacks_a_desk(self, floor, wishes)
-  seats = reshuffle.arrange(@roster, floor.desks_in_service(), wishes)
+  seats = edit_seating.seat_or_make_room(@roster, floor.desks_in_service(), wishes)
   Plan { floor, roster: @roster, seats }
 }
 
@@ -199,12 +199,12 @@ pub fn Plan.with_roster(self, take roster: Roster) -> Plan {
 
   wishes = @wishes().sorted_by(wish => {
     is_changed = roster.hours_of(wish.agent) != @roster.hours_of(wish.agent)
-    (is_changed, seating.sharing_shifts(roster, wish.agent), wish.agent)
+    (is_changed, seating.shifts_to_share_with(roster, wish.agent), wish.agent)
   })
 
   proof a_new_roster_keeps_what_it_can(self, roster, wishes)
   proof one_agent_is_seated_alone(self, roster, wishes)
-  seats = reshuffle.arrange(roster, @floor.desks_in_service(), wishes)
+  seats = edit_seating.seat_or_make_room(roster, @floor.desks_in_service(), wishes)
   Plan { floor: @floor, roster, seats }
 }
 

@@ -3,8 +3,8 @@ import ./changes { Changes }
 import ./exposure
 import ./merging { Missing }
 import ./plan { Plan }
-import ./reseating { NoRoom }
 import ./sheet { Mistake }
+import ./sheet_seating { NoRoom }
 
 // All that a preview depends on. The page goes by this to tell whether one is out of date.
 pub data Request { base: Plan, text: Text, missing: Missing }

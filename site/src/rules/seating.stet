@@ -1,5 +1,8 @@
 // Gives every agent on a shift a desk. Agents who never meet may share one. Here, `desks` has just
 // those that are in service.
+//
+// This moves nobody to make room. edit_seating does that for an edit, and sheet_seating for a
+// sheet.
 import ./geometry { Pose }
 import ./roster { Roster }
 import ./shifts { Shift }
@@ -106,7 +109,7 @@ pub spec fn is_left_standing(
 }
 
 // Grants the wishes in order, as far as it can, and then finds a desk for anyone who's left.
-pub fn arrange(roster: Roster, desks: Map<Int, Pose>, wishes: [Wish]) -> Seats {
+pub fn seat_by_wishes(roster: Roster, desks: Map<Int, Pose>, wishes: [Wish]) -> Seats {
   claim if succeeds { is_sound(result, roster, desks) }
   claim if succeeds {
     every id, agent in roster.agents { agent.shift is none or result.has(id) }
@@ -169,7 +172,7 @@ fn granted(roster: Roster, desks: Map<Int, Pose>, wishes: [Wish]) -> Seats {
 }
 
 // How many shifts an agent could share a desk with. Whoever has the fewest chooses first.
-pub fn sharing_shifts(roster: Roster, agent: Int) -> Int {
+pub fn shifts_to_share_with(roster: Roster, agent: Int) -> Int {
   claim if roster.shift_of(agent) is some(own) {
     (result <= 0) == every other: Shift { roster.timetable.overlap(own, other) }
   }
@@ -178,14 +181,21 @@ pub fn sharing_shifts(roster: Roster, agent: Int) -> Int {
   Shift.all.count(other => not roster.timetable.overlap(own, other))
 }
 
+// An agent whose shift meets every other can't share a desk with anyone.
+pub fn needs_own_desk(roster: Roster, agent: Int) -> Bool {
+  claim result == meets_every_shift(roster, agent)
+
+  roster.shift_of(agent) is not none and shifts_to_share_with(roster, agent) == 0
+}
+
 fn hardest_to_seat_first(roster: Roster) -> List<Int> {
   claim every id: Int { result.has(id) == (roster.shift_of(id) is not none) }
   claim every later in 0..result.size {
     every earlier in 0..later {
-      sharing_shifts(roster, result[earlier]) <= sharing_shifts(roster, result[later])
+      shifts_to_share_with(roster, result[earlier]) <= shifts_to_share_with(roster, result[later])
     }
   }
 
   on_a_shift = roster.agents.keys().filter(id => roster.shift_of(id) is not none)
-  on_a_shift.sorted_by(id => sharing_shifts(roster, id))
+  on_a_shift.sorted_by(id => shifts_to_share_with(roster, id))
 }

@@ -35,7 +35,7 @@ test "a seating is refused only if there's no way to seat those whose wishes fai
     }
 
     wishes = roster.agents.keys().map(agent => Wish { agent, desk: dice.below(6) })
-    seats = some(arrange(roster, desks, wishes)) catch _ { none }
+    seats = some(seat_by_wishes(roster, desks, wishes)) catch _ { none }
     expect (seats is not none)
       == can_seat_the_rest(granted(roster, desks, wishes), roster, desks.keys())
   }

@@ -2,8 +2,8 @@
 import ../rules/cells { Joined }
 import ../rules/plan { Plan }
 import ../rules/preview { Preview }
-import ../rules/reseating { NoRoom }
 import ../rules/sheet { Column, Fault, Ignored, Mistake }
+import ../rules/sheet_seating { NoRoom }
 import ../rules/shifts { shift_label }
 import ../state/importing { Answer }
 import ./move_list { ChangeItem, ChangeList, MoveList }

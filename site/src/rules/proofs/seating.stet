@@ -47,9 +47,9 @@ pub proof fn only_a_shift_that_meets_both_is_stuck(
   require roster.shift_of(agent) is not none and colleagues(roster, agent).size >= desks.size
 
   claim not has_room(roster, desks)
-    or (sharing_shifts(roster, agent) == 0 and not all_shifts_meet(roster))
+    or (needs_own_desk(roster, agent) and not all_shifts_meet(roster))
 
-  if sharing_shifts(roster, agent) != 0 or all_shifts_meet(roster) {
+  if not needs_own_desk(roster, agent) or all_shifts_meet(roster) {
     a_crowd_has_no_room([agent] + colleagues(roster, agent), roster, desks)
   }
 }
@@ -74,13 +74,13 @@ proof fn no_other_order_would_do(
   require roster.shift_of(agent) is not none and not seats.has(agent)
   require colleagues(roster, agent).size >= desks.size
   require every other, _ in seats {
-    kept.has(other) or sharing_shifts(roster, other) <= sharing_shifts(roster, agent)
+    kept.has(other) or shifts_to_share_with(roster, other) <= shifts_to_share_with(roster, agent)
   }
 
   claim not has_room_around(kept, roster, desks)
 
   only_a_shift_that_meets_both_is_stuck(roster, desks, agent)
-  if sharing_shifts(roster, agent) == 0 {
+  if needs_own_desk(roster, agent) {
     prove every better: Seats {
       if seats_everyone(better, roster, desks) {
         any id, desk in kept { better.get(id) != desk }
@@ -91,13 +91,15 @@ proof fn no_other_order_would_do(
   }
 }
 
-spec fn meets_everyone(roster: Roster, agent: Int) -> Bool {
+// What `needs_own_desk` has to mean. It's stated apart from that code, so that one checks the
+// other.
+spec fn meets_every_shift(roster: Roster, agent: Int) -> Bool {
   roster.shift_of(agent) is some(own)
     and every other: Shift { roster.timetable.overlap(own, other) }
 }
 
-// Someone who meets everyone can't share with those who were kept, and every other desk has gone to
-// someone who was seated later.
+// Someone who needs their own desk can't have one of those who were kept, and every other desk has
+// gone to someone who was seated later.
 proof fn the_late_outnumber_their_desks(
   kept: Seats,
   seats: Seats,
@@ -109,8 +111,8 @@ proof fn the_late_outnumber_their_desks(
   require every desk, _ in desks { not is_free(seats, roster, agent, desk) }
   require every id, desk in kept { seats.get(id) == desk }
   require seats_everyone(better, roster, desks)
-  require meets_everyone(roster, agent) and not seats.has(agent)
-  require every id, _ in seats { kept.has(id) or meets_everyone(roster, id) }
+  require meets_every_shift(roster, agent) and not seats.has(agent)
+  require every id, _ in seats { kept.has(id) or meets_every_shift(roster, id) }
 
   claim any id, desk in kept { better.get(id) != desk }
 
@@ -121,7 +123,7 @@ proof fn the_late_outnumber_their_desks(
   prove every one, desk in better {
     if one == agent or late.has(one) { taken.has(desk) }
   } by {
-    prove meets_everyone(roster, one) and not kept.has(one)
+    prove meets_every_shift(roster, one) and not kept.has(one)
     prove every id, own in kept { own != desk or not roster.ever_meet(one, id) }
     prove not is_free(seats, roster, agent, desk)
   }

@@ -1,17 +1,22 @@
-// Makes room when a change leaves someone standing, by moving as few of the others as it can.
+// Seats everyone after one edit to the floor, the roster or the hours. Whoever can stay does, and
+// only if that leaves someone standing does it make room, by moving as few others as it can.
 //
-// With three shifts, that's only of use when one shift meets two others that could share desks, and
-// too few desks are wholly empty for it. So that shift chooses first, and the other two double up.
+// With three shifts, there's only room to make when one shift meets two others that could share
+// desks, and too few desks are wholly empty for it. So that shift chooses first, and the other two
+// double up.
+//
+// sheet_seating can't serve here. It always moves the fewest, even if that takes a desk from
+// someone whose hours are the same, where an edit moves those whose hours it changed.
 import ./geometry { Pose }
 import ./roster { Roster }
 import ./seating { NoFreeDesk, Seats, Wish }
 import ./shifts { Shift }
 
-part proofs/reshuffle
+part proofs/edit_seating
 
-// `stays` has the desk that each agent has now. They're granted as by `seating.arrange`, unless
-// that would leave someone standing.
-pub fn arrange(roster: Roster, desks: Map<Int, Pose>, stays: [Wish]) -> Seats {
+// `stays` has the desk that each agent has now. They're granted in order, unless that would leave
+// someone standing.
+pub fn seat_or_make_room(roster: Roster, desks: Map<Int, Pose>, stays: [Wish]) -> Seats {
   claim if succeeds { seating.seats_everyone(result, roster, desks) }
   claim if succeeds {
     seating.answers_all(result, roster, desks, stays)
@@ -24,9 +29,9 @@ pub fn arrange(roster: Roster, desks: Map<Int, Pose>, stays: [Wish]) -> Seats {
       and seating.colleagues(roster, agent).size >= desks.size
   }
 
-  seating.arrange(roster, desks, stays) catch standing {
+  seating.seat_by_wishes(roster, desks, stays) catch standing {
     shift = roster.shift_of(standing.agent) else panic("only someone on a shift needs a desk")
-    arrange_around(shift, roster, desks, stays) catch still {
+    seat_shift_first(shift, roster, desks, stays) catch still {
       proof {
         seating.only_a_shift_that_meets_both_is_stuck(roster, desks, standing.agent)
         seating.only_a_shift_that_meets_both_is_stuck(roster, desks, still.agent)
@@ -38,7 +43,7 @@ pub fn arrange(roster: Roster, desks: Map<Int, Pose>, stays: [Wish]) -> Seats {
 }
 
 // One shift takes the desks that it needs, and everyone else stays unless they're in its way.
-fn arrange_around(shift: Shift, roster: Roster, desks: Map<Int, Pose>, stays: [Wish]) -> Seats {
+fn seat_shift_first(shift: Shift, roster: Roster, desks: Map<Int, Pose>, stays: [Wish]) -> Seats {
   claim if succeeds { seating.seats_everyone(result, roster, desks) }
   claim if fails NoFreeDesk { agent } {
     roster.shift_of(agent) is some(own)
@@ -47,18 +52,19 @@ fn arrange_around(shift: Shift, roster: Roster, desks: Map<Int, Pose>, stays: [W
   }
 
   crew = roster.crew(shift)
-  chosen = cheapest_desks(roster, desks, stays, shift)
+  chosen = desks_to_clear(roster, desks, stays, shift)
   kept = stays.filter(it => crew.has(it.agent) and chosen.has(it.desk))
   first = kept + wishes_for_any(crew, chosen)
 
   // Spelling out where the displaced go keeps that from depending on the roster's order.
   rest = stays + wishes_for_any(roster.agents.keys().sorted(), desks.keys().sorted())
   proof the_first_shift_is_seated(shift, roster, desks, chosen, first, rest)
-  seating.arrange(roster, desks, first + rest)
+  seating.seat_by_wishes(roster, desks, first + rest)
 }
 
 // A desk for each of a shift's agents, where that moves the fewest. Its own desks win a tie.
-fn cheapest_desks(roster: Roster, desks: Map<Int, Pose>, stays: [Wish], shift: Shift) -> List<Int> {
+// A sheet ranks desks differently, by `DeskOptions.cost_of_reserving`, which says why.
+fn desks_to_clear(roster: Roster, desks: Map<Int, Pose>, stays: [Wish], shift: Shift) -> List<Int> {
   claim are_enough(result, roster, desks, shift)
 
   var ranked = desks.keys().sorted_by(desk => {

@@ -1,18 +1,18 @@
-// Seats a whole new roster at once, with some desks named, and moves as few of the others as it
-// can.
+// Seats the whole new roster that a sheet gives, with some desks named, and moves as few of the
+// others as it can.
 //
-// Call an agent a loner if their shift meets every other, so that they can't share a desk. With
-// three shifts, the rest fall into groups whose members all meet each other, and no other group. So
-// once the loners' desks are chosen, each other desk can keep one agent of each group, whatever
-// happens at the rest. That gives each desk a price of its own, and the loners take the cheapest.
+// Each agent who needs their own desk has one reserved. With three shifts, the rest fall into
+// groups whose members all meet each other, and no other group. So each desk that isn't reserved
+// can keep one agent of each group, whatever happens at the rest. That gives each desk a cost of
+// its own, and the cheapest are reserved.
 import ./plan { Plan }
 import ./roster { Roster }
-import ./seating { Seats, Wish }
+import ./seating { Seats, Wish, needs_own_desk }
 
 pub data NoRoom { fits_without_named_desks: Bool }
 
 // `named` has the desks that some of the new roster's agents must get.
-pub fn reseat(plan: Plan, take roster: Roster, named: Seats) -> Plan {
+pub fn seat_with_fewest_moves(plan: Plan, take roster: Roster, named: Seats) -> Plan {
   claim if succeeds {
     identical(result.floor, plan.floor) and identical(result.roster, roster)
   }
@@ -32,7 +32,7 @@ pub fn reseat(plan: Plan, take roster: Roster, named: Seats) -> Plan {
   }
 
   Plan(plan.floor, roster, seating.wishes_for(named) + stays(plan, roster, named)) catch _ {
-    panic("those who stay leave the loners enough desks")
+    panic("enough desks were reserved")
   }
 }
 
@@ -41,52 +41,52 @@ fn has_room_for(named: Seats, roster: Roster, plan: Plan) -> Bool {
 
   desks = plan.floor.desks_in_service()
   if not seating.is_sound(named, roster, desks) { return false }
-  _ = seating.arrange(roster, desks, seating.wishes_for(named)) catch _ { return false }
+  _ = seating.seat_by_wishes(roster, desks, seating.wishes_for(named)) catch _ { return false }
   true
 }
 
-// Those who keep their desks. Anyone else can then take any desk that's free, loners first.
+// Those who keep their desks. Anyone else can then take any desk that's free, beginning with those
+// who need their own.
 fn stays(plan: Plan, roster: Roster, named: Seats) -> List<Wish> {
-  var offers = plan.floor.desks_in_service().keys().map(desk => offer(desk, plan, roster, named))
-  offers.sort_by(it => (it.price(), it.desk))
-  loners = roster.agents.count((id, _) => is_loner(roster, id))
+  var ranked =
+    plan.floor.desks_in_service().keys().map(desk => options_at(desk, plan, roster, named))
+  ranked.sort_by(it => (it.cost_of_reserving(), it.desk))
+  reserved = roster.agents.count((id, _) => needs_own_desk(roster, id))
 
   var wishes = List<Wish>()
-  for rank, it in offers {
-    keepers = if rank < loners { it.loners } else { it.sharers }
+  for rank, it in ranked {
+    keepers = if rank < reserved { it.if_reserved } else { it.if_shared }
     for agent in keepers.agents { wishes.push(Wish { agent, desk: it.desk }) }
   }
 
   wishes
 }
 
-fn is_loner(roster: Roster, agent: Int) -> Bool {
-  roster.shift_of(agent) is not none and seating.sharing_shifts(roster, agent) == 0
-}
-
-// Who'd have one desk if it went to the loners, and who would if it didn't.
-data Offer { desk: Int, loners: Keepers = Keepers {}, sharers: Keepers = Keepers {} }
+// Who'd have one desk if it were reserved, and who would if it weren't.
+data DeskOptions { desk: Int, if_reserved: Keepers = Keepers {}, if_shared: Keepers = Keepers {} }
 
 // `named` counts those who were sent to the desk, and `settled` those whose shift didn't change.
 data Keepers { agents: List<Int> = [], named: Int = 0, settled: Int = 0 }
 
-// What's lost if the loners get the desk, with what matters most coming first.
-fn Offer.price(self) -> (Int, Int, Int) {
+// What's lost by reserving the desk, with what matters most coming first. An edit's
+// `desks_to_clear` weighs only the second, since it has no named desks, and settles a tie for the
+// shift that needs room. One ranking for both would change who gets which desk.
+fn DeskOptions.cost_of_reserving(self) -> (Int, Int, Int) {
   (
-    @sharers.named - @loners.named,
-    @sharers.agents.size - @loners.agents.size,
-    @sharers.settled - @loners.settled,
+    @if_shared.named - @if_reserved.named,
+    @if_shared.agents.size - @if_reserved.agents.size,
+    @if_shared.settled - @if_reserved.settled,
   )
 }
 
-fn offer(desk: Int, plan: Plan, roster: Roster, named: Seats) -> Offer {
+fn options_at(desk: Int, plan: Plan, roster: Roster, named: Seats) -> DeskOptions {
   sent = named.keys().filter(id => named[id] == desk)
   users = plan.users_of(desk).filter(id => roster.shift_of(id) is not none and not named.has(id))
   settled = users.filter(id => roster.shift_of(id) == plan.roster.shift_of(id))
 
-  var found = Offer { desk }
+  var found = DeskOptions { desk }
   for agent in sent + settled + users.filter(id => not settled.has(id)) {
-    edit keepers = if is_loner(roster, agent) { found.loners } else { found.sharers }
+    edit keepers = if needs_own_desk(roster, agent) { found.if_reserved } else { found.if_shared }
     if keepers.agents.any(other => roster.ever_meet(agent, other)) { continue }
     keepers.agents.push(agent)
     keepers.named += Int(sent.has(agent))

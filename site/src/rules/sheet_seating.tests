@@ -9,7 +9,7 @@ test "two on full shifts can trade, though neither change would fit alone" {
   var roster = copy plan.roster
   roster.set_shift(1, :night)
   roster.set_shift(3, :day)
-  expect desks_of(reseat(plan, roster, Seats())) == [2, 2, 1, 1]
+  expect desks_of(seat_with_fewest_moves(plan, roster, Seats())) == [2, 2, 1, 1]
 }
 
 test "named desks can stand in the way of a roster that would fit without them" {
@@ -17,11 +17,28 @@ test "named desks can stand in the way of a roster that would fit without them" 
   var roster = copy plan.roster
   roster.timetable.night.start = at_hour(21)
   roster.add(Agent { name: "Cora", shift: :mid })
-  expect reseat(plan, roster, plan.seats) fails NoRoom { fits_without_named_desks: true }
-  expect desks_of(reseat(plan, roster, Map.of_pairs([(1, 1)]))) == [1, 1, 2]
+  expect seat_with_fewest_moves(plan, roster, plan.seats) fails NoRoom {
+    fits_without_named_desks: true,
+  }
+
+  expect desks_of(seat_with_fewest_moves(plan, roster, Map.of_pairs([(1, 1)]))) == [1, 1, 2]
 
   roster.add(Agent { name: "Dan", shift: :mid })
-  expect reseat(plan, roster, plan.seats) fails NoRoom { fits_without_named_desks: false }
+  expect seat_with_fewest_moves(plan, roster, plan.seats) fails NoRoom {
+    fits_without_named_desks: false,
+  }
+}
+
+test "a sheet moves the fewest, where an edit spares whoever's hours are the same" {
+  var roster = copy plan_of(row_of(3), [:day, :mid, :night]).roster
+  roster.timetable.day.end = at_hour(13)
+  plan = Plan(plan_of(row_of(3), []).floor, roster, [])
+  expect desks_of(plan) == [1, 1, 1]
+
+  roster.timetable.day.end = at_hour(14)
+  roster.timetable.night.start = at_hour(21)
+  expect desks_of(plan.with_roster(roster)) == [2, 1, 2]
+  expect desks_of(seat_with_fewest_moves(plan, roster, Seats())) == [1, 2, 1]
 }
 
 // Some agents change shift, go on leave or go altogether, and some are new.
@@ -69,7 +86,7 @@ test "it's refused only if no seating has the named desks, and moves as few as a
     named = any_named_desks(roster, plan.floor.desks.size, edit dice)
     all = seatings(roster, usable_desks(plan.floor), Seats())
     possible = all.filter(seats => named.all((id, desk) => seats[id] == desk))
-    next = reseat(plan, roster, named) catch refusal {
+    next = seat_with_fewest_moves(plan, roster, named) catch refusal {
       expect possible.is_empty() and refusal.fits_without_named_desks == not all.is_empty()
       continue
     }

@@ -1,5 +1,5 @@
 // The lemma that a shift which chooses first is seated, if there's room for it at all.
-part of reshuffle
+part of edit_seating
 
 spec fn members(roster: Roster, shift: Shift) -> [Int] {
   roster.agents.keys().filter(id => roster.shift_of(id) == shift)
