@@ -4,10 +4,10 @@ import ./exposure
 import ./geometry { Pose }
 import ./overhearing { Tally }
 import ./plan { Plan }
-import ./roster { Agent, Swivel, Voice }
 import ./seating { Wish }
 import ./shifts { Shift }
 import ./spill
+import ./spill_table { SpillTable }
 
 // The search starts from the present seating and from many shuffled ones. A larger shift gets fewer
 // of those, so that the work stays near this many steps.
@@ -53,11 +53,11 @@ pub fn overhears_no_more(next: Plan, plan: Plan, shift: Shift) -> Bool {
 type Search {
   crew: List<Int>,
   desks: List<Int>,
-  // Agents of one `kind` have the same voice and swivel, and so share a table of what they spill
-  // over the shift, from each place to each other.
-  kind: List<Int>,
-  spilled: List<List<List<Int>>>,
-  // What each member at each place would trade with the overlapping shifts.
+  // Its headsets are those at the places. The members hear each other for `half_hours`.
+  spill: SpillTable,
+  half_hours: Int,
+  // What each member at each place would trade with the overlapping shifts, weighted by their time
+  // together.
   traded: List<List<Int>>,
 }
 
@@ -76,25 +76,13 @@ fn Search.new(plan: Plan, shift: Shift) -> Search {
   })
 
   poses = desks.map(desk => plan.floor.desks[desk])
-  var tables = Map<(Voice, Swivel), List<List<Int>>>(), kind = List<Int>()
-  for id in crew {
-    agent = plan.roster.agents[id]
-    key = (agent.voice, agent.swivel)
-    if not tables.has(key) { tables[key] = spill_table(plan, agent, shift, poses) }
-    kind.push(tables.position(key) else panic("it was just added"))
+  Search {
+    crew,
+    desks,
+    spill: SpillTable(plan, crew, poses, poses.map(pose => pose.at.vector())),
+    half_hours: plan.roster.timetable.hours(shift).length(),
+    traded: crew.map(id => poses.map(pose => traded_at(plan, id, pose, others.keys()))),
   }
-
-  traded = crew.map(id => poses.map(pose => traded_at(plan, id, pose, others.keys())))
-  Search { crew, desks, kind, spilled: tables.values(), traded }
-}
-
-fn spill_table(plan: Plan, agent: Agent, shift: Shift, desks: [Pose]) -> List<List<Int>> {
-  barriers = plan.floor.barriers()
-  length = plan.roster.timetable.hours(shift).length()
-  desks.map(from => {
-    source = spill.source_of(agent, from)
-    desks.map(to => length * source.path_to(to.at.vector(), barriers).power())
-  })
 }
 
 fn traded_at(plan: Plan, agent: Int, desk: Pose, others: [Int]) -> Int {
@@ -119,9 +107,9 @@ fn Search.quieter_plan(self, plan: Plan, present: [Int], take tally: Tally?) -> 
 // Two members of one kind can trade places without changing what any headset picks up. So a member
 // stays where they are, if their place would go to one of their own kind.
 fn Search.without_needless_moves(self, take places: List<Int>, present: [Int]) -> List<Int> {
-  for member, kind in @kind {
+  for member, kind in @spill.kinds {
     heir = places.find(present[member]) else panic("a seating has every place")
-    if @kind.get(heir) == kind { places.swap(member, heir) }
+    if @spill.kinds.get(heir) == kind { places.swap(member, heir) }
   }
 
   places
@@ -190,16 +178,20 @@ fn Search.cost_of_pair(self, places: [Int], member: Int, other: Int) -> Int {
   own + @cost_of(places, other) - @between(places, member, other)
 }
 
+// Most of the search's time is spent here, so this adds up the powers first and weights them once.
 fn Search.cost_of(self, places: [Int], member: Int) -> Int {
-  var total = @traded[member][places[member]]
+  here = places[member]
+  sent = @spill.from(member, here)
+  var power = 0
   for other in 0..@crew.size {
-    if other != member { total += @between(places, member, other) }
+    there = places[other]
+    power += sent[there] + @spill.from(other, there)[here]
   }
 
-  total
+  @traded[member][here] + @half_hours * power
 }
 
 fn Search.between(self, places: [Int], one: Int, other: Int) -> Int {
-  @spilled[@kind[one]][places[one]][places[other]]
-    + @spilled[@kind[other]][places[other]][places[one]]
+  (here, there) = (places[one], places[other])
+  @half_hours * (@spill.from(one, here)[there] + @spill.from(other, there)[here])
 }

@@ -1,20 +1,17 @@
 // Keeps count of who's overheard while a search reseats one shift. Members, places and seatings are
 // as in desk_advice.
-import ./floor { Barrier }
 import ./geometry { Vector }
 import ./plan { Plan }
 import ./rating
-import ./roster { Swivel, Voice }
 import ./shifts { Shift }
-import ./sound { Source }
 import ./spill { Talker }
+import ./spill_table { SpillTable, powers_at }
 
 // The headsets are those at the places, and then those of the other shifts' agents whom the shift
 // meets. Each has one level, which is its power at the loudest time of the shift.
 pub type Tally {
-  // What each kind of agent would spill from each place to each headset, and each member's kind.
-  spilled: List<List<List<Int>>>,
-  kind: List<Int>,
+  // The search's own table leaves out the other shifts' headsets, since a tally is seldom needed.
+  spill: SpillTable,
   // The levels without the shift's own voices, and with them.
   background: List<Int>,
   levels: List<Int> = [],
@@ -39,22 +36,9 @@ pub fn Tally.new(plan: Plan, shift: Shift, desks: [Int], present: [Int]) -> Tall
 
   poses = desks.map(desk => plan.floor.desks[desk])
   headsets = poses.map(pose => pose.at.vector()) + others.map(other => other.source.mouth)
-  barriers = plan.floor.barriers()
-  var tables = Map<(Voice, Swivel), List<List<Int>>>(), kind = List<Int>()
-  for id in crew {
-    agent = plan.roster.agents[id]
-    key = (agent.voice, agent.swivel)
-    if not tables.has(key) {
-      tables[key] = poses.map(pose => spill_to(headsets, spill.source_of(agent, pose), barriers))
-    }
-
-    kind.push(tables.position(key) else panic("it was just added"))
-  }
-
   anyway = overheard_outside(plan, shift)
   var tally = Tally {
-    spilled: tables.values(),
-    kind,
+    spill: SpillTable(plan, crew, poses, headsets),
     background: background_at(headsets, plan, shift, others),
     too_loud: rating.least_overheard(plan.floor.limit),
     is_overheard_anyway: others.map(other => anyway.has(other.agent)),
@@ -66,14 +50,9 @@ pub fn Tally.new(plan: Plan, shift: Shift, desks: [Int], present: [Int]) -> Tall
   tally
 }
 
-// Nobody hears their own voice.
-fn spill_to(headsets: [Vector], source: Source, barriers: [Barrier]) -> List<Int> {
-  headsets.map(it => if it == source.mouth { 0 } else { Int(source.path_to(it, barriers).power()) })
-}
-
 fn background_at(headsets: [Vector], plan: Plan, shift: Shift, others: [Talker]) -> List<Int> {
   barriers = plan.floor.barriers()
-  voices = others.map(other => spill_to(headsets, other.source, barriers))
+  voices = others.map(other => powers_at(headsets, other.source, barriers))
   places = headsets.size - others.size
   var loudest = List.filled(headsets.size, 0)
   for period in plan.roster.timetable.periods().filter(it => it.shifts.has(shift)) {
@@ -100,8 +79,8 @@ fn overheard_outside(plan: Plan, shift: Shift) -> List<Int> {
 
 pub fn Tally.start_from(edit self, places: [Int]) {
   @levels = @background
-  for member, kind in @kind {
-    for headset, power in @spilled[kind][places[member]] { @levels[headset] += power }
+  for member in 0..@spill.kinds.size {
+    for headset, power in @spill.from(member, places[member]) { @levels[headset] += power }
   }
 
   @excess = @excess_in(places)
@@ -126,8 +105,8 @@ pub fn Tally.keeps_swap(edit self, places: [Int], one: Int, other: Int, is_quiet
 
 // A position past the last member stands for a vacant place, which has no voice to move.
 fn Tally.move(edit self, member: Int, from: Int, to: Int) {
-  kind = @kind.get(member) else return
-  (lost, gained) = (@spilled[kind][from], @spilled[kind][to])
+  if member >= @spill.kinds.size { return }
+  (lost, gained) = (@spill.from(member, from), @spill.from(member, to))
   for headset in 0..@levels.size { @levels[headset] += gained[headset] - lost[headset] }
 }
 
@@ -137,7 +116,7 @@ fn Tally.excess_in(self, places: [Int]) -> Int {
 }
 
 fn Tally.count(self, places: [Int]) -> Count {
-  members = places[..@kind.size].count(place => @levels[place] >= @too_loud)
+  members = places[..@spill.kinds.size].count(place => @levels[place] >= @too_loud)
   var count = Count { during: members, only_then: members }
   for i, is_overheard_anyway in @is_overheard_anyway {
     if @levels[places.size + i] < @too_loud { continue }
