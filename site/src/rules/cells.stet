@@ -17,6 +17,9 @@ pub data Cells { rows: List<Row> = [], joined: List<Joined> = [], broken_row: In
 
 pub fn is_blank(cell: Str) -> Bool { name_key(cell).is_empty() }
 
+// Capitals, spacing and invisible characters don't count.
+pub fn reads_as(cell: Str, word: Str) -> Bool { name_key(cell) == name_key(word) }
+
 // Excel's plain "CSV" is Windows-1252 in the West, which is Latin-1 but for bytes 0x80 to 0x9f.
 // Those and zeros are also what gives away a Mac's encoding, UTF-16 or a workbook, so they're
 // refused.

@@ -2,10 +2,12 @@ import random
 import ./helpers { any_full_plan, crews, desks_of, large_floor, plan_of, row_of, scattered }
 import ./sample
 import ./sheet as sheets
+import ./sheet_export
 import ./shifts { Shift, at_hour, shift_label }
 
 fn pasted(plan: Plan, rows: [Str], missing: Missing = :stay) -> Plan {
-  merge(plan, sheets.read(rows.join("\n"), plan), missing)
+  :entries(entries) = sheets.read(rows.join("\n"), plan).contents else panic("it has mistakes")
+  merge(plan, entries, missing)
 }
 
 fn in_order(plan: Plan) -> List<Agent> { plan.roster.ids().map(id => plan.roster.agents[id]) }
@@ -18,7 +20,7 @@ test "a known agent keeps their spelling, voice and desk, and someone new goes l
   expect desks_of(next)[..28] == desks_of(plan)
   expect desks_of(next)[28] is 2 | 5 | 10 | 14 | 16 | 21 | 23 | 26
 
-  saved = sheets.write(next)
+  saved = sheet_export.write(next)
   expect saved.lines()[29].starts_with(`"Cruz, Ana",Mid,Normal,`)
   expect pasted(next, [saved]) == next
 }
@@ -76,7 +78,7 @@ test "a sheet that fits only without its named desks says so, and fits once one 
 test "two hundred agents fill 96 desks, and one more on Mid doesn't fit" {
   next = pasted(large_floor(), [crews([50, 46, 96, 8])])
   expect (next.roster.agents.size, next.seats.size) == (200, 192)
-  expect pasted(next, [sheets.write(next)]) == next
+  expect pasted(next, [sheet_export.write(next)]) == next
   expect pasted(each(large_floor(), next), [crews([50, 47, 96, 8])]) fails NoRoom {
     fits_without_named_desks: false,
   }
@@ -110,7 +112,7 @@ fn expect_round_trip(plan: Plan, names: [Text]) {
 
   renamed = plan.with_roster(roster)
   for missing in Missing.all {
-    expect pasted(renamed, [sheets.write(renamed)], missing: missing) == renamed
+    expect pasted(renamed, [sheet_export.write(renamed)], missing: missing) == renamed
   }
 }
 

@@ -1,23 +1,23 @@
 import ./changes { Move }
 import ./helpers { crews }
 import ./sample
+import ./sheet_export
 
 fn judged(rows: [Str], missing: Missing = :stay) -> Verdict {
-  judge(Request { base: sample.plan(), text: rows.join("\n"), missing })
+  judge(Request { base: sample.plan(), text: rows.join("\n"), missing }).verdict
 }
 
 test "a swap is previewed as two moves, with the number overheard before and after" {
-  :ready(preview) = judged(["Name,Shift,Desk", "Paolo,Day,25", "Kiko,Day,2"]) else panic("refused")
+  :ready(effect) = judged(["Name,Shift,Desk", "Paolo,Day,25", "Kiko,Day,2"]) else panic("refused")
   moves = [Move { agent: 2, from: 2, to: 25 }, Move { agent: 12, from: 25, to: 2 }]
-  expect preview.changes
-    == Changes { added: [], removed: [], new_shifts: [], new_voices: [], moves }
-  expect (preview.overheard_before, preview.overheard_after) == (17, 13)
+  expect effect.changes == Changes { added: [], removed: [], new_shifts: [], new_voices: [], moves }
+  expect (effect.overheard_before, effect.overheard_after) == (17, 13)
 }
 
 test "someone who comes, goes or takes leave isn't counted as moving" {
   rows = ["Name,Shift,Voice", "Ana,Mid,", "Amihan,Day,Soft", "Paolo,On leave,"]
-  :ready(preview) = judged(rows, missing: :remove) else panic("refused")
-  expect preview.changes == Changes {
+  :ready(effect) = judged(rows, missing: :remove) else panic("refused")
+  expect effect.changes == Changes {
     added: [29],
     removed: List.filled_by(26, i => i + 3),
     new_shifts: [2],
@@ -27,7 +27,7 @@ test "someone who comes, goes or takes leave isn't counted as moving" {
 }
 
 test "a sheet that says what's so already, or lists nobody, changes nothing" {
-  expect judged([each(sheet.write(sample.plan()), "Name,Shift", "name,shift\nBEA,day")])
+  expect judged([each(sheet_export.write(sample.plan()), "Name,Shift", "name,shift\nBEA,day")])
     is :no_change
 }
 
@@ -40,9 +40,9 @@ test "a wrong or overfull sheet gives no plan to apply" {
 
 test "a desk that's out of service isn't counted as room for a sheet" {
   base = sample.plan().with_desk_out(5, true)
-  :ready(preview) =
-    judge(Request { base, text: crews([6, 0, 0, 0]), missing: :stay }) else panic("refused")
-  expect preview.changes.added.map(id => preview.plan.seats[id]) == [10, 14, 16, 21, 23, 26]
-  expect judge(Request { base, text: crews([7, 0, 0, 0]), missing: :stay })
+  :ready(effect) =
+    judge(Request { base, text: crews([6, 0, 0, 0]), missing: :stay }).verdict else panic("refused")
+  expect effect.changes.added.map(id => effect.plan.seats[id]) == [10, 14, 16, 21, 23, 26]
+  expect judge(Request { base, text: crews([7, 0, 0, 0]), missing: :stay }).verdict
     == :refused(NoRoom { fits_without_named_desks: false })
 }

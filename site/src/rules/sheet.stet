@@ -1,30 +1,11 @@
-// The roster as a spreadsheet has it.
+// Reads the roster as a spreadsheet has it.
 import csv
 import unicode
-import ./cells { Joined, Row, is_blank }
+import ./cells { Joined, Row, is_blank, reads_as }
 import ./plan { Plan }
 import ./roster { Voice, name_key }
+import ./sheet_columns { Column, Ignored }
 import ./shifts { Shift, shift_label }
-
-pub table Column | heading: Str | is_needed: Bool {
-  name           | "Name"       | true
-  shift          | "Shift"      | true
-  voice          | "Voice"      | false
-  desk           | "Desk"       | false
-}
-
-// A name that a spreadsheet would run as a formula, or turn into a number, gets a ' before it.
-pub fn write(plan: Plan) -> Text {
-  var writer = csv.Writer.for_people(',', [:words])
-  writer.write_row(Column.all.map(column => "{column.heading}"))
-  for id in plan.roster.ids() {
-    agent = plan.roster.agents[id]
-    desk = plan.seats.get(id).map(number => "{number}") else ""
-    writer.write_row([agent.name, shift_label(agent.shift), agent.voice.label, desk])
-  }
-
-  "{cells.byte_order_mark}{writer.take_text()}"
-}
 
 // What one row says of an agent. There's no shift for leave, and no voice or desk if it's blank.
 pub data Entry { name: Text, shift: Shift?, voice: Voice? = none, desk: Int? = none }
@@ -44,79 +25,45 @@ pub type Fault =
 
 // `name` is the one in that row, if any, which helps to find it.
 pub data Mistake { row: Int, fault: Fault, name: Text = "" }
-pub data Mistakes { all: List<Mistake> }
 
-// Fails with every mistake, in the order of their rows. The plan gives the desks and the hours.
-pub fn read(text: Str, plan: Plan) -> Sheet {
+// What was passed over without being called a mistake.
+pub data Warnings { joined: List<Joined>, ignored: List<Ignored> }
+
+// A sheet with any mistake gives them all, in the order of their rows, and no entries.
+pub type Contents = entries(Sheet) | mistakes(List<Mistake>)
+
+pub data Findings { warnings: Warnings, contents: Contents }
+
+// The plan gives the desks and the hours.
+pub fn read(text: Str, plan: Plan) -> Findings {
   found = cells.split(text)
-  var reading = Reading {}
+  columns = sheet_columns.find(found.rows)
+  var reader = RowReader {}
   for i, row in found.rows {
-    if i == 0 { reading.find_columns(row) } else { reading.add(row, plan) }
+    if i == 0 { reader.take_headings(row.number, columns.known) } else { reader.add(row, plan) }
   }
 
   if found.broken_row is some(row) {
-    reading.mistakes.push(Mistake { row, fault: :broken_quote })
+    reader.mistakes.push(Mistake { row, fault: :broken_quote })
   } else if found.rows.is_empty() {
-    reading.find_columns(Row { number: 1, cells: [] })
+    reader.take_headings(1, [])
   }
 
-  if not reading.mistakes.is_empty() { fail Mistakes { all: reading.mistakes } }
-  reading.sheet
-}
-
-// A column that isn't read. `position` counts from 1.
-pub data Ignored { key position: Int, heading: Text? }
-
-// What `read` may pass over without calling it a mistake.
-pub data Warnings { joined: List<Joined>, ignored: List<Ignored> }
-
-pub fn warnings(text: Str) -> Warnings {
-  found = cells.split(text)
-  Warnings { joined: found.joined, ignored: ignored_columns(found.rows) }
-}
-
-// Those that are wholly blank, heading and all, are left out.
-fn ignored_columns(rows: [Row]) -> List<Ignored> {
-  // Nothing that's written in a sheet is passed over in silence.
-  claim every row in rows {
-    every at, cell in row.cells {
-      is_blank(cell) or is_known(rows[0], at) or any column in result { column.position == at + 1 }
-    }
+  Findings {
+    warnings: Warnings { joined: found.joined, ignored: columns.ignored },
+    contents: if reader.mistakes.is_empty() {
+      :entries(reader.sheet)
+    } else {
+      :mistakes(reader.mistakes)
+    },
   }
-
-  headings = rows.first() else return []
-  var ignored = List<Ignored>()
-  for i in 0..(rows.map(row => row.cells.size).max() else 0) {
-    invariant every row in rows {
-      every at, cell in row.cells {
-        at >= i
-          or is_blank(cell)
-          or is_known(headings, at)
-          or any column in ignored { column.position == at + 1 }
-      }
-    }
-
-    if is_known(headings, i) { continue }
-    heading = headings.cells.get(i) else ""
-    if not is_blank(heading) {
-      ignored.push(Ignored { position: i + 1, heading: unicode.trim(heading) })
-    } else if rows.any(row => row.cells.get(i) is some(cell) and not is_blank(cell)) {
-      ignored.push(Ignored { position: i + 1, heading: none })
-    }
-  }
-
-  ignored
-}
-
-fn is_known(headings: Row, at: Int) -> Bool {
-  headings.cells.get(at) is some(cell) and Column.all.any(column => reads_as(cell, column.heading))
 }
 
 // A row that names a desk, for a known shift.
 data Booking { row: Int, key: Text, shift: Shift }
 
 // What the rows have said so far.
-type Reading {
+type RowReader {
   positions: Map<Column, Int> = Map(),
   sheet: Sheet = Map(),
   first_rows: Map<Text, Int> = Map(),
@@ -126,29 +73,26 @@ type Reading {
 }
 
 // A column whose heading is wrong is left unread, so that the others can still be checked.
-fn Reading.find_columns(edit self, headings: Row) {
+fn RowReader.take_headings(edit self, row: Int, known: [Column?]) {
   for column in Column.all {
-    is_its = headings.cells.map(cell => reads_as(cell, column.heading))
-    if is_its.count(it => it) > 1 {
-      @mistakes.push(Mistake { row: headings.number, fault: :repeated_heading(column) })
-    } else if is_its.find(true) is some(position) {
+    if known.count(it => it == column) > 1 {
+      @mistakes.push(Mistake { row, fault: :repeated_heading(column) })
+    } else if known.find(column) is some(position) {
       @positions[column] = position
     } else if column.is_needed {
-      @mistakes.push(Mistake { row: headings.number, fault: :missing_heading(column) })
+      @mistakes.push(Mistake { row, fault: :missing_heading(column) })
     }
   }
 }
 
-fn reads_as(cell: Str, word: Str) -> Bool { name_key(cell) == name_key(word) }
-
 // A row may end early. A line break becomes a space, since the page's fields can't hold one.
-fn Reading.cell(self, row: Row, column: Column) -> Text {
+fn RowReader.cell(self, row: Row, column: Column) -> Text {
   position = @positions.get(column) else return ""
   cell = row.cells.get(position) else return ""
   if is_blank(cell) { "" } else { unicode.trim(csv.unescape_formula(cell)).replace("\n", " ") }
 }
 
-fn Reading.add(edit self, row: Row, plan: Plan) {
+fn RowReader.add(edit self, row: Row, plan: Plan) {
   if Column.all.all(column => @cell(row, column) == "") { return }
   name = @cell(row, :name)
   key = name_key(name)
@@ -174,7 +118,7 @@ fn Reading.add(edit self, row: Row, plan: Plan) {
   @sheet[key] = Entry { name, shift, voice, desk }
 }
 
-fn Reading.desk_in(edit self, row: Row, plan: Plan) -> Int? {
+fn RowReader.desk_in(edit self, row: Row, plan: Plan) -> Int? {
   cell = @cell(row, :desk)
   if cell.to_int() is some(desk) and plan.floor.desks.has(desk) {
     if plan.floor.is_in_service(desk) { return desk }
@@ -187,7 +131,7 @@ fn Reading.desk_in(edit self, row: Row, plan: Plan) -> Int? {
 }
 
 // Someone who's listed twice is a repeat, and doesn't also clash with themselves.
-fn Reading.book(edit self, row: Row, desk: Int, booking: Booking, plan: Plan) {
+fn RowReader.book(edit self, row: Row, desk: Int, booking: Booking, plan: Plan) {
   edit earlier = @bookings.get_or_insert(desk, [])
   rivals = earlier.filter(it => {
     (it.key == "" or it.key != booking.key)
@@ -198,10 +142,10 @@ fn Reading.book(edit self, row: Row, desk: Int, booking: Booking, plan: Plan) {
   if not rivals.is_empty() { @note(row, :clash(desk, rivals.map(it => it.row))) }
 }
 
-fn Reading.note_unknown(edit self, row: Row, column: Column) {
+fn RowReader.note_unknown(edit self, row: Row, column: Column) {
   @note(row, :unknown(column, @cell(row, column)))
 }
 
-fn Reading.note(edit self, row: Row, fault: Fault) {
+fn RowReader.note(edit self, row: Row, fault: Fault) {
   @mistakes.push(Mistake { row: row.number, fault, name: @cell(row, :name) })
 }

@@ -1,29 +1,15 @@
-import ./helpers { plan_of, row_of }
 import ./sample
 
-test "the sample is saved with its headings, and a row for each agent" {
-  rows = write(sample.plan()).lines()
-  expect rows.size == 29
-  expect rows[..3] == ["Name,Shift,Voice,Desk", "Amihan,Day,Normal,1", "Paolo,Day,Loud,2"]
-  expect rows[10] == "Iñigo,Day,Soft,15" and rows[28] == "Bayani,Night,Normal,15"
-}
+fn findings(rows: [Str]) -> Findings { read(rows.join("\n"), sample.plan()) }
 
-test "a saved roster keeps its order after a removal, and no name in it can run as a formula" {
-  plan = plan_of(row_of(4), [:day, :day, :mid, :night])
-  var roster = copy plan.roster
-  roster.remove(1)
-  roster.set_shift(2, none)
-  roster.rename(3, "Cruz, Ana")
-  roster.rename(4, "=1+1")
-  expect write(plan.with_roster(roster)).lines()[1..]
-    == ["Agent 2,On leave,Normal,", `"Cruz, Ana",Mid,Normal,3`, `"'=1+1","Night","Normal","4"`]
+fn entries(rows: [Str]) -> List<Entry> {
+  :entries(sheet) = findings(rows).contents else panic("the sheet has mistakes")
+  sheet.values()
 }
-
-fn entries(rows: [Str]) -> List<Entry> { read(rows.join("\n"), sample.plan()).values() }
 
 fn mistakes(rows: [Str]) -> List<(Int, Fault)> {
-  _ = entries(rows) catch wrong { return wrong.all.map(it => (it.row, it.fault)) }
-  []
+  :mistakes(all) = findings(rows).contents else return []
+  all.map(it => (it.row, it.fault))
 }
 
 test "columns come in any order, and other columns, capitals and outer spaces don't count" {
@@ -49,13 +35,11 @@ test "beside On leave, the desk is ignored" {
 
 test "each row that names a desk that's out of service is one mistake, unless it's for leave" {
   text = "Name,Shift,Desk\nAna,Day,5\nBen,Day,5\nCora,Night,5\nDan,On leave,5"
-  expect read(text, sample.plan().with_desk_out(5, true)) fails Mistakes {
-    all: [
-      Mistake { row: 2, fault: :out_of_service(5), name: "Ana" },
-      Mistake { row: 3, fault: :out_of_service(5), name: "Ben" },
-      Mistake { row: 4, fault: :out_of_service(5), name: "Cora" },
-    ],
-  }
+  expect read(text, sample.plan().with_desk_out(5, true)).contents == :mistakes([
+    Mistake { row: 2, fault: :out_of_service(5), name: "Ana" },
+    Mistake { row: 3, fault: :out_of_service(5), name: "Ben" },
+    Mistake { row: 4, fault: :out_of_service(5), name: "Cora" },
+  ])
 }
 
 test "a name on two lines is read as one" {
@@ -114,7 +98,7 @@ test "a broken quote is a mistake, which comes after those above it" {
 }
 
 fn ignored(rows: [Str]) -> List<(Int, Text?)> {
-  warnings(rows.join("\n")).ignored.map(it => (it.position, it.heading))
+  findings(rows).warnings.ignored.map(it => (it.position, it.heading))
 }
 
 test "a column with a heading is named even if it's empty, and one without only if it isn't" {
@@ -124,8 +108,4 @@ test "a column with a heading is named even if it's empty, and one without only 
 
 test "a repeated heading is a mistake and isn't named as ignored, nor is anything in a sheet with no rows" {
   expect ignored([each("Name,Shift,name\nAna,Day,Ana", "", `"Name,Team`)]) == []
-}
-
-test "a saved roster gets no warning" {
-  expect warnings(write(sample.plan())) == Warnings { joined: [], ignored: [] }
 }

@@ -4,7 +4,7 @@ import json
 import ../rules/plan { Plan }
 import ../rules/roster { name_key }
 import ../rules/sample
-import ../rules/sheet
+import ../rules/sheet_export
 import ../rules/stored
 import ./document
 import ./notices
@@ -21,7 +21,7 @@ pub fn download() {
 }
 
 pub fn download_roster() {
-  Files.download(File([sheet.write(document.saved)], "roster.csv"))
+  Files.download(File([sheet_export.write(document.saved)], "roster.csv"))
 }
 
 // Reading a plan checks its rules, so a file that breaks one is refused like any other bad file.

@@ -1,20 +1,17 @@
 // Keeps a sheet's preview in step with its text and the plan, and applies it.
 import worker
 import ../rules/merging { Missing }
-import ../rules/preview { Request, Verdict }
-import ../rules/sheet { Warnings }
+import ../rules/preview { Preview, Request }
 import ./document
 import ./notices
-
-pub data Answer { request: Request, warnings: Warnings, verdict: Verdict }
 
 var asked: (Text, Missing)? = none
 
 live request = @asked.map(((text, missing)) => Request { base: document.saved, text, missing })
 
-// The last answer stays on show, grayed out, until there's one for the text and the plan as they
+// The last preview stays on show, grayed out, until there's one for the text and the plan as they
 // are.
-pub var latest: Answer? = none
+pub var latest: Preview? = none
 pub live is_current = @latest?.request == @request
 pub live can_apply = @is_current and @latest?.verdict is some(:ready(_))
 
@@ -25,11 +22,7 @@ task keep_up {
 
   // This lets a run of key presses finish first.
   await sleep(200ms)
-  @latest = await worker.run(() => answer(wanted)) else answer(wanted)
-}
-
-fn answer(wanted: Request) -> Answer {
-  Answer { request: wanted, warnings: sheet.warnings(wanted.text), verdict: preview.judge(wanted) }
+  @latest = await worker.run(() => preview.judge(wanted)) else preview.judge(wanted)
 }
 
 pub fn look_at(text: Str, missing: Missing) {

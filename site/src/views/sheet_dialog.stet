@@ -90,8 +90,8 @@ pub view SheetDialog(on.close) {
         aria-label="Preview"
         class.stale={not importing.is_current}
       >
-        if importing.latest is some(answer) {
-          <SheetVerdict answer={answer}/>
+        if importing.latest is some(preview) {
+          <SheetVerdict preview={preview}/>
         } else if @text.is_blank() {
           <p class="muted">"What would change is shown here. Nothing does until you apply it."</p>
         } else {

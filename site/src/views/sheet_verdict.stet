@@ -1,21 +1,21 @@
 // What a sheet would change, or why it can't be applied.
 import ../rules/cells { Joined }
 import ../rules/plan { Plan }
-import ../rules/preview { Preview }
-import ../rules/sheet { Column, Fault, Ignored, Mistake }
+import ../rules/preview { Effect, Preview }
+import ../rules/sheet { Fault, Mistake }
+import ../rules/sheet_columns { Column, Ignored }
 import ../rules/sheet_seating { NoRoom }
 import ../rules/shifts { shift_label }
-import ../state/importing { Answer }
 import ./move_list { ChangeItem, ChangeList, MoveList }
 
-pub view SheetVerdict(answer: Answer) {
-  <IgnoredColumns ignored={answer.warnings.ignored}/>
-  <JoinedCells joined={answer.warnings.joined}/>
-  match answer.verdict {
+pub view SheetVerdict(preview: Preview) {
+  <IgnoredColumns ignored={preview.warnings.ignored}/>
+  <JoinedCells joined={preview.warnings.joined}/>
+  match preview.verdict {
     :wrong(mistakes) => <MistakeList mistakes={mistakes}/>
     :refused(refusal) => <p class="alert warning" role="status">{why_refused(refusal)}</p>
     :no_change => <p class="alert" role="status">"Nothing would change."</p>
-    :ready(preview) => <ChangeLists base={answer.request.base} preview={preview}/>
+    :ready(effect) => <ChangeLists base={preview.request.base} effect={effect}/>
   }
 }
 
@@ -93,13 +93,13 @@ fn why_refused(refusal: NoRoom) -> Str {
   }
 }
 
-view ChangeLists(base: Plan, preview: Preview) {
-  (was, now, changes) = (base.roster.agents, preview.plan.roster.agents, preview.changes)
+view ChangeLists(base: Plan, effect: Effect) {
+  (was, now, changes) = (base.roster.agents, effect.plan.roster.agents, effect.changes)
 
   <dl class="totals" role="status">
     <div>
       <dt>"Overheard all day"</dt>
-      <dd>"{preview.overheard_before} → {preview.overheard_after}"</dd>
+      <dd>"{effect.overheard_before} → {effect.overheard_after}"</dd>
     </div>
     for (label, count) in [
       ("Added", changes.added.size),
@@ -117,7 +117,7 @@ view ChangeLists(base: Plan, preview: Preview) {
       agent = now[id]
       <ChangeItem
         name={agent.name}
-        change="{shift_label(agent.shift)}, {agent.voice.label}{desk_text(preview.plan, id)}"
+        change="{shift_label(agent.shift)}, {agent.voice.label}{desk_text(effect.plan, id)}"
       />
     }
   </AgentList>
@@ -129,7 +129,7 @@ view ChangeLists(base: Plan, preview: Preview) {
   <AgentList topic="shifts" one="changes shift" many="change shift" agents={changes.new_shifts}>
     view item(id) {
       (from, to) = (shift_label(was[id].shift), shift_label(now[id].shift))
-      <ChangeItem name={was[id].name} change="{from} → {to}{desk_text(preview.plan, id)}"/>
+      <ChangeItem name={was[id].name} change="{from} → {to}{desk_text(effect.plan, id)}"/>
     }
   </AgentList>
   <AgentList topic="voices" one="changes voice" many="change voice" agents={changes.new_voices}>
