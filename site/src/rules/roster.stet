@@ -68,6 +68,9 @@ pub fn name_key(name: Str) -> Text {
   unicode.name_key(shown.words().list().join(" "))
 }
 
+// It's empty for someone who has been removed.
+pub fn Roster.name_of(self, id: Int) -> Text { @agents.get(id)?.name else "" }
+
 pub fn Roster.shift_of(self, id: Int) -> Shift? { (try @agents.get(id)).shift }
 
 pub fn Roster.hours_of(self, id: Int) -> Hours? { @timetable.hours(try @shift_of(id)) }

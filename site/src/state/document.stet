@@ -1,9 +1,12 @@
 // The plan that's open, which is saved in the browser at each change and can be undone.
 import storage
 import extra/undo
+import ../rules/floor { Misfit }
 import ../rules/pieces
-import ../rules/plan { Plan }
+import ../rules/plan { OutOfService, Plan }
+import ../rules/roster { Roster }
 import ../rules/sample
+import ../rules/seating { NoFreeDesk }
 import ../rules/stored
 import ./notices
 import ./viewing
@@ -44,6 +47,17 @@ pub fn commit_and_tell(next: Plan) -> ignorable Bool {
   if not commit(next) { return false }
   notices.moves(before, next)
   true
+}
+
+// Makes an edit, and says who moved or why it's refused. Returns false if it was. An edit that may
+// add an agent passes its new roster, so that the notice can name them.
+pub fn attempt(
+  change: fn(Plan) -> Plan fails Misfit | NoFreeDesk | OutOfService,
+  new_roster: read Roster? = none,
+) -> ignorable Bool {
+  roster = new_roster else @saved.roster
+  next = notices.unless_refused(roster, () => change(@saved)) else return false
+  commit_and_tell(next)
 }
 
 pub fn undo_step() {

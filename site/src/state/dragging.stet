@@ -2,8 +2,7 @@
 import ../rules/floor { Misfit }
 import ../rules/geometry { Vector }
 import ../rules/gestures { Grip }
-import ../rules/plan { OutOfService, Plan }
-import ../rules/seating { NoFreeDesk }
+import ../rules/plan { Plan }
 import ./document
 import ./notices
 import ./viewing
@@ -11,16 +10,14 @@ import ./viewing
 // A press that moves fewer pixels than this is a click.
 const slack = 4.0
 
-type Refusal = standing(agent: Int) | out_of_service(desk: Int)
-
 data Drag {
   grip: Grip,
   pointer: Int,
   base: Plan,
   start: Vector,
   has_moved: Bool = false,
-  // Why a head would go back, if it were dropped where it is now.
-  refusal: Refusal? = none,
+  // How far a head has come, if it would go back from there.
+  refused_at: Vector? = none,
 }
 
 var drag: Drag? = none
@@ -43,17 +40,12 @@ pub fn follow(pointer: Int, place: Vector, pixel: F64) {
   if current.base != document.saved { return cancel() }
   by = place - current.start
   if not current.has_moved and by.length() < slack * pixel { return }
-  @drag = Drag { ..current, has_moved: true, refusal: none }
+  @drag = Drag { ..current, has_moved: true, refused_at: none }
 
   next = gestures.drag(current.base, current.grip, by) catch failure {
     // Where a piece doesn't fit, it waits at the last place that it did. An agent goes back.
-    refusal: Refusal = match failure {
-      Misfit(_) => return
-      NoFreeDesk { agent } => :standing(agent)
-      OutOfService { desk } => :out_of_service(desk)
-    }
-
-    @drag = Drag { ..current, has_moved: true, refusal }
+    if failure is Misfit(_) { return }
+    @drag = Drag { ..current, has_moved: true, refused_at: by }
     current.base
   }
 
@@ -62,11 +54,16 @@ pub fn follow(pointer: Int, place: Vector, pixel: F64) {
 }
 
 pub fn finish(pointer: Int) {
-  if @drag?.pointer != pointer { return }
-  match @drag?.refusal {
-    some(:standing(agent)) => notices.unseated(viewing.name_of(agent))
-    some(:out_of_service(desk)) => notices.out_of_service(desk)
-    none => {}
+  current = copy @drag else return
+  if pointer != current.pointer { return }
+
+  // A head may pass over a desk that it can't have, so a refusal is only said at the drop, by
+  // trying that last move again.
+  if current.refused_at is some(by) {
+    _ = notices.unless_refused(
+      document.plan.roster,
+      () => gestures.drag(current.base, current.grip, by),
+    )
   }
 
   @drag = none

@@ -4,23 +4,15 @@ import ../rules/floor { Floor, Height, Limit, Misfit, Partition, Room, ScreenCou
 import ../rules/geometry { Vector }
 import ../rules/pieces { Piece }
 import ./document
-import ./notices
 import ./viewing
 
 // Returns false if the change was refused.
 fn change_floor(change: fn(edit Floor) fails Misfit) -> ignorable Bool {
-  var floor = copy document.saved.floor
-  change(edit floor) catch misfit {
-    notices.misfit(misfit)
-    return false
-  }
-
-  next = document.saved.with_floor(floor) catch standing {
-    notices.unseated(viewing.name_of(standing.agent))
-    return false
-  }
-
-  document.commit_and_tell(next)
+  document.attempt(plan => {
+    var floor = copy plan.floor
+    change(edit floor)
+    plan.with_floor(floor)
+  })
 }
 
 pub fn add_desk() {
@@ -55,12 +47,7 @@ pub fn turn(piece: Piece, steps: Int) {
 
 // Marks a desk as out of service, or puts it back.
 pub fn toggle_service(desk: Int) {
-  is_out = document.saved.floor.out_of_service.has(desk)
-  next = document.saved.with_desk_out(desk, not is_out) catch standing {
-    return notices.unseated(viewing.name_of(standing.agent))
-  }
-
-  document.commit_and_tell(next)
+  document.attempt(plan => plan.with_desk_out(desk, not plan.floor.out_of_service.has(desk)))
 }
 
 pub fn set_height(index: Int, height: Height) {

@@ -1,7 +1,9 @@
 // What the page says when a change is made or refused, or moves someone.
 import widgets/toasts
 import ../rules/floor { Misfit }
-import ../rules/plan { Plan }
+import ../rules/plan { OutOfService, Plan }
+import ../rules/roster { Roster }
+import ../rules/seating { NoFreeDesk }
 
 // A toast can't be counted on to fit more moves than this, or to last while they're read.
 const most_moves_in_a_toast = 5
@@ -45,14 +47,20 @@ fn copies(text: Str) -> List<Int> {
 
 pub fn refuse(why: Str) { say(why, kind: :warning) }
 
-pub fn misfit(cause: Misfit) { refuse(reason(cause)) }
+// Returns the plan that a change gives, or else says why it's refused. `roster` has the names.
+pub fn unless_refused(
+  roster: Roster,
+  change: fn() -> Plan fails Misfit | NoFreeDesk | OutOfService,
+) -> Plan? {
+  change() catch failure {
+    refuse(match failure {
+      Misfit(misfit) => "{reason(misfit)}"
+      NoFreeDesk { agent } => "{roster.name_of(agent)} would have no desk for their whole shift. Add or free a desk first."
+      OutOfService { desk } => "Desk {desk} is out of service, so nobody can sit there."
+    })
 
-pub fn unseated(name: Str) {
-  refuse("{name} would have no desk for their whole shift. Add or free a desk first.")
-}
-
-pub fn out_of_service(desk: Int) {
-  refuse("Desk {desk} is out of service, so nobody can sit there.")
+    return none
+  }
 }
 
 // Tells of everyone whom a change has sent to another desk, since that may be out of sight.

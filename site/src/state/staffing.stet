@@ -1,8 +1,6 @@
 // Changes to the roster and the seating. One that's refused says why, and changes nothing.
 import unicode
-import ../rules/plan { OutOfService }
 import ../rules/roster { Agent, BadName, Roster, Swivel, Voice }
-import ../rules/seating { NoFreeDesk }
 import ../rules/shifts { Shift, Timetable }
 import ./document
 import ./notices
@@ -21,12 +19,7 @@ fn change_roster(change: fn(edit Roster) fails BadName) -> ignorable Bool {
     return false
   }
 
-  next = document.saved.with_roster(roster) catch standing {
-    notices.unseated(roster.agents[standing.agent].name)
-    return false
-  }
-
-  document.commit_and_tell(next)
+  document.attempt(plan => plan.with_roster(roster), new_roster: roster)
 }
 
 // Returns false if the agent wasn't added.
@@ -54,13 +47,4 @@ pub fn set_swivel(agent: Int, swivel: Swivel) {
 
 pub fn set_timetable(timetable: Timetable) { change_roster(roster => roster.timetable = timetable) }
 
-pub fn seat(agent: Int, desk: Int) {
-  next = document.saved.with_agent_at(agent, desk) catch refusal {
-    return match refusal {
-      NoFreeDesk(standing) => notices.unseated(viewing.name_of(standing.agent))
-      OutOfService(_) => notices.out_of_service(desk)
-    }
-  }
-
-  document.commit_and_tell(next)
-}
+pub fn seat(agent: Int, desk: Int) { document.attempt(plan => plan.with_agent_at(agent, desk)) }

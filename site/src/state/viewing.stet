@@ -55,6 +55,6 @@ pub fn drop_unsure_selection() {
   if @selected is not some(:desk(_)) { @chosen_piece = none }
 }
 
-pub fn name_of(agent: Int) -> Text { document.plan.roster.agents.get(agent)?.name else "" }
+pub fn name_of(agent: Int) -> Text { document.plan.roster.name_of(agent) }
 
 pub fn rate(reading: Reading) -> Rating { rating.rate(reading, document.plan.floor.limit) }
