@@ -1,5 +1,6 @@
 // What differs between two plans, agent by agent, for the page to show before it's done.
 import ./plan { Plan }
+import ./seating { Seats }
 
 pub data Move { key agent: Int, from: Int, to: Int }
 
@@ -59,7 +60,23 @@ pub fn between(before: Plan, after: Plan) -> Changes {
   }
 }
 
-// Those who have a desk in both plans, and not the same one, in roster order.
+// The desk of everyone who didn't have it before, including those who had none. They're in the
+// order that they were seated.
+pub fn new_desks(before: Plan, after: Plan) -> Seats {
+  claim every agent: Int {
+    result.get(agent)
+      == if before.seats.get(agent) == after.seats.get(agent) {
+        none
+      } else {
+        after.seats.get(agent)
+      }
+  }
+
+  after.seats.filter((agent, desk) => before.seats.get(agent) != desk)
+}
+
+// Those with a new desk who had one before, in roster order. A preview lists the others as added or
+// as changing shift.
 pub fn moves(before: Plan, after: Plan) -> List<Move> {
   claim every move: Move {
     result.has(move)
@@ -72,8 +89,8 @@ pub fn moves(before: Plan, after: Plan) -> List<Move> {
     if after.seats.get(agent) is some(to) { from == to or result.has(Move { agent, from, to }) }
   }
 
-  before.seats.keys().sorted().filter_map(agent => {
-    (from, to) = (before.seats[agent], try after.seats.get(agent))
-    if from == to { none } else { Move { agent, from, to } }
+  desks = new_desks(before, after)
+  desks.keys().sorted().filter_map(agent => {
+    Move { agent, from: try before.seats.get(agent), to: desks[agent] }
   })
 }

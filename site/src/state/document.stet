@@ -45,7 +45,7 @@ pub fn commit(next: Plan) -> Bool {
 pub fn commit_and_tell(next: Plan) -> ignorable Bool {
   before = copy @saved
   if not commit(next) { return false }
-  notices.moves(before, next)
+  notices.tell_of_new_desks(before, next)
   true
 }
 

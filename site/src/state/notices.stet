@@ -1,5 +1,6 @@
 // What the page says when a change is made or refused, or moves someone.
 import widgets/toasts
+import ../rules/changes
 import ../rules/floor { Misfit }
 import ../rules/plan { OutOfService, Plan }
 import ../rules/roster { Roster }
@@ -64,10 +65,10 @@ pub fn unless_refused(
 }
 
 // Tells of everyone whom a change has sent to another desk, since that may be out of sight.
-pub fn moves(before: Plan, after: Plan) {
-  moved = after.seats.filter((agent, desk) => before.seats.get(agent) != desk)
-  if moved.is_empty() { return }
-  places = moved.map((agent, desk) => "{after.roster.agents[agent].name} to desk {desk}")
+pub fn tell_of_new_desks(before: Plan, after: Plan) {
+  sent = changes.new_desks(before, after)
+  if sent.is_empty() { return }
+  places = sent.map((agent, desk) => "{after.roster.agents[agent].name} to desk {desk}")
   if places.size > most_moves_in_a_toast {
     @listed_moves = places
   } else {
