@@ -16,8 +16,10 @@ pub type Shortcut =
   | nudge(Int, Int)
   | stretch(Int, Int)
 
+const undo_keys = "mod+z"
+
 pub const anywhere: List<Command<Shortcut>> = [
-  Command { id: :undo, label: "Undo", keys: "mod+z" },
+  Command { id: :undo, label: "Undo", keys: undo_keys },
   Command { id: :redo, label: "Redo", keys: "mod+shift+z" },
   Command { id: :let_go, label: "Cancel a drag, or deselect", keys: "escape" },
 ]
@@ -46,9 +48,19 @@ pub fn press_anywhere(event: KeyEvent) {
   if @listener.press(event, anywhere) is some(shortcut) { run(shortcut) }
 }
 
-// If it is, the browser doesn't act on it.
-pub fn is_undo(event: KeyEvent) -> Bool {
-  @listener.press(event, anywhere.filter(command => command.id == :undo)) is not none
+// The hours form takes just this key for itself, and lets redo reach the plan.
+pub fn is_undo(event: KeyEvent) -> Bool { shortcuts.keys_of(event) == undo_keys }
+
+// Z with Ctrl or ⌘, whatever else is held. A Desk or Shift menu takes all of these while its choice
+// is unsettled, so that neither an undo nor a redo changes the plan under that choice.
+pub fn is_undo_or_redo(event: KeyEvent) -> Bool {
+  (event.ctrl or event.meta) and event.key is "z" | "Z"
+}
+
+// Keeps a key that a field has dealt with from the browser, and from the page's shortcuts.
+pub fn use_up(event: KeyEvent) {
+  event.prevent_default()
+  event.stop_propagation()
 }
 
 pub fn press_on_plan(event: KeyEvent) {

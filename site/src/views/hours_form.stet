@@ -34,7 +34,7 @@ pub view HoursForm() {
   fn take_back(event: KeyEvent) {
     saved = entries_of(document.saved.roster.timetable)
     if @entries == saved or not keys.is_undo(event) { return }
-    event.stop_propagation()
+    keys.use_up(event)
     @entries = saved
   }
 

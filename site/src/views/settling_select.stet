@@ -1,5 +1,6 @@
 // A menu for a choice that can move other people. A closed <select> sends a change for each option
 // that the keys pass, so this holds those back until Enter is pressed or the menu is left.
+import ../state/keys
 
 pub view SettlingSelect(chosen: Str, on.settle: Text, children: view(), ...select) {
   // Whether a key is down that may step to another option.
@@ -14,12 +15,11 @@ pub view SettlingSelect(chosen: Str, on.settle: Text, children: view(), ...selec
     // An open list takes the keys for itself, and sends just the final choice.
     opens_list = event.key is " " | "Enter" | "F4" or (event.alt and event.key.starts_with("Arrow"))
     @is_stepping = not opens_list
-    is_undo = (event.ctrl or event.meta) and event.key is "z" | "Z"
-    if @reached is none or not (is_undo or event.key is "Enter" | "Escape") { return }
+    ends_choice = event.key is "Enter" | "Escape" or keys.is_undo_or_redo(event)
+    if @reached is none or not ends_choice { return }
 
     // The key is used up here, or it would also open the list or undo an earlier change.
-    event.prevent_default()
-    event.stop_propagation()
+    keys.use_up(event)
     if event.key == "Enter" { settle() } else { @reached = none }
   }
 
