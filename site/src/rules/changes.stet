@@ -90,7 +90,7 @@ pub fn moves(before: Plan, after: Plan) -> List<Move> {
   }
 
   desks = new_desks(before, after)
-  desks.keys().sorted().filter_map(agent => {
-    Move { agent, from: try before.seats.get(agent), to: desks[agent] }
+  before.seats.keys().sorted().filter_map(agent => {
+    Move { agent, from: before.seats[agent], to: try desks.get(agent) }
   })
 }
