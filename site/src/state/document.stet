@@ -1,7 +1,6 @@
 // The plan that's open, which is saved in the browser at each change and can be undone.
 import storage
 import extra/undo
-import ../rules/floor { Misfit }
 import ../rules/pieces
 import ../rules/plan { OutOfService, Plan }
 import ../rules/roster { Roster }
@@ -52,7 +51,7 @@ pub fn commit_and_tell(next: Plan) -> ignorable Bool {
 // Makes an edit, and says who moved or why it's refused. Returns false if it was. An edit that may
 // add an agent passes its new roster, so that the notice can name them.
 pub fn attempt(
-  change: fn(Plan) -> Plan fails Misfit | NoFreeDesk | OutOfService,
+  change: fn(Plan) -> Plan fails NoFreeDesk | OutOfService,
   new_roster: read Roster? = none,
 ) -> ignorable Bool {
   roster = new_roster else @saved.roster

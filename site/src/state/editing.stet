@@ -4,15 +4,18 @@ import ../rules/floor { Floor, Height, Limit, Misfit, Partition, Room, ScreenCou
 import ../rules/geometry { Vector }
 import ../rules/pieces { Piece }
 import ./document
+import ./notices
 import ./viewing
 
 // Returns false if the change was refused.
 fn change_floor(change: fn(edit Floor) fails Misfit) -> ignorable Bool {
-  document.attempt(plan => {
-    var floor = copy plan.floor
-    change(edit floor)
-    plan.with_floor(floor)
-  })
+  var floor = copy document.saved.floor
+  change(edit floor) catch misfit {
+    notices.misfit(misfit)
+    return false
+  }
+
+  document.attempt(plan => plan.with_floor(floor))
 }
 
 pub fn add_desk() {

@@ -48,17 +48,22 @@ fn copies(text: Str) -> List<Int> {
 
 pub fn refuse(why: Str) { say(why, kind: :warning) }
 
+pub fn misfit(cause: Misfit) { refuse(reason(cause)) }
+
 // Returns the plan that a change gives, or else says why it's refused. `roster` has the names.
 pub fn unless_refused(
   roster: Roster,
   change: fn() -> Plan fails Misfit | NoFreeDesk | OutOfService,
 ) -> Plan? {
   change() catch failure {
-    refuse(match failure {
-      Misfit(misfit) => "{reason(misfit)}"
-      NoFreeDesk { agent } => "{roster.name_of(agent)} would have no desk for their whole shift. Add or free a desk first."
-      OutOfService { desk } => "Desk {desk} is out of service, so nobody can sit there."
-    })
+    match failure {
+      Misfit(cause) => misfit(cause)
+      NoFreeDesk { agent } => {
+        name = roster.name_of(agent)
+        refuse("{name} would have no desk for their whole shift. Add or free a desk first.")
+      }
+      OutOfService { desk } => refuse("Desk {desk} is out of service, so nobody can sit there.")
+    }
 
     return none
   }
