@@ -1,4 +1,5 @@
 // Who would move from which desk to which, as a suggestion and a sheet's preview both show it.
+// These are plain lists, since a data_table's cards would make 200 rows very long on a phone.
 import ../rules/changes { Move }
 import ../rules/roster { Roster }
 

@@ -1,4 +1,5 @@
-// Who has moved, when they're too many for a toast.
+// Who has moved, when they're too many for a toast, which is plain text and would lie over a
+// dialog's buttons.
 import icons { Icon }
 import ../state/notices
 

@@ -1,5 +1,6 @@
 // A menu for a choice that can move other people. A closed <select> sends a change for each option
-// that the keys pass, so this holds those back until Enter is pressed or the menu is left.
+// that the keys pass, so this holds those back until Enter is pressed or the menu is left. It isn't
+// a menus.Select, in which Tab closes the list without picking.
 import ../state/keys
 
 pub view SettlingSelect(chosen: Str, on.settle: Text, children: view(), ...select) {
